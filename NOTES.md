@@ -1,0 +1,21 @@
+# Notes
+
+## Open questions about the spec
+- **Who may read?** The spec gives tokens only to agents. Here readers need a token too, and a
+  write token can't read, so a token taken from one machine shows nothing about the others.
+- **How long is "silent"?** Five minutes, unless the administrator sets another time for the metric.
+- **How are series lined up?** Each step takes a series' latest sample at or before it. Nothing is
+  interpolated, so a spike that falls between two steps isn't seen.
+- **What does "divide" divide?** A group's sum or average of one selection by that of another.
+- **Does a stale series hold its place under the cap?** Yes, so that it can always come back. The
+  spec has no deletion or retention, so series and samples are kept for good.
+
+## Rules that must always hold
+1. The same labels in any order name the same series, and different labels never do.
+2. A stale series drops out of a sum, an average or a ratio. It's never counted as zero.
+3. A step shows each series' latest sample at that time, and never one from later.
+4. No series is created beyond its metric's cap.
+5. A series that exists keeps recording, whatever the cap is and whatever else is in the batch.
+6. A sample that was acknowledged is never lost, changed or counted twice.
+7. Only a write token posts, only a read token reads, and only the administrator, who may do both,
+   sets caps and issues tokens. A revoked token does nothing.
