@@ -1,0 +1,27 @@
+// The administrator's routes for the tokens that agents and readers sign in with.
+import codec
+import json { Json }
+import server/auth
+import server/http { Request, Response }
+import server/verbs { Verbs }
+import ./access { Admin }
+import ./state { database, Scope, Token, TokenName }
+
+pub fn add_routes(edit router: http.Router<Text>) { router.write("POST /tokens", issue) }
+
+data NewToken is Json { name: TokenName, scope: Scope }
+data TokenView is Json { id: Text, name: TokenName, scope: Scope }
+
+fn view(id: Str, token: Token) -> TokenView {
+  TokenView { id, name: token.name, scope: token.scope }
+}
+
+fn issue(admin: Admin, request: Request, new: NewToken) -> Response {
+  database.write(request, admin, (state, tx) => {
+    secret = auth.new_token()
+    id = tx.new_id()
+    token = Token { name: new.name, scope: new.scope, hash: codec.hex(secret.hash) }
+    state.tokens.insert(id, token)
+    http.json_of(201, view(id, token)).with_token("token", secret)
+  })
+}
