@@ -34,3 +34,28 @@ test "only the administrator issues tokens, and they outlast a crash" {
     expect issue("admin").status() == 400
   })
 }
+
+test "tokens are listed in pages, without their secrets" {
+  with_server(() => {
+    issued = [issue("read"), issue("write")]
+    first = admin().get("/tokens?limit=1")
+    second = admin().get("/tokens?limit=1&cursor={first.text_at("next")}")
+    expect second.json_at("next") == "null"
+    for reply in issued {
+      expect [first, second].count(page => page.text_at("items.0.id") == reply.text_at("id")) == 1
+      expect not [first, second].any(page => page.contains(reply.text_at("token")))
+    }
+  })
+}
+
+test "a revoked token no longer signs in" {
+  with_server(() => {
+    issued = issue("write")
+    agent = bearer("agent", issued.text_at("token"))
+    path = "/tokens/{issued.text_at("id")}"
+    expect agent.delete(path).status() == 403
+    expect admin().delete(path).status() == 204
+    expect agent.delete(path).status() == 401
+    expect admin().delete(path).status() == 404
+  })
+}
