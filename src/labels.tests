@@ -1,0 +1,23 @@
+fn parse(text: Str) -> Labels { json.decode<Labels>(text) }
+
+expect key(parse(`{"host":"a","region":"eu"}`)) == key(parse(`{"region":"eu","host":"a"}`))
+
+test "labels that look alike have different keys" {
+  keys = [
+    `{}`,
+    `{"a":"x","b":"y"}`,
+    `{"a":"y","b":"x"}`,
+    `{"a":"x,b=y"}`,
+    `{"a":"x\"],[\"b\",\"y"}`,
+    `{"a":"X","b":"y"}`,
+    `{"a":"x"}`,
+  ].map(text => key(parse(text)))
+
+  expect Set.of(keys).size == keys.size
+}
+
+test "unusable labels are refused" {
+  text =
+    each(`{"a":""}`, `{"":"x"}`, `{"1a":"x"}`, `{"a b":"x"}`, `{"a":"\n"}`, `{"a":"x","a":"y"}`)
+  expect parse(text) fails json.Error { .. }
+}
