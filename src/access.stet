@@ -1,14 +1,29 @@
 // Who a caller is, and what they may do.
 import codec
+import error
 import server/auth
 import server/config
 import server/http
-import ./state { database }
+import server/verbs
+import ./state { database, Scope }
 
 // This is above the role of every Scope, so an issued token is never the administrator's.
 pub const admin_role = 3
 
 pub type Admin = http.Staff<Text>
+
+// A caller who may post samples.
+pub check Writer { pub readonly caller: http.SignedIn<Text> }
+
+pub Writer is verbs.Caller<Text> {
+  checks = ["write token"]
+  fn admit(take by: http.SignedIn<Text>, _given: (), edit _tx: verbs.NoDatabase) -> Writer {
+    if not has_scope(by.role, :write) { fail error.forbidden() }
+    Writer { caller: by }
+  }
+}
+
+fn has_scope(role: Int, scope: Scope) -> Bool { role == scope.role or role == admin_role }
 
 pub fn sign_in(admin: config.Tokens, request: http.SignInRequest) -> auth.SignIn<Text> {
   if auth.verify_token(request.bearer(), admin) is some(proof) {

@@ -1,6 +1,6 @@
 // These tests run the real server on a simulated network, disk and clock.
 import json
-import server/scenarios { Reply, TestClient, anonymous, as_user, kill, start }
+import server/scenarios { Reply, TestClient, anonymous, as_user, kill, power_loss, start }
 
 with scenarios
 
@@ -57,5 +57,71 @@ test "a revoked token no longer signs in" {
     expect admin().delete(path).status() == 204
     expect agent.delete(path).status() == 401
     expect admin().delete(path).status() == 404
+  })
+}
+
+// Scenes start at 09:00 on this day. A `clock` such as "08:00:30" is a time of that day.
+fn at(clock: Str) -> Text { "2027-03-01T{clock}Z" }
+
+// Returns a sample as JSON. `labels` is written as "host=a region=eu".
+fn sample(metric: Str, labels: Str, clock: Str, value: F64) -> Text {
+  var pairs = json.object()
+  for word in labels.words() {
+    (name, text) = word.cut('=')
+    pairs = pairs.put(name, text else panic("a label has a value"))
+  }
+
+  json.object()
+    .put("metric", metric)
+    .put("time", at(clock))
+    .put("value", value)
+    .object("labels", pairs)
+    .finish()
+}
+
+fn post(agent: TestClient, samples: [Text]) -> Reply {
+  agent.post("/samples", `{"samples":[` + samples.join(",") + "]}")
+}
+
+test "only a write token or the administrator posts samples" {
+  with_server(() => {
+    samples = [sample("cpu", "host=a", "08:00:00", 1.0)]
+    expect post(anonymous(), samples).status() == 401
+    expect post(client_with("read"), samples).status() == 403
+    expect post(client_with("write"), samples).body == `{"recorded":1,"refused":[]}`
+    expect post(admin(), samples).body == `{"recorded":1,"refused":[]}`
+  })
+}
+
+test "a second value for one series and time is refused, in whatever order its labels come" {
+  with_server(() => {
+    agent = client_with("write")
+    _ = post(agent, [sample("cpu", "host=a region=eu", "08:00:00", 1.0)])
+    power_loss()
+    start([])
+    reply = post(agent, [
+      sample("cpu", "region=eu host=a", "08:00:00", 2.0),
+      sample("cpu", "region=eu host=a", "08:00:00", 1.0),
+      sample("cpu", "host=a", "08:00:00", 2.0),
+      sample("load", "region=eu host=a", "08:00:00", 2.0),
+    ])
+
+    expect reply.body == `{"recorded":3,"refused":[{"index":0,"reason":"conflict"}]}`
+  })
+}
+
+test "a batch with a malformed sample saves nothing" {
+  with_server(() => {
+    malformed = each(
+      sample("cpu load", "", "08:00:00", 1.0),
+      sample("cpu", "host=", "08:00:00", 1.0),
+      sample("cpu", "", "25:00:00", 1.0),
+      sample("cpu", "", "08:00:00", 1e101),
+      `{"metric":"cpu","time":"2027-03-01T08:00:00Z","value":"NaN"}`,
+      `{"metric":"cpu","time":"2027-03-01T08:00:00Z"}`,
+    )
+
+    expect post(admin(), [sample("cpu", "", "08:00:00", 1.0), malformed]).status() == 400
+    expect post(admin(), [sample("cpu", "", "08:00:00", 2.0)]).int_at("recorded") == 1
   })
 }

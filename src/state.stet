@@ -3,6 +3,7 @@ import error
 import json { Json }
 import server/saved_state { Tx }
 import server/store
+import ./labels { Labels, Name }
 
 pub type TokenName = Text where 1 <= it.size <= 100
 
@@ -23,8 +24,27 @@ TokenIndexes is store.Indexes<Text, Token> {
   fn add_keys(edit self, _id: Text, token: Token) { @hash.add_unique(token.hash) }
 }
 
+// The range keeps every sum finite.
+pub type Value = F64 where -1e100 <= it <= 1e100, "must be from -1e100 to 1e100"
+
+// Samples are stored under this number, so that each doesn't repeat its labels.
+pub type SeriesId = Int
+
+pub data Series { id: SeriesId, labels: Labels }
+
+// A metric's name, and `labels.key` of the series' labels.
+pub type SeriesKey = (Text, Text)
+
+pub data SeriesIndexes { pub id: store.Index<SeriesId> }
+
+SeriesIndexes is store.Indexes<SeriesKey, Series> {
+  fn add_keys(edit self, _key: SeriesKey, series: Series) { @id.add_unique(series.id) }
+}
+
 pub type State {
   pub tokens: store.Table<Text, Token, store.InMemory, TokenIndexes> = store.Table(),  // by id
+  pub series: store.Table<SeriesKey, Series, store.InMemory, SeriesIndexes> = store.Table(),
+  pub samples: store.Table<(SeriesId, Moment), Value, store.OnDisk> = store.Table(),
 }
 
 pub State is store.Tables
@@ -32,7 +52,17 @@ pub State is store.Tables
 pub const database = saved_state.Database<State>.new()
 
 pub State is saved_state.Stored {
-  fn rules(_before: State, after: State, edit _tx: Tx) { State { tokens: _ } = after }
+  fn rules(before: State, after: State, edit tx: Tx) {
+    State { tokens: _, series, samples } = after
+
+    series_stay = series.all_old_rows(before.series, _ => false)
+    kept_series = tx.keeps_rule("a series is never changed or removed", series_stay)
+    proved require kept_series
+
+    samples_stay = samples.all_old_rows(before.samples, _ => false)
+    kept_samples = tx.keeps_rule("a sample is never changed or removed", samples_stay)
+    proved require kept_samples
+  }
 
   // Stops a write whose token was revoked after it signed in.
   fn check_caller(self, user: saved_state.AppUser, _now: Moment) {
