@@ -23,6 +23,18 @@ pub Writer is verbs.Caller<Text> {
   }
 }
 
+// A caller who may see every metric.
+pub check Reader {}
+
+pub Reader is verbs.Caller<Text> {
+  checks = ["read token"]
+  may_write = false
+  fn admit(take by: http.SignedIn<Text>, _given: (), edit _tx: verbs.NoDatabase) -> Reader {
+    if not has_scope(by.role, :read) { fail error.forbidden() }
+    Reader {}
+  }
+}
+
 fn has_scope(role: Int, scope: Scope) -> Bool { role == scope.role or role == admin_role }
 
 pub fn sign_in(admin: config.Tokens, request: http.SignInRequest) -> auth.SignIn<Text> {

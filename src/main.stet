@@ -9,6 +9,7 @@ import server/http
 import server/saved_state
 import server/saved_state_disk
 import ./access
+import ./metrics
 import ./samples
 import ./state { database }
 import ./tokens
@@ -16,6 +17,7 @@ import ./tokens
 fn add_routes(edit router: http.Router<Text>) {
   tokens.add_routes(edit router)
   samples.add_routes(edit router)
+  metrics.add_routes(edit router)
   router.health("/healthz", () => true)
 }
 

@@ -1,5 +1,6 @@
 // These tests run the real server on a simulated network, disk and clock.
 import json
+import tasks
 import server/scenarios { Reply, TestClient, anonymous, as_user, kill, power_loss, start }
 
 with scenarios
@@ -123,5 +124,56 @@ test "a batch with a malformed sample saves nothing" {
 
     expect post(admin(), [sample("cpu", "", "08:00:00", 1.0), malformed]).status() == 400
     expect post(admin(), [sample("cpu", "", "08:00:00", 2.0)]).int_at("recorded") == 1
+  })
+}
+
+fn set_cap(metric: Str, cap: Int) -> Reply {
+  admin().patch("/metrics/{metric}", json.object().put("max_series", cap).finish())
+}
+
+test "only the administrator sets a cap, and a write token can't see one" {
+  with_server(() => {
+    reader = client_with("read")
+    agent = client_with("write")
+    expect reader.get("/metrics/cpu").status() == 404
+    expect set_cap("cpu", 7).status() == 200
+    expect set_cap("cpu", -1).status() == 400
+    for client in [reader, agent] {
+      expect client.patch("/metrics/cpu", `{"max_series":9}`).status() == 403
+    }
+
+    expect agent.get("/metrics").status() == 403 and agent.get("/metrics/cpu").status() == 403
+    expect reader.get("/metrics").int_at("items.0.max_series") == 7
+  })
+}
+
+test "at the cap, new series are refused and existing ones keep recording" {
+  with_server(() => {
+    _ = set_cap("cpu", 2)
+    reply = post(admin(), [
+      sample("cpu", "host=a region=eu", "08:00:00", 1.0),
+      sample("cpu", "host=b", "08:00:00", 1.0),
+      sample("cpu", "host=c", "08:00:00", 1.0),
+      sample("cpu", "region=eu host=a", "08:01:00", 1.0),
+      sample("cpu_temperature", "host=c", "08:00:00", 1.0),
+    ])
+
+    expect reply.body == `{"recorded":4,"refused":[{"index":2,"reason":"cap_reached"}]}`
+    expect set_cap("cpu", 0).int_at("series") == 2
+    expect post(admin(), [sample("cpu", "host=b", "08:02:00", 1.0)]).int_at("recorded") == 1
+    _ = set_cap("cpu", 3)
+    expect post(admin(), [sample("cpu", "host=c", "08:02:00", 1.0)]).int_at("recorded") == 1
+  })
+}
+
+test "when several agents want the last place under the cap, only one gets it" {
+  with_server(() => {
+    _ = set_cap("cpu", 1)
+    recorded = simulate(only: [], () => tasks.map_index(3, i => {
+      post(admin(), [sample("cpu", "host={i}", "08:00:00", 1.0)]).int_at("recorded")
+    }))
+
+    expect recorded.sum() == 1
+    expect admin().get("/metrics/cpu").int_at("series") == 1
   })
 }

@@ -4,7 +4,7 @@ import server/http { Request, Response }
 import server/verbs { Verbs }
 import ./access { Writer }
 import ./labels { Labels, Name }
-import ./state { database, Series, SeriesId, SeriesKey, State, Value }
+import ./state { database, Metric, Series, SeriesKey, State, Value }
 
 pub fn add_routes(edit router: http.Router<Text>) {
   router.with(http.Options { max_body: 4 << 20, cpu: 1s }, group => {
@@ -18,8 +18,9 @@ pub data Sample is Json { metric: Name, time: Moment, value: Value, labels: Labe
 type Samples = List<Sample> where it.size <= 5000, "can have at most 5000 samples"
 data Batch is Json { samples: Samples }
 
-// `conflict` means that the series already has another value at that time.
-pub type Refusal = conflict
+pub type Refusal =
+  | conflict     // The series already has another value at that time.
+  | cap_reached  // The series would be new, and its metric has as many as it may.
 
 data Refused { index: Int, reason: Refusal }
 data Receipt is Json { recorded: Int, refused: List<Refused> }
@@ -40,7 +41,12 @@ fn post(writer: Writer, request: Request, batch: Batch) -> Response {
 // always send a batch a second time.
 pub fn record(edit state: State, sample: Sample) -> Refusal? {
   key = (sample.metric, labels.key(sample.labels))
-  id = state.series.get(key)?.id else add_series(edit state, key, sample.labels)
+  if not state.series.has(key) {
+    if is_at_cap(state, sample.metric) { return :cap_reached }
+    add_series(edit state, key, sample.labels)
+  }
+
+  id = state.series.get(key)?.id else panic("the series was found or added")
   if state.samples.get((id, sample.time)) is some(stored) {
     return if stored == sample.value { none } else { :conflict }
   }
@@ -49,8 +55,12 @@ pub fn record(edit state: State, sample: Sample) -> Refusal? {
   none
 }
 
-fn add_series(edit state: State, key: SeriesKey, series_labels: Labels) -> SeriesId {
+fn is_at_cap(state: State, metric: Str) -> Bool {
+  state.series.count_under(metric) >= state.metric(metric).max_series
+}
+
+fn add_series(edit state: State, key: SeriesKey, series_labels: Labels) {
+  if not state.metrics.has(key.0) { state.metrics.insert(key.0, Metric {}) }
   id = state.series.size()  // No series is ever removed, so this is unused.
   state.series.insert(key, Series { id, labels: series_labels })
-  id
 }

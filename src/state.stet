@@ -24,6 +24,11 @@ TokenIndexes is store.Indexes<Text, Token> {
   fn add_keys(edit self, _id: Text, token: Token) { @hash.add_unique(token.hash) }
 }
 
+pub type Cap = Int where 0 <= it <= 100_000
+
+// The administrator's settings for a metric.
+pub data Metric is Json { max_series: Cap = 1000 }
+
 // The range keeps every sum finite.
 pub type Value = F64 where -1e100 <= it <= 1e100, "must be from -1e100 to 1e100"
 
@@ -43,17 +48,29 @@ SeriesIndexes is store.Indexes<SeriesKey, Series> {
 
 pub type State {
   pub tokens: store.Table<Text, Token, store.InMemory, TokenIndexes> = store.Table(),  // by id
+  pub metrics: store.Table<Text, Metric> = store.Table(),                              // by name
   pub series: store.Table<SeriesKey, Series, store.InMemory, SeriesIndexes> = store.Table(),
   pub samples: store.Table<(SeriesId, Moment), Value, store.OnDisk> = store.Table(),
 }
 
 pub State is store.Tables
 
+// Returns the metric's settings, or those that it would start with.
+pub fn State.metric(self, name: Str) -> Metric { @metrics.get(name) else Metric {} }
+
 pub const database = saved_state.Database<State>.new()
 
 pub State is saved_state.Stored {
   fn rules(before: State, after: State, edit tx: Tx) {
-    State { tokens: _, series, samples } = after
+    State { tokens: _, metrics, series, samples } = after
+
+    // This looks only at new series, since a cap may be lowered below the number that exist.
+    within_cap = series.all_changes(before.series, (key, _, _) => {
+      metrics.get(key.0) is some(metric) and series.count_under(key.0) <= metric.max_series
+    })
+
+    kept_cap = tx.keeps_rule("no series is created beyond its metric's cap", within_cap)
+    proved require kept_cap
 
     series_stay = series.all_old_rows(before.series, _ => false)
     kept_series = tx.keeps_rule("a series is never changed or removed", series_stay)
