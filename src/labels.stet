@@ -44,3 +44,19 @@ pub proof fn different_labels_are_kept_apart(a: Labels, b: Labels) {
     json.try_decode<List<(Name, LabelValue)>>(key(a)) == in_order(a) and a == b
   }
 }
+
+// Returns whether `labels` has every label of `selector`, with the same value.
+pub fn matches(labels: Labels, selector: Labels) -> Bool {
+  selector.all((name, value) => labels.get(name) == value)
+}
+
+// Reads texts such as "region:eu". Returns none if one is malformed, or a name is repeated.
+pub fn from_pairs(pairs: [Text]) -> Labels? {
+  var found = Map<Name, LabelValue>()
+  for pair in pairs {
+    (name, value) = pair.cut(':')
+    found[try Name.of(name)] = try LabelValue.of(try value)
+  }
+
+  if found.size == pairs.size { Labels.of(found) } else { none }
+}

@@ -21,3 +21,6 @@ test "unusable labels are refused" {
     each(`{"a":""}`, `{"":"x"}`, `{"1a":"x"}`, `{"a b":"x"}`, `{"a":"\n"}`, `{"a":"x","a":"y"}`)
   expect parse(text) fails json.Error { .. }
 }
+
+expect from_pairs(["host:a", "url:http://x"]) == parse(`{"host":"a","url":"http://x"}`)
+expect from_pairs(["host"]) is none and from_pairs(["host:a", "host:b"]) is none

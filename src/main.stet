@@ -11,6 +11,7 @@ import server/saved_state_disk
 import ./access
 import ./metrics
 import ./samples
+import ./series
 import ./state { database }
 import ./tokens
 
@@ -18,6 +19,7 @@ fn add_routes(edit router: http.Router<Text>) {
   tokens.add_routes(edit router)
   samples.add_routes(edit router)
   metrics.add_routes(edit router)
+  series.add_routes(edit router)
   router.health("/healthz", () => true)
 }
 

@@ -1,7 +1,9 @@
 // These tests run the real server on a simulated network, disk and clock.
 import json
 import tasks
-import server/scenarios { Reply, TestClient, anonymous, as_user, kill, power_loss, start }
+import server/scenarios {
+  Reply, TestClient, anonymous, as_user, kill, move_clock, power_loss, start,
+}
 
 with scenarios
 
@@ -175,5 +177,41 @@ test "when several agents want the last place under the cap, only one gets it" {
 
     expect recorded.sum() == 1
     expect admin().get("/metrics/cpu").int_at("series") == 1
+  })
+}
+
+test "a silent series is marked stale, until it reports again" {
+  with_server(() => {
+    reader = client_with("read")
+    _ = post(admin(), [
+      sample("cpu", "host=a region=eu", "08:59:00", 0.5),
+      sample("cpu", "host=a region=eu", "09:30:00", 0.75),
+      sample("cpu", "host=b region=us", "09:45:00", 1.0),
+    ])
+
+    path = "/metrics/cpu/series?label=region:eu"
+    expect reader.get(path).int_at("items.size") == 1
+    expect reader.get(path).text_at("items.0.status") == "live"
+    expect reader.get("/metrics/cpu/series").text_at("items.1.status") == "pending"
+
+    move_clock(5m)
+    expect reader.get(path).text_at("items.0.status") == "stale"
+    expect reader.get(path).json_at("items.0.latest.value") == "0.5"
+
+    move_clock(26m)
+    expect reader.get(path).text_at("items.0.status") == "live"
+    expect reader.get(path).json_at("items.0.latest.value") == "0.75"
+
+    expect client_with("write").get(path).status() == 403
+    expect reader.get("/metrics/cpu/series?label=region").status() == 400
+  })
+}
+
+test "the administrator sets how long a series may be silent, without disturbing its cap" {
+  with_server(() => {
+    _ = set_cap("cpu", 7)
+    _ = post(admin(), [sample("cpu", "", "08:59:00", 0.5)])
+    expect admin().patch("/metrics/cpu", `{"stale_after_seconds":30}`).int_at("max_series") == 7
+    expect admin().get("/metrics/cpu/series").text_at("items.0.status") == "stale"
   })
 }

@@ -6,7 +6,7 @@ import server/verbs { Verbs }
 import ./access { Admin, Reader }
 import ./labels { Name }
 import ./paging { Page }
-import ./state { database, Cap, Metric, State }
+import ./state { database, Cap, Metric, StaleAfter, State }
 
 pub fn add_routes(edit router: http.Router<Text>) {
   router.read("GET /metrics", list)
@@ -14,10 +14,20 @@ pub fn add_routes(edit router: http.Router<Text>) {
   router.write("PATCH /metrics/:name", configure)
 }
 
-data MetricView is Json { name: Text, series: Int, max_series: Cap }
+data MetricView is Json {
+  name: Text,
+  series: Int,
+  max_series: Cap,
+  stale_after_seconds: StaleAfter,
+}
 
 fn view(state: State, name: Str, metric: Metric) -> MetricView {
-  MetricView { name, series: state.series.count_under(name), max_series: metric.max_series }
+  MetricView {
+    name,
+    series: state.series.count_under(name),
+    max_series: metric.max_series,
+    stale_after_seconds: metric.stale_after_seconds,
+  }
 }
 
 fn list(_: Reader, request: Request, wanted: paging.Wanted) -> Page<MetricView> {

@@ -26,8 +26,11 @@ TokenIndexes is store.Indexes<Text, Token> {
 
 pub type Cap = Int where 0 <= it <= 100_000
 
+// The number of seconds that a series may be silent before it's stale, up to a year.
+pub type StaleAfter = Int where 1 <= it <= 366 * 86_400
+
 // The administrator's settings for a metric.
-pub data Metric is Json { max_series: Cap = 1000 }
+pub data Metric is Json { max_series: Cap = 1000, stale_after_seconds: StaleAfter = 300 }
 
 // The range keeps every sum finite.
 pub type Value = F64 where -1e100 <= it <= 1e100, "must be from -1e100 to 1e100"
