@@ -60,3 +60,10 @@ pub fn from_pairs(pairs: [Text]) -> Labels? {
 
   if found.size == pairs.size { Labels.of(found) } else { none }
 }
+
+// Returns the labels that have one of these names.
+pub fn only(labels: Labels, names: [Name]) -> Labels {
+  var kept: Map<Name, LabelValue> = copy labels
+  kept.retain((name, _) => names.has(name))
+  kept
+}

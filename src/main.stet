@@ -10,6 +10,7 @@ import server/saved_state
 import server/saved_state_disk
 import ./access
 import ./metrics
+import ./query
 import ./samples
 import ./series
 import ./state { database }
@@ -20,6 +21,7 @@ fn add_routes(edit router: http.Router<Text>) {
   samples.add_routes(edit router)
   metrics.add_routes(edit router)
   series.add_routes(edit router)
+  query.add_routes(edit router)
   router.health("/healthz", () => true)
 }
 

@@ -215,3 +215,98 @@ test "the administrator sets how long a series may be silent, without disturbing
     expect admin().get("/metrics/cpu/series").text_at("items.0.status") == "stale"
   })
 }
+
+// Asks for each minute from `from` to `to`. `fields` is the JSON of the query's other fields.
+fn ask(reader: TestClient, fields: Str, from: Str, to: Str) -> Reply {
+  reader.post(
+    "/query",
+    "\{{fields},\"start\":\"{at(from)}\",\"end\":\"{at(to)}\",\"step_seconds\":60}",
+  )
+}
+
+// Returns a group's values as text, such as "1 2 null".
+fn values(reply: Reply, group: Int = 0) -> Text {
+  points = "groups.{group}.points"
+  List.filled_by(reply.int_at("{points}.size"), i => reply.json_at("{points}.{i}.value")).join(" ")
+}
+
+const sum_of_cpu = `"select":{"metric":"cpu","aggregate":"sum"}`
+const average_of_cpu = `"select":{"metric":"cpu","aggregate":"average"}`
+
+test "series that report at different times are lined up before they're combined" {
+  with_server(() => {
+    _ = post(admin(), [
+      sample("cpu", "host=b", "08:01:40", 20.0),
+      sample("cpu", "host=a", "08:00:10", 1.0),
+      sample("cpu", "host=a", "08:01:10", 2.0),
+      sample("cpu", "host=a", "08:02:00", 3.0),
+      sample("cpu", "host=b", "08:00:40", 10.0),
+      sample("cpu", "host=b", "08:02:01", 30.0),
+    ])
+
+    reader = client_with("read")
+    expect values(ask(reader, sum_of_cpu, "08:00:00", "08:03:59")) == "null 11 23 33"
+    expect ask(client_with("write"), sum_of_cpu, "08:00:00", "08:03:00").status() == 403
+  })
+}
+
+test "a stale series drops out of an average, and a stale group has no value" {
+  with_server(() => {
+    _ = post(admin(), [
+      sample("cpu", "host=a", "08:00:00", 10.0),
+      sample("cpu", "host=b", "08:02:00", 30.0),
+    ])
+
+    reply = ask(admin(), average_of_cpu, "08:05:00", "08:08:00")
+    expect values(reply) == "20 30 30 null"
+    expect reply.json_at("groups.0.points.1")
+      == `{"time":"2027-03-01T08:06:00.000Z","value":30,"live":1,"stale":1}`
+  })
+}
+
+test "series are selected and grouped by label" {
+  with_server(() => {
+    _ = post(admin(), [
+      sample("cpu", "host=a region=us tier=web", "08:00:00", 1.0),
+      sample("cpu", "host=b region=eu tier=web", "08:00:00", 2.0),
+      sample("cpu", "tier=web region=eu host=c", "08:00:00", 4.0),
+      sample("cpu", "host=d region=eu tier=db", "08:00:00", 8.0),
+      sample("cpu", "host=e tier=web", "08:00:00", 16.0),
+    ])
+
+    fields = `"select":{"metric":"cpu","labels":{"tier":"web"},"aggregate":"sum"},"by":["region"]`
+    reply = ask(admin(), fields, "08:00:00", "08:00:00")
+    shown = List.filled_by(reply.int_at("groups.size"), i => {
+      "{reply.json_at("groups.{i}.labels")} {values(reply, i)}"
+    })
+
+    expect shown == [`{"region":"eu"} 6`, `{"region":"us"} 1`, `{} 16`]
+  })
+}
+
+test "a query that can't be answered says why" {
+  with_server(() => {
+    expect ask(admin(), sum_of_cpu, "08:00:00", "08:01:00").text_at("error") == "unknown_metric"
+    _ = post(admin(), List.filled_by(350, i => sample("cpu", "host={i}", "08:00:00", 1.0)))
+    expect ask(admin(), sum_of_cpu, "08:01:00", "08:00:00").text_at("error") == "bad_range"
+    expect ask(admin(), sum_of_cpu, "00:00:00", "23:59:00").text_at("error") == "too_many_readings"
+    ages = `,"start":"0000-01-01T00:00:00Z","end":"9999-12-31T23:59:59Z","step_seconds":1}`
+    expect admin().post("/query", "\{{sum_of_cpu}{ages}").text_at("error") == "too_many_steps"
+  })
+}
+
+// This runs many times, with a crash, a power loss, a full disk or a failed sync at each write.
+test "whatever fails, an acknowledged batch is kept, and sending it again counts nothing twice" {
+  with_server(() => {
+    batch = [sample("cpu", "host=a", "08:00:00", 1.0), sample("cpu", "host=b", "08:00:00", 2.0)]
+    reply = simulate(() => post(admin(), batch))
+    power_loss()
+    start([])
+    if reply.end is :status(200) {
+      expect values(ask(admin(), sum_of_cpu, "08:00:00", "08:00:00")) == "3"
+    }
+
+    expect post(admin(), batch).int_at("recorded") == 2
+    expect values(ask(admin(), sum_of_cpu, "08:00:00", "08:00:00")) == "3"
+  })
+}
