@@ -34,3 +34,29 @@ pub fn combine(aggregate: Aggregate, group: [Reading]) -> Combined {
 
   Combined { value, live, stale }
 }
+
+// What one source, such as a host, shows on each side of a ratio.
+pub data Sides { numerator: List<Reading>, denominator: List<Reading> }
+
+pub data Ratio { value: F64?, numerator: Combined, denominator: Combined }
+
+// A source that has gone stale on one side drops out of both. If its other side stayed in, the
+// ratio would be just what it is when the stale side reports zero.
+pub fn divide(numerator_by: Aggregate, denominator_by: Aggregate, sources: [Sides]) -> Ratio {
+  numerator = combine(numerator_by, sources.flat_map(it => paired(it.numerator, it.denominator)))
+  denominator =
+    combine(denominator_by, sources.flat_map(it => paired(it.denominator, it.numerator)))
+  Ratio { value: quotient(numerator.value, denominator.value), numerator, denominator }
+}
+
+// Returns `side`, with its live readings made stale if the source's other side has gone stale.
+fn paired(side: [Reading], other_side: [Reading]) -> List<Reading> {
+  is_dropped = other_side.any(it => it is :stale) and not other_side.any(it => it is :live(_))
+  side.map(reading => if is_dropped and reading is :live(_) { Reading.stale } else { reading })
+}
+
+// Returns none for a division by zero, or by so little that the result overflows.
+fn quotient(numerator: F64?, denominator: F64?) -> F64? {
+  value = (try numerator) / (try denominator)
+  if value.is_finite() { value } else { none }
+}

@@ -62,7 +62,7 @@ pub fn from_pairs(pairs: [Text]) -> Labels? {
 }
 
 // Returns the labels that have one of these names.
-pub fn only(labels: Labels, names: [Name]) -> Labels {
+pub fn only(labels: Labels, names: Set<Name>) -> Labels {
   var kept: Map<Name, LabelValue> = copy labels
   kept.retain((name, _) => names.has(name))
   kept

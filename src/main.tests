@@ -310,3 +310,47 @@ test "whatever fails, an acknowledged batch is kept, and sending it again counts
     expect values(ask(admin(), sum_of_cpu, "08:00:00", "08:00:00")) == "3"
   })
 }
+
+// Returns the fields of a query for one sum divided by another. Each argument is JSON.
+fn ratio(numerator: Str, denominator: Str, by: Str = "[]") -> Text {
+  `"select":{"aggregate":"sum",`
+    + numerator
+    + `},"divide_by":{"aggregate":"sum",`
+    + denominator
+    + `},"by":`
+    + by
+}
+
+test "each group's sum is divided by another, and a group that lacks a side has no value" {
+  with_server(() => {
+    _ = post(admin(), [
+      sample("used", "host=a region=eu", "08:00:10", 1.0),
+      sample("used", "host=b region=eu", "08:00:20", 5.0),
+      sample("total", "host=a region=eu", "08:00:30", 2.0),
+      sample("total", "host=b region=eu", "08:00:40", 6.0),
+      sample("total", "host=c region=us", "08:00:50", 4.0),
+    ])
+
+    fields = ratio(`"metric":"used"`, `"metric":"total"`, `["region"]`)
+    reply = ask(admin(), fields, "08:00:00", "08:01:00")
+    expect values(reply, 0) == "null 0.75" and values(reply, 1) == "null null"
+    expect reply.json_at("groups.1.points.1.numerator") == `{"value":null,"live":0,"stale":0}`
+    expect reply.json_at("groups.1.points.1.denominator") == `{"value":4,"live":1,"stale":0}`
+  })
+}
+
+test "a host that goes stale on one side of a ratio isn't counted as zero" {
+  with_server(() => {
+    _ = post(admin(), [
+      sample("memory", "host=a kind=used by=cache", "08:05:00", 1.0),
+      sample("memory", "host=a kind=total", "08:05:00", 2.0),
+      sample("memory", "host=b kind=used by=cache", "08:00:00", 5.0),
+      sample("memory", "host=b kind=total", "08:05:00", 6.0),
+    ])
+
+    used = `"metric":"memory","labels":{"kind":"used"}`
+    total = `"metric":"memory","labels":{"kind":"total"}`
+    expect values(ask(admin(), ratio(used, total), "08:05:00", "08:06:00")) == "0.75 0.5"
+    expect values(ask(admin(), ratio(total, used), "08:06:00", "08:06:00")) == "2"
+  })
+}

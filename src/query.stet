@@ -4,7 +4,7 @@ import json { Json }
 import server/http { Request, Response }
 import server/verbs { Verbs }
 import ./access { Reader }
-import ./aggregates { Aggregate, Combined }
+import ./aggregates { Aggregate, Combined, Sides }
 import ./labels { Labels, Name }
 import ./readings { Reading }
 import ./state { database, State }
@@ -22,40 +22,107 @@ data Selection { metric: Name, labels: Labels = Map(), aggregate: Aggregate }
 
 data Query is Json {
   select: Selection,
+  divide_by: Selection?,
   by: GroupBy = [],
   start: Moment,
   end: Moment,
   step_seconds: StepSeconds,
 }
 
-data Group { labels: Labels, points: List<Point> }
-data Answer is Json { groups: List<Group> }
+data Answer<P> { groups: List<Group<P>> }
+Answer<P: Json> is Json
+
+data Group<P> { labels: Labels, points: List<P> }
 
 data Point { time: Moment, value: F64?, live: Int, stale: Int }
 Point is Json { writes_null = true }
 
-// A series, and what it shows at each of the query's steps.
-data Track { labels: Labels, readings: List<Reading> }
+data RatioPoint { time: Moment, value: F64?, numerator: Combined, denominator: Combined }
+RatioPoint is Json { writes_null = true }
+
+type Side = numerator | denominator
+
+// A selected series, and what it shows at each of the query's steps. In a query that doesn't
+// divide, every track is on the numerator's side.
+data Track { side: Side, labels: Labels, readings: List<Reading> }
 
 fn post(_: Reader, request: Request, query: Query) -> Response {
-  database.read(request, state => http.json_of(200, answer(state, query)))
+  database.read(request, state => match query.divide_by {
+    none => http.json_of(200, totals(state, query))
+    some(divisor) => http.json_of(200, ratios(state, query, divisor))
+  })
 }
 
-fn answer(state: State, query: Query) -> Answer {
+fn totals(state: State, query: Query) -> Answer<Point> {
   times = step_times(query)
-  tracks = read_tracks(state, query.select, times)
-  var groups = List<Group>()
-  for _, members in tracks.group_by(track => labels.key(labels.only(track.labels, query.by))) {
-    points = List.filled_by(times.size, step => {
-      Combined { value, live, stale } = combine_at(query.select.aggregate, members, step)
-      Point { time: times[step], value, live, stale }
-    })
+  tracks = read_tracks(state, query.select, :numerator, times, max_readings)
+  by_group(tracks, Set.of(query.by), members => List.filled_by(times.size, step => {
+    combined = aggregates.combine(query.select.aggregate, readings_at(members, :numerator, step))
+    Point { time: times[step], value: combined.value, live: combined.live, stale: combined.stale }
+  }))
+}
 
-    groups.push(Group { labels: labels.only(members[0].labels, query.by), points })
+fn ratios(state: State, query: Query, divisor: Selection) -> Answer<RatioPoint> {
+  times = step_times(query)
+  numerators = read_tracks(state, query.select, :numerator, times, max_readings)
+  budget_left = max_readings - numerators.size * times.size
+  tracks = numerators + read_tracks(state, divisor, :denominator, times, budget_left)
+  selected_on = query.select.labels.keys() + divisor.labels.keys()
+  by_group(tracks, Set.of(query.by), members => {
+    sources = by_source(members, selected_on)
+    List.filled_by(times.size, step => {
+      sides = sources.map(source => Sides {
+        numerator: readings_at(source, :numerator, step),
+        denominator: readings_at(source, :denominator, step),
+      })
+
+      ratio = aggregates.divide(query.select.aggregate, divisor.aggregate, sides)
+      RatioPoint {
+        time: times[step],
+        value: ratio.value,
+        numerator: ratio.numerator,
+        denominator: ratio.denominator,
+      }
+    })
+  })
+}
+
+// Groups come in the order of their labels.
+fn by_group<P: Owned>(
+  tracks: [Track],
+  names: Set<Name>,
+  points: fn([Track]) -> List<P>,
+) -> Answer<P> {
+  var groups = List<Group<P>>()
+  for _, members in tracks.group_by(track => labels.key(labels.only(track.labels, names))) {
+    groups.push(Group { labels: labels.only(members[0].labels, names), points: points(members) })
   }
 
   groups.sort_by(group => labels.key(group.labels))
   Answer { groups }
+}
+
+// Series have the same source if they agree on the labels that both sides of a ratio use. Those
+// that the query selects on are left out, since they may be what tells the two sides apart.
+fn by_source(tracks: [Track], selected_on: [Name]) -> List<List<Track>> {
+  shared = label_names(tracks, :numerator)
+    .intersection(label_names(tracks, :denominator))
+    .difference(Set.of(selected_on))
+
+  tracks.group_by(track => labels.key(labels.only(track.labels, shared))).values()
+}
+
+fn label_names(tracks: [Track], side: Side) -> Set<Name> {
+  var names = Set<Name>()
+  for track in tracks {
+    if track.side == side { names.extend(track.labels.keys()) }
+  }
+
+  names
+}
+
+fn readings_at(tracks: [Track], side: Side, step: Int) -> List<Reading> {
+  tracks.filter_map(track => if track.side == side { some(track.readings[step]) } else { none })
 }
 
 // Returns `start`, and each later step up to and including `end`.
@@ -73,14 +140,21 @@ fn step_times(query: Query) -> List<Moment> {
   List.filled_by(count, i => query.start + step * i)
 }
 
-fn read_tracks(state: State, selection: Selection, times: [Moment]) -> List<Track> {
+// Fails if that would take more than `budget` readings.
+fn read_tracks(
+  state: State,
+  selection: Selection,
+  side: Side,
+  times: [Moment],
+  budget: Int,
+) -> List<Track> {
   metric = state.metrics.get(selection.metric) else fail error.new(404, code: "unknown_metric")
   selected = state.series.all()
     .under(selection.metric)
     .values()
     .filter(series => labels.matches(series.labels, selection.labels))
 
-  if selected.size * times.size > max_readings {
+  if selected.size * times.size > budget {
     fail error.bad_request(
       "series times steps can be at most {max_readings}",
       code: "too_many_readings",
@@ -88,13 +162,10 @@ fn read_tracks(state: State, selection: Selection, times: [Moment]) -> List<Trac
   }
 
   selected.map(series => Track {
+    side,
     labels: series.labels,
     readings: times.map(at => {
       readings.reading(readings.latest(state, series.id, at), at, metric.stale_after_seconds)
     }),
   })
-}
-
-fn combine_at(aggregate: Aggregate, tracks: [Track], step: Int) -> Combined {
-  aggregates.combine(aggregate, tracks.map(track => track.readings[step]))
 }
