@@ -1,0 +1,94 @@
+#!/usr/bin/env python3
+"""Sends the largest batches and queries to the built server, which is killed in between."""
+import datetime
+import json
+import os
+import subprocess
+import time
+import urllib.error
+import urllib.request
+
+ADMIN_TOKEN = "the-administrators-token"
+START = datetime.datetime(2026, 1, 1, tzinfo=datetime.timezone.utc)
+HOSTS, MINUTES = 1000, 500
+opener = urllib.request.build_opener(urllib.request.ProxyHandler({}))
+
+
+def call(method, path, body=None):
+    request = urllib.request.Request(
+        os.environ["URL"] + path,
+        method=method,
+        data=None if body is None else json.dumps(body).encode(),
+        headers={"authorization": f"Bearer {ADMIN_TOKEN}", "content-type": "application/json"},
+    )
+    try:
+        with opener.open(request, timeout=60) as reply:
+            return reply.read()
+    except urllib.error.HTTPError as refusal:
+        raise AssertionError(f"{method} {path}: {refusal.code} {refusal.read()}")
+
+
+def start_server():
+    server = subprocess.Popen([os.environ["PROGRAM"]], env={**os.environ, "ADMIN_TOKEN": ADMIN_TOKEN})
+    for _ in range(600):
+        try:
+            call("GET", "/healthz")
+            return server
+        except OSError:
+            time.sleep(0.1)
+    server.kill()
+    raise AssertionError("the server didn't start")
+
+
+def at(seconds):
+    return (START + datetime.timedelta(seconds=seconds)).isoformat()
+
+
+def post(samples):
+    receipt = json.loads(call("POST", "/samples", {"samples": samples}))
+    assert receipt == {"recorded": len(samples), "refused": []}, receipt
+
+
+def ask(steps, step_seconds=60, **fields):
+    began = time.monotonic()
+    times = {"start": at(60), "end": at(60 + (steps - 1) * step_seconds), "step_seconds": step_seconds}
+    reply = call("POST", "/query", {**times, **fields})
+    print(f"{time.monotonic() - began:.2f} s, {len(reply)} bytes: {steps} steps of {fields}")
+    return [[point["value"] for point in group["points"]] for group in json.loads(reply)["groups"]]
+
+
+def post_largest():
+    # Every host reports the minute's number, each at its own second of that minute.
+    for first in range(0, MINUTES, 5):
+        post([
+            {"metric": "cpu", "time": at(minute * 60 + 1 + host % 59), "value": minute,
+             "labels": {"host": f"h{host}", "rack": f"r{host % 25}"}}
+            for minute in range(first, first + 5) for host in range(HOSTS)
+        ])
+
+    # A quote takes two bytes in a series' key, so these labels make the longest one.
+    longest = {f"{chr(97 + i)}" * 64: '"' * 200 for i in range(16)}
+    post([{"metric": "m" * 64, "time": at(i), "value": 1e100, "labels": longest} for i in range(500)])
+
+
+def ask_largest():
+    cpu = {"metric": "cpu", "aggregate": "average"}
+    minutes = list(range(MINUTES))
+    assert ask(MINUTES, select=cpu) == [minutes]
+    assert ask(MINUTES, select=cpu, by=["host"]) == [minutes] * HOSTS
+    assert ask(250, select=cpu, divide_by=cpu, by=["host"]) == [[None] + [1] * 249] * HOSTS
+    [seconds] = ask(11_000, 1, select={**cpu, "labels": {"rack": "r0"}})
+    assert seconds[::60] == minutes[:184]
+    assert ask(1, select={"metric": "m" * 64, "aggregate": "sum"}) == [[1e100]]
+    assert len(json.loads(call("GET", "/metrics/cpu/series?limit=1000"))["items"]) == HOSTS
+
+
+for phase in [post_largest, ask_largest]:
+    server = start_server()
+    try:
+        began = time.monotonic()
+        phase()
+        print(f"{time.monotonic() - began:.2f} s: {phase.__name__}")
+    finally:
+        server.kill()
+        server.wait()
