@@ -7,7 +7,7 @@ import ./access { Reader }
 import ./aggregates { Aggregate, Combined, Sides }
 import ./labels { Labels, Name }
 import ./readings { Reading }
-import ./state { database, State }
+import ./state { database, Series, State }
 
 pub fn add_routes(edit router: http.Router<Text>) { router.read("POST /query", post) }
 
@@ -149,10 +149,10 @@ fn read_tracks(
   budget: Int,
 ) -> List<Track> {
   metric = state.metrics.get(selection.metric) else fail error.new(404, code: "unknown_metric")
-  selected = state.series.all()
-    .under(selection.metric)
-    .values()
-    .filter(series => labels.matches(series.labels, selection.labels))
+  var selected = List<Series>()
+  for row in state.series.all().under(selection.metric) {
+    if labels.matches(row.value().labels, selection.labels) { selected.push(row.value()) }
+  }
 
   if selected.size * times.size > budget {
     fail error.bad_request(
@@ -161,11 +161,12 @@ fn read_tracks(
     )
   }
 
-  selected.map(series => Track {
-    side,
-    labels: series.labels,
-    readings: times.map(at => {
-      readings.reading(readings.latest(state, series.id, at), at, metric.stale_after_seconds)
-    }),
+  selected.map(series => {
+    latest = readings.latest_at_each(state, series.id, times)
+    shown = List.filled_by(
+      times.size,
+      step => readings.reading(latest[step], times[step], metric.stale_after_seconds),
+    )
+    Track { side, labels: series.labels, readings: shown }
   })
 }

@@ -10,23 +10,55 @@ pub type Reading =
   | stale    // It has reported, but has been silent for too long.
   | pending  // Its first sample is later than this.
 
-// Returns the series' last sample at or before `at`.
-pub fn latest(state: State, id: SeriesId, at: Moment) -> Observation? {
-  claim if result is some(found) {
-    found.time <= at and state.samples.row((id, found.time)) == found.value
+spec fn is_latest(state: State, id: SeriesId, at: Moment, last: Observation?) -> Bool {
+  is_stored = if last is some(found) {
+    found.time <= at and identical(state.samples.row((id, found.time)), some(found.value))
   }
 
-  claim every time: Moment {
+  is_stored and every time: Moment {
     if time <= at and state.samples.row((id, time)) is not none {
-      result is some(found) and time <= found.time
+      last is some(found) and time <= found.time
     }
   }
+}
+
+// Returns the series' last sample at or before `at`.
+pub fn latest(state: State, id: SeriesId, at: Moment) -> Observation? {
+  claim is_latest(state, id, at, result)
 
   for row in state.samples.all().under(id).through((id, at)).reversed() {
     return Observation { time: row.key().1, value: row.value() }
   }
 
   none
+}
+
+// Finding a sample on disk costs about as much as walking past this many.
+const samples_per_seek = 32
+
+// Returns `latest` for each of `times`. It walks through the samples, which is many times faster
+// than finding each, unless they're much closer together than the times are.
+pub fn latest_at_each(state: State, id: SeriesId, times: [Moment]) -> List<Observation?> {
+  require not times.is_empty(), times.is_sorted()
+
+  claim result.size == times.size
+  claim every i in 0..times.size { is_latest(state, id, times[i], result[i]) }
+
+  var found = List<Observation?>(), last = latest(state, id, times[0]), walked = 0
+  end = times[times.size - 1]
+  for row in state.samples.all().under(id).after((id, times[0])).through((id, end)) {
+    (_, time) = row.key()
+    while times[found.size] < time { found.push(last) }
+    last = Observation { time, value: row.value() }
+    walked += 1
+    if walked > samples_per_seek * found.size {
+      while found.size < times.size { found.push(latest(state, id, times[found.size])) }
+      return found
+    }
+  }
+
+  while found.size < times.size { found.push(last) }
+  found
 }
 
 // `last` is the series' last sample at or before `at`.
