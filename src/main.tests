@@ -168,6 +168,21 @@ test "at the cap, new series are refused and existing ones keep recording" {
   })
 }
 
+test "a full store refuses new metrics, and existing series keep recording" {
+  with_server(() => {
+    kill()
+    start(["MAX_SERIES=1"])
+    reply = post(admin(), [
+      sample("cpu", "", "08:00:00", 1.0),
+      sample("load", "", "08:00:00", 1.0),
+      sample("cpu", "", "08:01:00", 1.0),
+    ])
+
+    expect reply.body == `{"recorded":2,"refused":[{"index":1,"reason":"store_full"}]}`
+    expect admin().get("/metrics/load").status() == 404
+  })
+}
+
 test "when several agents want the last place under the cap, only one gets it" {
   with_server(() => {
     _ = set_cap("cpu", 1)

@@ -1,5 +1,6 @@
 // Recording the samples that agents post.
 import json { Json }
+import settings
 import server/http { Request, Response }
 import server/verbs { Verbs }
 import ./access { Writer }
@@ -12,6 +13,10 @@ pub fn add_routes(edit router: http.Router<Text>) {
   })
 }
 
+// A cap doesn't stop an agent from inventing metrics. This does, before their series fill the
+// memory and existing ones can't record either.
+pub data Quota { max_series: Int }
+
 pub data Sample is Json { metric: Name, time: Moment, value: Value, labels: Labels = Map() }
 
 // Other writers wait while a batch is saved, so its size is limited.
@@ -21,16 +26,20 @@ data Batch is Json { samples: Samples }
 pub type Refusal =
   | conflict     // The series already has another value at that time.
   | cap_reached  // The series would be new, and its metric has as many as it may.
+  | store_full   // The series would be new, and the whole store has as many as it may.
 
 data Refused { index: Int, reason: Refusal }
 data Receipt is Json { recorded: Int, refused: List<Refused> }
 
 // Each sample stands or falls alone, so one that's refused doesn't cost the agent the others.
 fn post(writer: Writer, request: Request, batch: Batch) -> Response {
+  quota = settings.Given<Quota>.get()
   database.write(request, writer.caller, (state, _) => {
     var refused = List<Refused>()
     for index, sample in batch.samples {
-      if record(edit state, sample) is some(reason) { refused.push(Refused { index, reason }) }
+      if record(edit state, sample, quota) is some(reason) {
+        refused.push(Refused { index, reason })
+      }
     }
 
     http.json_of(200, Receipt { recorded: batch.samples.size - refused.size, refused })
@@ -39,10 +48,11 @@ fn post(writer: Writer, request: Request, batch: Batch) -> Response {
 
 // Stores the sample, or returns why it can't. Storing one again changes nothing, so an agent can
 // always send a batch a second time.
-pub fn record(edit state: State, sample: Sample) -> Refusal? {
+pub fn record(edit state: State, sample: Sample, quota: Quota) -> Refusal? {
   key = (sample.metric, labels.key(sample.labels))
   if not state.series.has(key) {
     if is_at_cap(state, sample.metric) { return :cap_reached }
+    if state.series.size() >= quota.max_series { return :store_full }
     add_series(edit state, key, sample.labels)
   }
 
