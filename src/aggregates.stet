@@ -8,14 +8,30 @@ pub type Aggregate = sum | average
 pub data Combined { value: F64?, live: Int, stale: Int }
 pub Combined is Json { writes_null = true }
 
+// Floats round at each addition, so this also says in which order they're added.
+spec fn live_total(group: [Reading]) -> F64 {
+  last = group.last() else return 0.0
+  earlier = live_total(group[..group.size - 1])
+  if last is :live(value) { earlier + value } else { earlier }
+}
+
 pub fn combine(aggregate: Aggregate, group: [Reading]) -> Combined {
   // A group that has gone quiet has no value, which isn't the same as zero.
   claim (result.value is none) == not group.any(reading => reading is :live(_))
   claim result.live == group.count(reading => reading is :live(_))
   claim result.stale == group.count(reading => reading is :stale)
 
+  claim if result.value is some(value) {
+    identical(
+      value,
+      if aggregate is :sum { live_total(group) } else { live_total(group) / F64(result.live) },
+    )
+  }
+
   var total = 0.0, live = 0, stale = 0
-  for reading in group {
+  for done, reading in group {
+    invariant identical(total, live_total(group[..done]))
+
     match reading {
       :live(value) => {
         total += value
@@ -33,6 +49,24 @@ pub fn combine(aggregate: Aggregate, group: [Reading]) -> Combined {
   }
 
   Combined { value, live, stale }
+}
+
+// Wherever it stands in a group, a stale series makes no difference to the group's value.
+pub proof fn stale_series_drops_out(aggregate: Aggregate, first: [Reading], rest: [Reading]) {
+  require first.size + rest.size < Size.max_items()
+
+  claim identical(
+    combine(aggregate, first + [Reading.stale] + rest).value,
+    combine(aggregate, first + rest).value,
+  )
+
+  total_skips_stale(first, rest)
+}
+
+proof fn total_skips_stale(first: [Reading], rest: [Reading]) {
+  claim identical(live_total(first + [Reading.stale] + rest), live_total(first + rest))
+
+  if not rest.is_empty() { total_skips_stale(first, rest[..rest.size - 1]) }
 }
 
 // What one source, such as a host, shows on each side of a ratio.

@@ -45,19 +45,48 @@ pub fn latest_at_each(state: State, id: SeriesId, times: [Moment]) -> List<Obser
   claim every i in 0..times.size { is_latest(state, id, times[i], result[i]) }
 
   var found = List<Observation?>(), last = latest(state, id, times[0]), walked = 0
+  spec var reached = times[0]
   end = times[times.size - 1]
   for row in state.samples.all().under(id).after((id, times[0])).through((id, end)) {
+    invariant found.size < times.size
+    invariant every i in 0..found.size { is_latest(state, id, times[i], found[i]) }
+    invariant times[0] <= reached <= times[found.size] and is_latest(state, id, reached, last)
+    invariant every at: Moment {
+      _rest.rows_left().has((id, at))
+        == (reached < at <= end and state.samples.row((id, at)) is not none)
+    }
+
     (_, time) = row.key()
-    while times[found.size] < time { found.push(last) }
+    while times[found.size] < time {
+      invariant found.size < times.size and reached <= times[found.size]
+      invariant every i in 0..found.size { is_latest(state, id, times[i], found[i]) }
+
+      found.push(last)
+    }
+
+    spec reached = time
     last = Observation { time, value: row.value() }
     walked += 1
     if walked > samples_per_seek * found.size {
-      while found.size < times.size { found.push(latest(state, id, times[found.size])) }
+      while found.size < times.size {
+        invariant found.size <= times.size
+        invariant every i in 0..found.size { is_latest(state, id, times[i], found[i]) }
+
+        found.push(latest(state, id, times[found.size]))
+      }
+
       return found
     }
   }
 
-  while found.size < times.size { found.push(last) }
+  while found.size < times.size {
+    invariant found.size <= times.size
+    invariant every i in found.size..times.size { reached <= times[i] }
+    invariant every i in 0..found.size { is_latest(state, id, times[i], found[i]) }
+
+    found.push(last)
+  }
+
   found
 }
 

@@ -5,7 +5,7 @@ import server/http { Request, Response }
 import server/verbs { Verbs }
 import ./access { Writer }
 import ./labels { Labels, Name }
-import ./state { database, Metric, Series, SeriesKey, State, Value }
+import ./state { database, Metric, Series, SeriesId, SeriesKey, State, Value }
 
 pub fn add_routes(edit router: http.Router<Text>) {
   router.with(http.Options { max_body: 4 << 20, cpu: 1s }, group => {
@@ -36,7 +36,10 @@ fn post(writer: Writer, request: Request, batch: Batch) -> Response {
   quota = settings.Given<Quota>.get()
   database.write(request, writer.caller, (state, _) => {
     var refused = List<Refused>()
+    spec at_start = state
     for index, sample in batch.samples {
+      invariant keeps_samples(at_start, state)
+
       if record(edit state, sample, quota) is some(reason) {
         refused.push(Refused { index, reason })
       }
@@ -46,9 +49,36 @@ fn post(writer: Writer, request: Request, batch: Batch) -> Response {
   })
 }
 
+spec fn keeps_samples(before: State, after: State) -> Bool {
+  every key: (SeriesId, Moment) {
+    before.samples.row(key) is none or identical(after.samples.row(key), before.samples.row(key))
+  }
+}
+
 // Stores the sample, or returns why it can't. Storing one again changes nothing, so an agent can
 // always send a batch a second time.
 pub fn record(edit state: State, sample: Sample, quota: Quota) -> Refusal? {
+  spec series_key = (sample.metric, labels.key(sample.labels))
+
+  claim keeps_samples(old state, state)
+
+  // A sample that isn't refused is stored in its series.
+  claim if result is none {
+    state.series.row(series_key) is some(series)
+      and state.samples.row((series.id, sample.time)) == sample.value
+  }
+
+  // An existing series is only ever refused for a time at which it already has a sample.
+  claim if (old state).series.row(series_key) is some(series) {
+    result is none or (old state).samples.row((series.id, sample.time)) is not none
+  }
+
+  // The cap refuses a sample exactly when its series would be one too many.
+  claim (result is some(:cap_reached))
+    == ((old state).series.row(series_key) is none
+      and (old state).series.count_in(:under(sample.metric))
+        >= ((old state).metrics.row(sample.metric) else Metric {}).max_series)
+
   key = (sample.metric, labels.key(sample.labels))
   if not state.series.has(key) {
     if is_at_cap(state, sample.metric) { return :cap_reached }
