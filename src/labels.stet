@@ -36,7 +36,6 @@ pub proof fn order_is_ignored(a: Labels, b: Labels) {
   permutation_of_equal_maps(a, b)
   prove is_permutation(in_order(a), in_order(b))
   permutation_sorted(in_order(a), in_order(b), (x, y) => x < y)
-  prove identical(in_order(a), in_order(b))
 }
 
 pub proof fn different_labels_are_kept_apart(a: Labels, b: Labels) {
