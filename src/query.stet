@@ -44,7 +44,7 @@ type Side = numerator | denominator
 
 // A selected series, and what it shows at each of the query's steps. In a query that doesn't
 // divide, every track is on the numerator's side.
-data Track { side: Side, labels: Labels, readings: List<Reading> }
+data Track { side: Side, labels: Frozen<Labels>, readings: List<Reading> }
 
 fn post(_: Reader, request: Request, query: Query) -> Response {
   database.read(request, state => match query.divide_by {

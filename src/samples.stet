@@ -102,5 +102,5 @@ fn is_at_cap(state: State, metric: Str) -> Bool {
 fn add_series(edit state: State, key: SeriesKey, series_labels: Labels) {
   if not state.metrics.has(key.0) { state.metrics.insert(key.0, Metric {}) }
   id = state.series.size()  // No series is ever removed, so this is unused.
-  state.series.insert(key, Series { id, labels: series_labels })
+  state.series.insert(key, Series { id, labels: Frozen.of(series_labels) })
 }

@@ -38,7 +38,8 @@ pub type Value = F64 where -1e100 <= it <= 1e100, "must be from -1e100 to 1e100"
 // Samples are stored under this number, so that each doesn't repeat its labels.
 pub type SeriesId = Int
 
-pub data Series { id: SeriesId, labels: Labels }
+// The labels are Frozen so that a query over many series doesn't copy them.
+pub data Series { id: SeriesId, labels: Frozen<Labels> }
 
 // A metric's name, and `labels.key` of the series' labels.
 pub type SeriesKey = (Text, Text)

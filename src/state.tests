@@ -4,7 +4,7 @@
 fn one_sample(max_series: Cap) -> State {
   var state = State {}
   state.metrics.insert("cpu", Metric { max_series })
-  state.series.insert(("cpu", "a"), Series { id: 0, labels: Map() })
+  state.series.insert(("cpu", "a"), Series { id: 0, labels: Frozen.of(Map()) })
   state.samples.insert((0, Moment.epoch()), 1.0)
   state
 }
@@ -19,7 +19,7 @@ fn allows(before: State, change: fn(edit State)) -> Bool {
 test "no series is created beyond its metric's cap" {
   cap = each(0..4)
   is_allowed = allows(one_sample(cap), state => {
-    state.series.insert(("cpu", "b"), Series { id: 1, labels: Map() })
+    state.series.insert(("cpu", "b"), Series { id: 1, labels: Frozen.of(Map()) })
   })
 
   expect is_allowed == (cap >= 2)

@@ -11,6 +11,7 @@ import urllib.request
 ADMIN_TOKEN = "the-administrators-token"
 START = datetime.datetime(2026, 1, 1, tzinfo=datetime.timezone.utc)
 HOSTS, MINUTES = 1000, 500
+LARGEST_CAP = 100_000
 opener = urllib.request.build_opener(urllib.request.ProxyHandler({}))
 
 
@@ -70,6 +71,14 @@ def post_largest():
     longest = {f"{chr(97 + i)}" * 64: '"' * 200 for i in range(16)}
     post([{"metric": "m" * 64, "time": at(i), "value": 1e100, "labels": longest} for i in range(500)])
 
+    call("PATCH", "/metrics/wide", {"max_series": LARGEST_CAP})
+    for first in range(0, LARGEST_CAP, 5000):
+        post([
+            {"metric": "wide", "time": at(0), "value": 1,
+             "labels": {"host": f"h{host}", "region": "eu", "tier": "web"}}
+            for host in range(first, first + 5000)
+        ])
+
 
 def ask_largest():
     cpu = {"metric": "cpu", "aggregate": "average"}
@@ -81,6 +90,10 @@ def ask_largest():
     assert seconds[::60] == minutes[:184]
     assert ask(1, select={"metric": "m" * 64, "aggregate": "sum"}) == [[1e100]]
     assert len(json.loads(call("GET", "/metrics/cpu/series?limit=1000"))["items"]) == HOSTS
+
+    wide = {"metric": "wide", "aggregate": "sum"}
+    assert ask(5, select=wide) == [[LARGEST_CAP] * 5]
+    assert ask(2, select=wide, divide_by=wide) == [[1, 1]]
 
 
 for phase in [post_largest, ask_largest]:
