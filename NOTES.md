@@ -19,3 +19,19 @@
 6. A sample that was acknowledged is never lost, changed or counted twice.
 7. Only a write token posts, only a read token reads, and only the administrator, who may do both,
    sets caps and issues tokens. A revoked token does nothing.
+
+## Other rules
+- In a ratio, a group's series have the same source if they agree on the labels that both sides
+  use, leaving out those that the query selects on. A source with a stale series and no live one on
+  a side drops out of the other side too, where its series are counted as `stale`.
+- A source that hasn't yet reported on one side of a ratio stays in the other, so a host that has
+  never had an error still counts toward an error rate.
+- Before its first sample, a series is counted as neither live nor stale.
+- Series that lack a `by` label are grouped together, and the group's `labels` leave it out.
+- Samples may arrive late, out of order or dated in the future. Each counts from its own time, which
+  is kept to the microsecond.
+- A batch's samples are taken in order, so the earlier ones get the last places under a cap.
+- A cap may be set before a metric's first sample, or below its number of series. None is removed.
+- Changing `stale_after_seconds` changes the answers about the past too.
+- A query on a metric that has neither samples nor settings gets 404. One whose labels match nothing
+  gets no groups. One that needs over 256 MiB, as with very many long labels, gets 507.

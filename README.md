@@ -1,3 +1,97 @@
 # Labeled Metrics Store
 
-An HTTP service that stores labeled measurements and answers grouped range queries.
+An HTTP service that stores labeled measurements and answers grouped range queries. Agents post
+samples. Readers select series by label, and sum, average or divide them by group, with every series
+read at the same times. Silent series are marked stale, and each metric has a cap on its series.
+
+## Running it
+
+    stet build
+    export ADMIN_TOKEN=$(openssl rand -hex 16)
+    tmp/main &
+
+`ADMIN_TOKEN` is required. The other settings are `HOST` (127.0.0.1), `PORT` (8080), `DATA` (the
+folder `data`) and `MAX_SERIES` (500,000 series in the whole store).
+
+    api() { curl -s -H "authorization: Bearer $1" "127.0.0.1:8080$2" "${@:3}"; }
+    token() { api $ADMIN_TOKEN /tokens --json "$1" | sed 's/.*"token":"\([^"]*\)".*/\1/'; }
+    WRITE=$(token '{"name": "agents", "scope": "write"}')
+    READ=$(token '{"name": "dashboard", "scope": "read"}')
+
+    api $ADMIN_TOKEN /metrics/cpu -X PATCH --json '{"max_series": 50}'
+
+    api $WRITE /samples --json '{"samples": [
+      {"metric": "cpu", "time": "2027-01-05T09:00:10Z", "value": 20, "labels": {"host": "a", "region": "eu"}},
+      {"metric": "cpu", "time": "2027-01-05T09:03:40Z", "value": 60, "labels": {"region": "eu", "host": "b"}}]}'
+
+    api $READ /query --json '{"select": {"metric": "cpu", "aggregate": "average"}, "by": ["region"],
+      "start": "2027-01-05T09:04:00Z", "end": "2027-01-05T09:10:00Z", "step_seconds": 180}'
+
+Host a goes stale and drops out, and then b does too:
+
+    {"groups":[{"labels":{"region":"eu"},"points":[
+      {"time":"2027-01-05T09:04:00.000Z","value":40,"live":2,"stale":0},
+      {"time":"2027-01-05T09:07:00.000Z","value":60,"live":1,"stale":1},
+      {"time":"2027-01-05T09:10:00.000Z","value":null,"live":0,"stale":2}]}]}
+
+## Routes
+
+| Route | Token | What it does |
+|-|-|-|
+| `POST /samples` | write | Records a batch, and replies with `recorded` and `refused` |
+| `POST /query` | read | Answers a range query |
+| `GET /metrics`, `GET /metrics/NAME` | read | Shows each metric's settings and number of series |
+| `GET /metrics/NAME/series?label=region:eu` | read | Lists series, with their `latest` sample and `status`: `live`, `stale`, or `pending` if all their samples are dated in the future |
+| `PATCH /metrics/NAME` | admin | Sets `max_series` (1,000 at first, up to 100,000) or `stale_after_seconds` (300 at first) |
+| `POST /tokens` | admin | Issues a token, which is shown only this once |
+| `GET /tokens`, `DELETE /tokens/ID` | admin | Lists tokens, or revokes one |
+| `GET /healthz` | none | Says that the server is up |
+
+The administrator's token works on every route. A list takes `limit` and `cursor`, and replies with
+`items` and the `next` cursor. An error has an `error` code and a `message`.
+
+**Samples.** A batch has up to 5,000 samples and 4 MiB. A metric's or a label's name is a letter and
+then up to 63 letters, digits, `_`, `.` or `-`. A sample has up to 16 labels, whose values have 1 to
+200 bytes and no control characters. Its time is RFC 3339, and its value is within ±1e100. A
+malformed batch gets 400 and saves nothing. Any other gets 200, so **check `refused`**, which has the
+`index` and `reason` of each sample that wasn't stored:
+
+- `cap_reached` or `store_full`: its series would be one too many for its metric, or for the store.
+- `conflict`: its series has another value at that time. The same value again is fine, so a batch
+  can always be sent twice.
+
+**Queries.** The steps are `start` and every `step_seconds` after it, through `end`. At each step, a
+series shows its latest sample at or before that time, and is stale if that's more than
+`stale_after_seconds` old. `select` has a `metric`, an `aggregate` (`sum` or `average`), and any
+`labels` that the series must have. `by` names the labels to group by. A group with no live series
+has the value null. A query can have 11,000 steps, and 500,000 for its series times its steps.
+
+**Dividing.** Add `divide_by`, which has the same form as `select`. This is host a's share:
+
+    api $READ /query --json '{"select": {"metric": "cpu", "labels": {"host": "a"}, "aggregate": "sum"},
+      "divide_by": {"metric": "cpu", "aggregate": "sum"},
+      "start": "2027-01-05T09:04:00Z", "end": "2027-01-05T09:04:00Z", "step_seconds": 60}'
+
+Each point then has a `value` (0.25 here), a `numerator` and a `denominator`. The value is null if
+either side has none, or the denominator is zero. A source, such as a host, that goes stale on one
+side drops out of both. NOTES.md says how the sides are paired.
+
+## What's proved, and what isn't
+
+Proved, taking the store library's word for what its tables do:
+
+- The same labels in any order give the same series key, and different labels never do.
+- No route creates a series beyond its metric's cap, or changes or removes a series or a sample.
+- The cap refuses a sample exactly when its series would be one too many. A sample of an existing
+  series is refused only if the series already has one at that time. A sample that isn't refused is
+  put in its series.
+- The sample that's found for a series at a step is its latest at or before that time, and it's
+  stale exactly when it's older than the limit that's passed in.
+- A sum or an average of readings uses the live ones alone, has no value if there are none, and is
+  the same with or without a stale one.
+
+Checked on every write: no two series share the number that their samples are stored under.
+
+Only tested: choosing the steps, selecting and grouping series, passing the right readings and limit
+to the proved parts, and all of dividing (these are compared with a plain model); the replies; who
+may call what; and that acknowledged samples outlast crashes, power losses and disk faults.
