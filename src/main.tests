@@ -369,3 +369,122 @@ test "a host that goes stale on one side of a ratio isn't counted as zero" {
     expect values(ask(admin(), ratio(total, used), "08:06:00", "08:06:00")) == "2"
   })
 }
+
+// The scenes below ask about 00:10:00, when a series that last reported at 00:00:00 is stale.
+fn live(metric: Str, labels: Str, value: F64) -> Text { sample(metric, labels, "00:10:00", value) }
+
+fn stale(metric: Str, labels: Str) -> Text { sample(metric, labels, "00:00:00", 7.0) }
+
+// Returns each group's ratio, and the two sides that it came from.
+fn fractions(numerator: Str, denominator: Str, by: Str = "[]") -> List<Text> {
+  reply = ask(admin(), ratio(numerator, denominator, by), "00:10:00", "00:10:00")
+  List.filled_by(reply.int_at("groups.size"), group => {
+    point = "groups.{group}.points.0"
+    top = side_at(reply, "{point}.numerator")
+    bottom = side_at(reply, "{point}.denominator")
+    "{reply.json_at("{point}.value")} = {top} / {bottom}"
+  })
+}
+
+fn side_at(reply: Reply, path: Str) -> Text {
+  counts = "{reply.int_at("{path}.live")} live, {reply.int_at("{path}.stale")} stale"
+  "{reply.json_at("{path}.value")} ({counts})"
+}
+
+test "a region's stale host doesn't take another region's host of that name out of a share" {
+  with_server(() => {
+    _ = post(admin(), [
+      stale("req", "region=eu host=web1"),
+      live("req", "region=eu host=web2", 10.0),
+      live("req", "region=us host=web1", 30.0),
+      live("req", "region=us host=web2", 10.0),
+    ])
+
+    europe = `"metric":"req","labels":{"region":"eu"}`
+    all = `"metric":"req"`
+    expect fractions(europe, all) == ["0.2 = 10 (1 live, 1 stale) / 50 (3 live, 1 stale)"]
+    expect fractions(all, europe) == ["5 = 50 (3 live, 1 stale) / 10 (1 live, 1 stale)"]
+    expect fractions(europe, all, `["host"]`) == [
+      "null = null (0 live, 1 stale) / 30 (1 live, 1 stale)",
+      "0.5 = 10 (1 live, 0 stale) / 20 (2 live, 0 stale)",
+    ]
+  })
+}
+
+test "a host whose errors fall silent keeps its other requests in an error rate" {
+  with_server(() => {
+    _ = post(admin(), [
+      stale("http", "host=a code=500"),
+      live("http", "host=a code=200", 1000.0),
+      live("http", "host=b code=500", 5.0),
+      live("http", "host=b code=200", 5.0),
+    ])
+
+    expect fractions(`"metric":"http","labels":{"code":"500"}`, `"metric":"http"`)
+      == ["{5.0 / 1010.0} = 5 (1 live, 1 stale) / 1010 (3 live, 1 stale)"]
+  })
+}
+
+test "a label that both sides select on doesn't tell sources apart" {
+  with_server(() => {
+    _ = post(admin(), [
+      stale("mem", "host=a kind=used"),
+      live("mem", "host=a kind=total", 10.0),
+      live("mem", "host=b kind=used", 5.0),
+      live("mem", "host=b kind=total", 10.0),
+    ])
+
+    used = `"metric":"mem","labels":{"kind":"used"}`
+    total = `"metric":"mem","labels":{"kind":"total"}`
+    expect fractions(used, total) == ["0.5 = 5 (1 live, 1 stale) / 10 (1 live, 1 stale)"]
+  })
+}
+
+test "a label that one side selects on tells sources apart, even across metrics" {
+  with_server(() => {
+    _ = post(admin(), [
+      stale("errors", "region=eu host=web1"),
+      live("errors", "region=eu host=web2", 2.0),
+      live("calls", "region=eu host=web1", 50.0),
+      live("calls", "region=eu host=web2", 10.0),
+      live("calls", "region=us host=web1", 30.0),
+    ])
+
+    expect fractions(`"metric":"errors","labels":{"region":"eu"}`, `"metric":"calls"`)
+      == ["0.05 = 2 (1 live, 1 stale) / 40 (2 live, 1 stale)"]
+  })
+}
+
+test "dividing one region by another pairs hosts of the same name" {
+  with_server(() => {
+    _ = post(admin(), [
+      stale("req", "region=eu host=web1"),
+      live("req", "region=eu host=web2", 10.0),
+      live("req", "region=us host=web1", 30.0),
+      live("req", "region=us host=web2", 10.0),
+    ])
+
+    europe = `"metric":"req","labels":{"region":"eu"}`
+    us = `"metric":"req","labels":{"region":"us"}`
+    expect fractions(europe, us) == ["1 = 10 (1 live, 1 stale) / 10 (1 live, 1 stale)"]
+  })
+}
+
+test "series from different agents are paired only if both sides select on the agent" {
+  with_server(() => {
+    _ = post(admin(), [
+      stale("used", "agent=x host=a"),
+      live("used", "agent=x host=b", 5.0),
+      live("total", "agent=y host=a", 10.0),
+      live("total", "agent=y host=b", 10.0),
+    ])
+
+    used_of_x = `"metric":"used","labels":{"agent":"x"}`
+    total_of_y = `"metric":"total","labels":{"agent":"y"}`
+    expect fractions(used_of_x, total_of_y) == ["0.5 = 5 (1 live, 1 stale) / 10 (1 live, 1 stale)"]
+    for used in [`"metric":"used"`, used_of_x] {
+      expect fractions(used, `"metric":"total"`)
+        == ["0.25 = 5 (1 live, 1 stale) / 20 (2 live, 0 stale)"]
+    }
+  })
+}
