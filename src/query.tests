@@ -121,3 +121,163 @@ test "ratios agree with the model" (posts: List<Posted>, top: Aggregate, bottom:
     expect groups[i].points.map(point => point.value) == expected
   }
 }
+
+// The tests below draw series with any mix of three labels, and ask about one time. Each label is
+// missing or has one of two values, so series often agree on some labels and differ in others.
+type Label = agent | host | region
+type Choice = missing | a | b
+data Choices { agent: Choice, host: Choice, region: Choice }
+type Shows = live(u8) | stale | pending
+data Drawn { choices: Choices, shows: Shows }
+
+fn Choices.get(self, label: Label) -> Choice { [@agent, @host, @region][Int(label)] }
+
+fn Choices.labels(self, kept: [Label]) -> Labels {
+  var found = Map<Name, labels.LabelValue>()
+  for label in kept {
+    if @get(label) is not :missing { found[label.name] = @get(label).name }
+  }
+
+  found
+}
+
+fn Drawn.is_in(self, selector: Labels) -> Bool { @choices.labels(names_in(selector)) == selector }
+
+fn names_in(selector: Labels) -> List<Label> { Label.all.filter(label => selector.has(label.name)) }
+
+const asked_at = Moment.from_seconds(3600)
+
+fn at_one_time(select: Selection, by: [Label]) -> Query {
+  names: List<Name> = by.map(label => label.name)
+  Query { select, divide_by: none, by: names, start: asked_at, end: asked_at, step_seconds: 1 }
+}
+
+// Stores and returns the first series that has each set of labels.
+fn store_distinct(edit state: State, kind: Kind, drawn: [Drawn]) -> List<Drawn> {
+  state.metrics.put(kind.name, Metric {})
+  distinct = drawn.group_by(it => it.choices).values().map(alike => alike[0])
+  for series in distinct {
+    (time, value) = match series.shows {
+      :live(n) => (asked_at, F64(n))
+      :stale => (asked_at - 10m, 7.0)
+      :pending => (asked_at + 10m, 7.0)
+    }
+
+    sample = Sample { metric: kind.name, time, value, labels: series.choices.labels(Label.all) }
+    _ = samples.record(edit state, sample, Quota { max_series: 100 })
+  }
+
+  distinct
+}
+
+// A group that the selection has no series in isn't in a plain query's answer.
+fn plain_answer(state: State, selection: Selection, by: [Label], group: Labels) -> Combined {
+  groups = totals(state, at_one_time(selection, by)).groups
+  match groups.first_where(it => it.labels == group).map(it => it.points[0]) {
+    some(point) => Combined { value: point.value, live: point.live, stale: point.stale }
+    none => Combined { value: none, live: 0, stale: 0 }
+  }
+}
+
+const groupings: List<List<Label>> = [[], [:host], [:agent, :region]]
+
+const selectors: List<Labels> = Choice.all.flat_map(agent => Choice.all.flat_map(host => {
+  Choice.all.map(region => Choices { agent, host, region }.labels(Label.all))
+}))
+
+test "a part and a whole that contains it each show what a plain query does" (
+  drawn: List<Drawn>,
+  part_by: Aggregate,
+  whole_by: Aggregate,
+) {
+  var state = State {}
+  series = store_distinct(edit state, :used, drawn)
+  for narrow in selectors {
+    for wide in selectors {
+      if series.any(it => it.is_in(narrow) and not it.is_in(wide)) { continue }
+      part = Selection { metric: "used", labels: narrow, aggregate: part_by }
+      whole = Selection { metric: "used", labels: wide, aggregate: whole_by }
+      expect_plain_sides(state, part, whole)
+      expect_plain_sides(state, whole, part)
+    }
+  }
+}
+
+fn expect_plain_sides(state: State, top: Selection, bottom: Selection) {
+  for by in groupings {
+    for group in ratios(state, at_one_time(top, by), bottom).groups {
+      expect group.points[0].numerator == plain_answer(state, top, by, group.labels)
+      expect group.points[0].denominator == plain_answer(state, bottom, by, group.labels)
+    }
+  }
+}
+
+// One side of a ratio, as the model sees it.
+data DrawnSide { series: List<Drawn>, selected_on: List<Label>, aggregate: Aggregate }
+
+fn DrawnSide.uses(self, label: Label) -> Bool {
+  @series.any(it => it.choices.get(label) is not :missing)
+}
+
+// This follows README.md's rule for sources, one series at a time.
+fn side_by_model(side: DrawnSide, other: DrawnSide) -> Combined {
+  compared = Label.all.filter(label => {
+    is_left_out = side.selected_on.has(label) and other.selected_on.has(label)
+    side.uses(label) and other.uses(label) and not is_left_out
+  })
+
+  var values = List<Int>(), stale = 0
+  for series in side.series {
+    source = other.series.filter(
+      it => compared.all(label => it.choices.get(label) == series.choices.get(label))
+    )
+    is_dropped = source.any(it => it.shows is :stale) and not source.any(it => it.shows is :live(_))
+    match series.shows {
+      :live(n) if not is_dropped => values.push(n)
+      :live(_) | :stale => stale += 1
+      :pending => {}
+    }
+  }
+
+  if values.is_empty() { return Combined { value: none, live: 0, stale } }
+  value = F64(values.sum()) / if side.aggregate is :average { F64(values.size) } else { 1.0 }
+  Combined { value, live: values.size, stale }
+}
+
+fn selected_by_model(
+  series: [Drawn],
+  selection: Selection,
+  by: [Label],
+  group: Labels,
+) -> DrawnSide {
+  DrawnSide {
+    series: series.filter(it => it.is_in(selection.labels) and it.choices.labels(by) == group),
+    selected_on: names_in(selection.labels),
+    aggregate: selection.aggregate,
+  }
+}
+
+test "whatever each side selects on, a ratio drops just the sources that the model does" (
+  drawn_used: List<Drawn>,
+  drawn_total: List<Drawn>,
+  top_by: Aggregate,
+  bottom_by: Aggregate,
+) {
+  var state = State {}
+  used = store_distinct(edit state, :used, drawn_used)
+  total = store_distinct(edit state, :total, drawn_total)
+  for top_labels in selectors {
+    for bottom_labels in selectors {
+      top = Selection { metric: "used", labels: top_labels, aggregate: top_by }
+      bottom = Selection { metric: "total", labels: bottom_labels, aggregate: bottom_by }
+      for by in groupings {
+        for group in ratios(state, at_one_time(top, by), bottom).groups {
+          above = selected_by_model(used, top, by, group.labels)
+          below = selected_by_model(total, bottom, by, group.labels)
+          expect group.points[0].numerator == side_by_model(above, below)
+          expect group.points[0].denominator == side_by_model(below, above)
+        }
+      }
+    }
+  }
+}
