@@ -19,11 +19,19 @@
 6. A sample that was acknowledged is never lost, changed or counted twice.
 7. Only a write token posts, only a read token reads, and only the administrator, who may do both,
    sets caps and issues tokens. A revoked token does nothing.
+8. A source that's stale on one side of a ratio drops out of both. A group's series have the same
+   source if they agree on the labels that both sides use, leaving out only those that both sides
+   select on. The owner accepts this rule's two limits: dividing one region by another pairs hosts
+   of the same name, and series that differ in a label which both sides use aren't paired unless
+   both select on it.
+9. When a part of a metric is divided by a whole that contains it, or the reverse, each side has the
+   same value, live count and stale count as a plain query of it gives.
 
 ## Other rules
-- In a ratio, a group's series have the same source if they agree on the labels that both sides
-  use, leaving out those that the query selects on. A source with a stale series and no live one on
-  a side drops out of the other side too, where its series are counted as `stale`.
+- A source with a stale series and no live one on a side of a ratio is stale on that side. Its live
+  series on the other side are then counted as `stale`.
+- A side of a ratio uses a label if any of its series in the group has it, even one that's stale or
+  hasn't yet reported. A series that lacks the label agrees only with others that lack it.
 - A source that hasn't yet reported on one side of a ratio stays in the other, so a host that has
   never had an error still counts toward an error rate.
 - Before its first sample, a series is counted as neither live nor stale.

@@ -73,8 +73,18 @@ has the value null. A query can have 11,000 steps, and 500,000 for its series ti
       "start": "2027-01-05T09:04:00Z", "end": "2027-01-05T09:04:00Z", "step_seconds": 60}'
 
 Each point then has a `value` (0.25 here), a `numerator` and a `denominator`. The value is null if
-either side has none, or the denominator is zero. A source, such as a host, that goes stale on one
-side drops out of both. NOTES.md says how the sides are paired.
+either side has none, or the denominator is zero.
+
+A source, such as a host, that's stale on one side drops out of both. A group's series have the same
+source if they agree on the labels that both sides use, leaving out only those that **both** sides
+select on. A label that just one side selects on still tells sources apart. So when a part of a
+metric is divided by a whole that contains it, or the reverse, each side has the value and the
+counts that a plain query of it gives. The rule has two limits:
+
+- Dividing region eu by region us pairs hosts of the same name, so if eu's web1 is stale, us's web1
+  drops out too.
+- Series that differ in a label which both sides use, such as `agent`, aren't paired unless both
+  sides select on it. One stays in when the other goes stale.
 
 ## What's proved, and what isn't
 

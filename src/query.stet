@@ -67,9 +67,9 @@ fn ratios(state: State, query: Query, divisor: Selection) -> Answer<RatioPoint> 
   numerators = read_tracks(state, query.select, :numerator, times, max_readings)
   budget_left = max_readings - numerators.size * times.size
   tracks = numerators + read_tracks(state, divisor, :denominator, times, budget_left)
-  selected_on = query.select.labels.keys() + divisor.labels.keys()
+  selected_by_both = query.select.labels.keys().filter(name => divisor.labels.has(name))
   by_group(tracks, Set.of(query.by), members => {
-    sources = by_source(members, selected_on)
+    sources = by_source(members, selected_by_both)
     List.filled_by(times.size, step => {
       sides = sources.map(source => Sides {
         numerator: readings_at(source, :numerator, step),
@@ -103,11 +103,12 @@ fn by_group<P: Owned>(
 }
 
 // Series have the same source if they agree on the labels that both sides of a ratio use. Those
-// that the query selects on are left out, since they may be what tells the two sides apart.
-fn by_source(tracks: [Track], selected_on: [Name]) -> List<List<Track>> {
+// that both select on are left out, since they may be what tells the two sides apart. One that just
+// one side selects on stays in, since it's what tells a part's series from the rest of the whole.
+fn by_source(tracks: [Track], selected_by_both: [Name]) -> List<List<Track>> {
   shared = label_names(tracks, :numerator)
     .intersection(label_names(tracks, :denominator))
-    .difference(Set.of(selected_on))
+    .difference(Set.of(selected_by_both))
 
   tracks.group_by(track => labels.key(labels.only(track.labels, shared))).values()
 }
