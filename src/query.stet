@@ -1,6 +1,7 @@
 // Grouped range queries: select series, read them all at the same times, and combine each group.
 import error
 import json { Json }
+import sha256 { sha256 }
 import server/http { Request, Response }
 import server/verbs { Verbs }
 import ./access { Reader }
@@ -110,7 +111,8 @@ fn by_source(tracks: [Track], selected_by_both: [Name]) -> List<List<Track>> {
     .intersection(label_names(tracks, :denominator))
     .difference(Set.of(selected_by_both))
 
-  tracks.group_by(track => labels.key(labels.only(track.labels, shared))).values()
+  // The keys of many sources with long labels wouldn't fit in a request's memory, but digests do.
+  tracks.group_by(track => sha256(labels.key(labels.only(track.labels, shared)))).values()
 }
 
 fn label_names(tracks: [Track], side: Side) -> Set<Name> {

@@ -94,14 +94,21 @@ def ask_largest():
     wide = {"metric": "wide", "aggregate": "sum"}
     assert ask(5, select=wide) == [[LARGEST_CAP] * 5]
     assert ask(2, select=wide, divide_by=wide) == [[1, 1]]
+    one_host = {**wide, "labels": {"host": "h0"}}
+    assert ask(4, select=one_host, divide_by=wide) == [[1 / LARGEST_CAP] * 4]
 
 
-for phase in [post_largest, ask_largest]:
-    server = start_server()
-    try:
-        began = time.monotonic()
-        phase()
-        print(f"{time.monotonic() - began:.2f} s: {phase.__name__}")
-    finally:
-        server.kill()
-        server.wait()
+def run(*phases):
+    for phase in phases:
+        server = start_server()
+        try:
+            began = time.monotonic()
+            phase()
+            print(f"{time.monotonic() - began:.2f} s: {phase.__name__}")
+        finally:
+            server.kill()
+            server.wait()
+
+
+if __name__ == "__main__":
+    run(post_largest, ask_largest)
