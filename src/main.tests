@@ -488,3 +488,19 @@ test "series from different agents are paired only if both sides select on the a
     }
   })
 }
+
+test "a share's total is rounded just as a plain query's is" {
+  with_server(() => {
+    _ = post(admin(), [
+      live("growth", "disk=0 host=b", 1e16),
+      live("growth", "disk=0 host=c", -1e16),
+      live("growth", "disk=1 host=b", 1.0),
+      live("growth", "host=a", 1.0),
+    ])
+
+    plain = `"select":{"metric":"growth","aggregate":"sum"}`
+    expect values(ask(admin(), plain, "00:10:00", "00:10:00")) == "2"
+    expect fractions(`"metric":"growth","labels":{"host":"a"}`, `"metric":"growth"`)
+      == ["0.5 = 1 (1 live, 0 stale) / 2 (4 live, 0 stale)"]
+  })
+}
