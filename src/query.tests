@@ -153,12 +153,17 @@ fn at_one_time(select: Selection, by: [Label]) -> Query {
 }
 
 // Stores and returns the first series that has each set of labels.
-fn store_distinct(edit state: State, kind: Kind, drawn: [Drawn]) -> List<Drawn> {
+fn store_distinct(
+  edit state: State,
+  kind: Kind,
+  drawn: [Drawn],
+  value_of: fn(u8) -> F64,
+) -> List<Drawn> {
   state.metrics.put(kind.name, Metric {})
   distinct = drawn.group_by(it => it.choices).values().map(alike => alike[0])
   for series in distinct {
     (time, value) = match series.shows {
-      :live(n) => (asked_at, F64(n))
+      :live(n) => (asked_at, value_of(n))
       :stale => (asked_at - 10m, 7.0)
       :pending => (asked_at + 10m, 7.0)
     }
@@ -191,7 +196,9 @@ test "a part and a whole that contains it each show what a plain query does" (
   whole_by: Aggregate,
 ) {
   var state = State {}
-  series = store_distinct(edit state, :used, drawn)
+
+  // Sums of these fractions round, so they depend on the order in which they're added.
+  series = store_distinct(edit state, :used, drawn, n => 1.0 / (F64(n) + 9.0))
   for narrow in selectors {
     for wide in selectors {
       if series.any(it => it.is_in(narrow) and not it.is_in(wide)) { continue }
@@ -264,8 +271,8 @@ test "whatever each side selects on, a ratio drops just the sources that the mod
   bottom_by: Aggregate,
 ) {
   var state = State {}
-  used = store_distinct(edit state, :used, drawn_used)
-  total = store_distinct(edit state, :total, drawn_total)
+  used = store_distinct(edit state, :used, drawn_used, n => F64(n))
+  total = store_distinct(edit state, :total, drawn_total, n => F64(n))
   for top_labels in selectors {
     for bottom_labels in selectors {
       top = Selection { metric: "used", labels: top_labels, aggregate: top_by }
