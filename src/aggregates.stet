@@ -69,24 +69,42 @@ proof fn total_skips_stale(first: [Reading], rest: [Reading]) {
   if not rest.is_empty() { total_skips_stale(first, rest[..rest.size - 1]) }
 }
 
-// What one source, such as a host, shows on each side of a ratio.
-pub data Sides { numerator: List<Reading>, denominator: List<Reading> }
+// What a series shows on one side of a ratio, and the number of its source, such as a host.
+pub data Sourced { source: Int, reading: Reading }
 
 pub data Ratio { value: F64?, numerator: Combined, denominator: Combined }
 
 // A source that has gone stale on one side drops out of both. If its other side stayed in, the
 // ratio would be just what it is when the stale side reports zero.
-pub fn divide(numerator_by: Aggregate, denominator_by: Aggregate, sources: [Sides]) -> Ratio {
-  numerator = combine(numerator_by, sources.flat_map(it => paired(it.numerator, it.denominator)))
-  denominator =
-    combine(denominator_by, sources.flat_map(it => paired(it.denominator, it.numerator)))
+pub fn divide(top_by: Aggregate, top: [Sourced], bottom_by: Aggregate, bottom: [Sourced]) -> Ratio {
+  numerator = combine(top_by, paired(top, bottom))
+  denominator = combine(bottom_by, paired(bottom, top))
   Ratio { value: quotient(numerator.value, denominator.value), numerator, denominator }
 }
 
-// Returns `side`, with its live readings made stale if the source's other side has gone stale.
-fn paired(side: [Reading], other_side: [Reading]) -> List<Reading> {
-  is_dropped = other_side.any(it => it is :stale) and not other_side.any(it => it is :live(_))
-  side.map(reading => if is_dropped and reading is :live(_) { Reading.stale } else { reading })
+// Returns `side`'s readings, with a live one made stale if its source is stale on the other side.
+// They keep their order, so that their sum is rounded just as a plain query's is.
+fn paired(side: [Sourced], other_side: [Sourced]) -> List<Reading> {
+  dropped = stale_sources(other_side)
+  side.map(it => if it.reading is :live(_) and dropped.has(it.source) {
+    Reading.stale
+  } else {
+    it.reading
+  })
+}
+
+// Returns the sources that have a stale series on this side, and no live one.
+fn stale_sources(side: [Sourced]) -> Set<Int> {
+  var sources = Set<Int>()
+  for series in side {
+    if series.reading is :stale { sources.add(series.source) }
+  }
+
+  for series in side {
+    if series.reading is :live(_) { sources.swap_remove(series.source) }
+  }
+
+  sources
 }
 
 // Returns none for a division by zero, or by so little that the result overflows.

@@ -5,7 +5,18 @@ expect combine(:average, [:live(10.0), :live(0.0)]).value == 5.0
 expect combine(:sum, [:live(10.0), :stale, :live(-2.5)]).value == 7.5
 expect combine(each(Aggregate.all), [:stale, :pending]).value is none
 
-fn ratio_of_sums(sources: [Sides]) -> F64? { divide(:sum, :sum, sources).value }
+// What one source shows on each side of a ratio.
+data Sides { numerator: List<Reading>, denominator: List<Reading> }
+
+fn ratio_of_sums(sources: [Sides]) -> F64? {
+  var top = List<Sourced>(), bottom = List<Sourced>()
+  for source, sides in sources {
+    top += sides.numerator.map(reading => Sourced { source, reading })
+    bottom += sides.denominator.map(reading => Sourced { source, reading })
+  }
+
+  divide(:sum, top, :sum, bottom).value
+}
 
 test "a source that's stale on either side drops out of a ratio" {
   half = Sides { numerator: [:live(1.0)], denominator: [:live(2.0)] }

@@ -5,7 +5,7 @@ import sha256 { sha256 }
 import server/http { Request, Response }
 import server/verbs { Verbs }
 import ./access { Reader }
-import ./aggregates { Aggregate, Combined, Sides }
+import ./aggregates { Aggregate, Combined, Sourced }
 import ./labels { Labels, Name }
 import ./readings { Reading }
 import ./state { database, Series, State }
@@ -58,7 +58,8 @@ fn totals(state: State, query: Query) -> Answer<Point> {
   times = step_times(query)
   tracks = read_tracks(state, query.select, :numerator, times, max_readings)
   by_group(tracks, Set.of(query.by), members => List.filled_by(times.size, step => {
-    combined = aggregates.combine(query.select.aggregate, readings_at(members, :numerator, step))
+    combined =
+      aggregates.combine(query.select.aggregate, members.map(track => track.readings[step]))
     Point { time: times[step], value: combined.value, live: combined.live, stale: combined.stale }
   }))
 }
@@ -70,14 +71,11 @@ fn ratios(state: State, query: Query, divisor: Selection) -> Answer<RatioPoint> 
   tracks = numerators + read_tracks(state, divisor, :denominator, times, budget_left)
   selected_by_both = query.select.labels.keys().filter(name => divisor.labels.has(name))
   by_group(tracks, Set.of(query.by), members => {
-    sources = by_source(members, selected_by_both)
+    sources = source_numbers(members, selected_by_both)
     List.filled_by(times.size, step => {
-      sides = sources.map(source => Sides {
-        numerator: readings_at(source, :numerator, step),
-        denominator: readings_at(source, :denominator, step),
-      })
-
-      ratio = aggregates.divide(query.select.aggregate, divisor.aggregate, sides)
+      top = sourced_at(members, sources, :numerator, step)
+      bottom = sourced_at(members, sources, :denominator, step)
+      ratio = aggregates.divide(query.select.aggregate, top, divisor.aggregate, bottom)
       RatioPoint {
         time: times[step],
         value: ratio.value,
@@ -103,16 +101,22 @@ fn by_group<P: Owned>(
   Answer { groups }
 }
 
+// Returns a number for each track, which is the same for those that have the same source.
+//
 // Series have the same source if they agree on the labels that both sides of a ratio use. Those
 // that both select on are left out, since they may be what tells the two sides apart. One that just
 // one side selects on stays in, since it's what tells a part's series from the rest of the whole.
-fn by_source(tracks: [Track], selected_by_both: [Name]) -> List<List<Track>> {
+fn source_numbers(tracks: [Track], selected_by_both: [Name]) -> List<Int> {
   shared = label_names(tracks, :numerator)
     .intersection(label_names(tracks, :denominator))
     .difference(Set.of(selected_by_both))
 
   // The keys of many sources with long labels wouldn't fit in a request's memory, but digests do.
-  tracks.group_by(track => sha256(labels.key(labels.only(track.labels, shared)))).values()
+  var numbers = Map<[u8; 32], Int>()
+  tracks.map(track => {
+    digest = sha256(labels.key(labels.only(track.labels, shared)))
+    numbers.get_or_insert(digest, numbers.size)
+  })
 }
 
 fn label_names(tracks: [Track], side: Side) -> Set<Name> {
@@ -124,8 +128,15 @@ fn label_names(tracks: [Track], side: Side) -> Set<Name> {
   names
 }
 
-fn readings_at(tracks: [Track], side: Side, step: Int) -> List<Reading> {
-  tracks.filter_map(track => if track.side == side { some(track.readings[step]) } else { none })
+fn sourced_at(tracks: [Track], sources: [Int], side: Side, step: Int) -> List<Sourced> {
+  var found = List<Sourced>()
+  for i, track in tracks {
+    if track.side == side {
+      found.push(Sourced { source: sources[i], reading: track.readings[step] })
+    }
+  }
+
+  found
 }
 
 // Returns `start`, and each later step up to and including `end`.
