@@ -99,9 +99,12 @@ Proved, taking the store library's word for what its tables do:
   stale exactly when it's older than the limit that's passed in.
 - A sum or an average of readings uses the live ones alone, has no value if there are none, and is
   the same with or without a stale one.
+- Given each series' source, each side of a ratio counts as live just its live series whose source
+  isn't stale on the other side. A stale series never adds to that count.
 
 Checked on every write: no two series share the number that their samples are stored under.
 
 Only tested: choosing the steps, selecting and grouping series, passing the right readings and limit
-to the proved parts, and all of dividing (these are compared with a plain model); the replies; who
-may call what; and that acknowledged samples outlast crashes, power losses and disk faults.
+to the proved parts, finding each series' source, and the rest of dividing (these are compared with
+a plain model); that a part and its whole show what plain queries do; the replies; who may call
+what; and that acknowledged samples outlast crashes, power losses and disk faults.

@@ -77,14 +77,38 @@ pub data Ratio { value: F64?, numerator: Combined, denominator: Combined }
 // A source that has gone stale on one side drops out of both. If its other side stayed in, the
 // ratio would be just what it is when the stale side reports zero.
 pub fn divide(top_by: Aggregate, top: [Sourced], bottom_by: Aggregate, bottom: [Sourced]) -> Ratio {
+  // A series that isn't live never adds to an average's count.
+  claim result.numerator.live <= top.count(it => it.reading is :live(_))
+  claim result.denominator.live <= bottom.count(it => it.reading is :live(_))
+
+  // Each side counts just the live series whose source isn't stale on the other.
+  claim result.numerator.live
+    == top.count(it => it.reading is :live(_) and not is_stale_on(bottom, it.source))
+  claim result.denominator.live
+    == bottom.count(it => it.reading is :live(_) and not is_stale_on(top, it.source))
+
   numerator = combine(top_by, paired(top, bottom))
   denominator = combine(bottom_by, paired(bottom, top))
   Ratio { value: quotient(numerator.value, denominator.value), numerator, denominator }
 }
 
+spec fn is_stale_on(side: [Sourced], source: Int) -> Bool {
+  side.any(it => it.source == source and it.reading is :stale)
+    and not side.any(it => it.source == source and it.reading is :live(_))
+}
+
 // Returns `side`'s readings, with a live one made stale if its source is stale on the other side.
 // They keep their order, so that their sum is rounded just as a plain query's is.
 fn paired(side: [Sourced], other_side: [Sourced]) -> List<Reading> {
+  claim result.size == side.size
+  claim every i, series in side {
+    if series.reading is :live(_) and is_stale_on(other_side, series.source) {
+      result[i] is :stale
+    } else {
+      identical(result[i], series.reading)
+    }
+  }
+
   dropped = stale_sources(other_side)
   side.map(it => if it.reading is :live(_) and dropped.has(it.source) {
     Reading.stale
@@ -93,8 +117,9 @@ fn paired(side: [Sourced], other_side: [Sourced]) -> List<Reading> {
   })
 }
 
-// Returns the sources that have a stale series on this side, and no live one.
 fn stale_sources(side: [Sourced]) -> Set<Int> {
+  claim every source: Int { result.has(source) == is_stale_on(side, source) }
+
   var sources = Set<Int>()
   for series in side {
     if series.reading is :stale { sources.add(series.source) }
