@@ -1,4 +1,5 @@
 // These tests run the real server on a simulated network, disk and clock.
+import arrays
 import json
 import tasks
 import server/scenarios {
@@ -502,5 +503,54 @@ test "a share's total is rounded just as a plain query's is" {
     expect values(ask(admin(), plain, "00:10:00", "00:10:00")) == "2"
     expect fractions(`"metric":"growth","labels":{"host":"a"}`, `"metric":"growth"`)
       == ["0.5 = 1 (1 live, 0 stale) / 2 (4 live, 0 stale)"]
+  })
+}
+
+// Asks for this many steps, a second apart. Returns how many came back, or the refusal.
+fn outcome_of(fields: Str, steps: Int) -> Text {
+  last = steps - 1
+  end = at("{(last / 3600).zero_pad(2)}:{(last / 60 % 60).zero_pad(2)}:{(last % 60).zero_pad(2)}")
+  range = "\"start\":\"{at("00:00:00")}\",\"end\":\"{end}\",\"step_seconds\":1"
+  reply = admin().post("/query", "\{{fields},{range}}")
+  if reply.status() != 200 { return "{reply.status()} {reply.text_at("error")}" }
+  "{reply.int_at("groups.0.points.size")} points"
+}
+
+test "a query can have 11,000 steps, and not one more" {
+  with_server(() => {
+    _ = post(admin(), [live("cpu", "", 1.0)])
+    fields = each(sum_of_cpu, ratio(`"metric":"cpu"`, `"metric":"cpu"`))
+    expect outcome_of(fields, 11_000) == "11000 points"
+    expect outcome_of(fields, 11_001) == "400 too_many_steps"
+  })
+}
+
+// Posts a rack with this many series of cpu, and returns the fields that select them.
+fn rack_of(size: Int) -> Text {
+  _ = post(admin(), List.filled_by(size, i => live("cpu", "rack={size} host={i}", 1.0)))
+  "\"metric\":\"cpu\",\"labels\":\{\"rack\":\"{size}\"}"
+}
+
+// 53 series times 9,434 steps is 500,002. To make 500,001 would take 166,667 series.
+test "a query can have 500,000 readings, counting only the series that it selects" {
+  with_server(() => {
+    [fifty, fifty_three] =
+      arrays.map([50, 53], size => "\"select\":\{\"aggregate\":\"sum\",{rack_of(size)}}")
+    expect outcome_of(fifty, 10_000) == "10000 points"
+    expect outcome_of(fifty, 10_001) == "400 too_many_readings"
+    expect outcome_of(fifty_three, 9434) == "400 too_many_readings"
+  })
+}
+
+test "a ratio's two sides share the 500,000 readings" {
+  with_server(() => {
+    (three, forty_seven, fifty) = (rack_of(3), rack_of(47), rack_of(50))
+    expect outcome_of(ratio(three, forty_seven), 10_000) == "10000 points"
+    expect outcome_of(ratio(three, forty_seven), 10_001) == "400 too_many_readings"
+    expect outcome_of(ratio(three, fifty), 9434) == "400 too_many_readings"
+    expect outcome_of(ratio(fifty, three), 9434) == "400 too_many_readings"
+
+    // A series that's on both sides counts twice.
+    expect outcome_of(ratio(fifty, fifty), 5001) == "400 too_many_readings"
   })
 }
