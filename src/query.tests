@@ -1,15 +1,19 @@
 // Compares queries with a plain model, which only has the list of what was posted.
 import ./samples { Quota, Sample }
-import ./state { Metric }
+import ./state { Metric, StaleAfter }
+
+// The two metrics go stale after different times, so that a ratio has to use each side's own.
+table Kind | stale_after: StaleAfter {
+  used     | 4
+  total    | 6
+}
 
 // With few hosts and times, samples often collide, tie with a step, or are just about to be stale.
-type Kind = used | total
 type Host = Int where 0 <= it <= 3
 type Second = Int where 0 <= it <= 15
 data Posted { kind: Kind, host: Host, second: Second, value: u8, is_reordered: Bool }
 
 const cap = 3
-const stale_after = 4
 
 fn region_of(host: Int) -> Text {
   if host == 0 { "us" } else { "eu" }
@@ -43,32 +47,39 @@ fn last_by_model(kept: [Posted], kind: Kind, host: Int, at: Int) -> Posted? {
   kept.filter(it => it.kind == kind and it.host == host and it.second <= at).max_by(it => it.second)
 }
 
-// A host is left out if it's stale in any of the `needed` metrics.
-fn value_by_model(
+fn combined_by_model(aggregate: Aggregate, values: [Int], stale: Int) -> Combined {
+  if values.is_empty() { return Combined { value: none, live: 0, stale } }
+  value = F64(values.sum()) / if aggregate is :average { F64(values.size) } else { 1.0 }
+  Combined { value, live: values.size, stale }
+}
+
+// A host that has reported is counted as stale if it's stale in any of the `needed` metrics.
+fn region_by_model(
   kept: [Posted],
   kind: Kind,
   needed: [Kind],
   aggregate: Aggregate,
   region: Str,
   at: Int,
-) -> F64? {
-  var values = List<Int>()
+) -> Combined {
+  var values = List<Int>(), stale = 0
   for host in 0..4 {
-    is_stale = needed.any(
-      it => last_by_model(kept, it, host, at) is some(last) and at - last.second > stale_after
-    )
-    if region_of(host) != region or is_stale { continue }
-    if last_by_model(kept, kind, host, at) is some(last) { values.push(last.value) }
+    if region_of(host) != region { continue }
+    shown = last_by_model(kept, kind, host, at) else continue
+    is_stale = needed.any(it => {
+      last_by_model(kept, it, host, at) is some(last) and at - last.second > it.stale_after
+    })
+
+    if is_stale { stale += 1 } else { values.push(shown.value) }
   }
 
-  if values.is_empty() { return none }
-  F64(values.sum()) / if aggregate is :average { F64(values.size) } else { 1.0 }
+  combined_by_model(aggregate, values, stale)
 }
 
 fn stored(posts: [Posted]) -> State {
   var state = State {}
   for kind in Kind.all {
-    state.metrics.put(kind.name, Metric { max_series: cap, stale_after_seconds: stale_after })
+    state.metrics.put(kind.name, Metric { max_series: cap, stale_after_seconds: kind.stale_after })
   }
 
   for posted in posts {
@@ -95,14 +106,16 @@ fn regions(kept: [Posted]) -> List<Text> {
   Set.of(kept.map(it => region_of(it.host))).keys().sorted()
 }
 
+fn Point.combined(self) -> Combined { Combined { value: @value, live: @live, stale: @stale } }
+
 test "sums and averages agree with the model" (posts: List<Posted>, aggregate: Aggregate) {
   kept = kept_by_model(posts).filter(it => it.kind is :used)
   groups = totals(stored(posts), by_region(aggregate)).groups
   expect groups.map(group => group.labels["region"]) == regions(kept)
   for i, region in regions(kept) {
     expect groups[i].points.map(point => point.time.seconds()) == steps
-    expect groups[i].points.map(point => point.value)
-      == steps.map(at => value_by_model(kept, :used, [:used], aggregate, region, at))
+    expect groups[i].points.map(point => point.combined())
+      == steps.map(at => region_by_model(kept, :used, [:used], aggregate, region, at))
   }
 }
 
@@ -113,12 +126,17 @@ test "ratios agree with the model" (posts: List<Posted>, top: Aggregate, bottom:
   expect groups.map(group => group.labels["region"]) == regions(kept)
   for i, region in regions(kept) {
     expected = steps.map(at => {
-      used = try value_by_model(kept, :used, Kind.all, top, region, at)
-      total = try value_by_model(kept, :total, Kind.all, bottom, region, at)
-      if total == 0.0 { none } else { some(used / total) }
+      numerator = region_by_model(kept, :used, Kind.all, top, region, at)
+      denominator = region_by_model(kept, :total, Kind.all, bottom, region, at)
+      value: F64? = match (numerator.value, denominator.value) {
+        (some(used), some(total)) if total != 0.0 => used / total
+        else => none
+      }
+
+      RatioPoint { time: Moment.from_seconds(at), value, numerator, denominator }
     })
 
-    expect groups[i].points.map(point => point.value) == expected
+    expect groups[i].points == expected
   }
 }
 
@@ -179,7 +197,7 @@ fn store_distinct(
 fn plain_answer(state: State, selection: Selection, by: [Label], group: Labels) -> Combined {
   groups = totals(state, at_one_time(selection, by)).groups
   match groups.first_where(it => it.labels == group).map(it => it.points[0]) {
-    some(point) => Combined { value: point.value, live: point.live, stale: point.stale }
+    some(point) => point.combined()
     none => Combined { value: none, live: 0, stale: 0 }
   }
 }
@@ -246,9 +264,7 @@ fn side_by_model(side: DrawnSide, other: DrawnSide) -> Combined {
     }
   }
 
-  if values.is_empty() { return Combined { value: none, live: 0, stale } }
-  value = F64(values.sum()) / if side.aggregate is :average { F64(values.size) } else { 1.0 }
-  Combined { value, live: values.size, stale }
+  combined_by_model(side.aggregate, values, stale)
 }
 
 fn selected_by_model(
