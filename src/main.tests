@@ -554,3 +554,119 @@ test "a ratio's two sides share the 500,000 readings" {
     expect outcome_of(ratio(fifty, fifty), 5001) == "400 too_many_readings"
   })
 }
+
+type Allowed = anyone | readers | writers | only_admin
+
+// A request that works, and who may send it. The administrator may send them all.
+table Route    | pattern: Str                | allowed: Allowed | status: Int {
+  health       | "GET /healthz"              | :anyone          | 200
+  post_samples | "POST /samples"             | :writers         | 200
+  query        | "POST /query"               | :readers         | 200
+  list_metrics | "GET /metrics"              | :readers         | 200
+  show_metric  | "GET /metrics/:name"        | :readers         | 200
+  list_series  | "GET /metrics/:name/series" | :readers         | 200
+  configure    | "PATCH /metrics/:name"      | :only_admin      | 200
+  issue_token  | "POST /tokens"              | :only_admin      | 201
+  list_tokens  | "GET /tokens"               | :only_admin      | 200
+  revoke_token | "DELETE /tokens/:id"        | :only_admin      | 204
+}
+
+fn Route.send(self, client: TestClient, token_id: Str) -> Reply {
+  match self {
+    :health => client.get("/healthz")
+    :post_samples => post(client, [live("cpu", "host=new", 2.0)])
+    :query => ask(client, sum_of_cpu, "00:10:00", "00:10:00")
+    :list_metrics => client.get("/metrics")
+    :show_metric => client.get("/metrics/cpu")
+    :list_series => client.get("/metrics/cpu/series")
+    :configure => client.patch("/metrics/cpu", `{"max_series":9}`)
+    :issue_token => client.post("/tokens", `{"name":"mine","scope":"write"}`)
+    :list_tokens => client.get("/tokens")
+    :revoke_token => client.delete("/tokens/{token_id}")
+  }
+}
+
+test "the table of who may call what has every route" {
+  with_server(() => {
+    served = scenarios.served_routes().map(((method, path)) => "{method} {path}")
+    expect served.sorted() == Route.all.map(route => "{route.pattern}").sorted()
+  })
+}
+
+type Holder = nobody | forger | reader | writer | revoked_reader | revoked_writer | administrator
+
+table refusal_for(holder: Holder, allowed: Allowed) -> Int? {
+  _                  | :anyone  => none
+  :administrator     | _        => none
+  :reader            | :readers => none
+  :writer            | :writers => none
+  :reader or :writer | _        => 403
+  _                  | _        => 401
+}
+
+fn revoke(issued: Reply) -> Reply { admin().delete("/tokens/{issued.text_at("id")}") }
+
+// The token is used first, so that anything which remembered it would be noticed.
+fn revoked_client(scope: Str) -> TestClient {
+  issued = issue(scope)
+  client = bearer(scope, issued.text_at("token"))
+  expect client.get("/metrics").status() == if scope == "read" { 200 } else { 403 }
+  expect revoke(issued).status() == 204
+  client
+}
+
+fn Holder.client(self) -> TestClient {
+  match self {
+    :nobody => anonymous()
+    :forger => bearer("forger", "{admin_token}x")
+    :reader => client_with("read")
+    :writer => client_with("write")
+    :revoked_reader => revoked_client("read")
+    :revoked_writer => revoked_client("write")
+    :administrator => admin()
+  }
+}
+
+fn all_that_admin_sees() -> List<Text> {
+  [Route.list_tokens, :list_metrics, :list_series].map(route => route.send(admin(), "").body)
+}
+
+type Restart = not_at_all | after_kill | after_power_loss
+
+test "every route admits just the callers that it should, before and after a restart" {
+  holder = each(Holder.all)
+  restart = each(Restart.all)
+  with_server(() => {
+    _ = post(admin(), [live("cpu", "host=a", 1.0)])
+    spare_id = issue("read").text_at("id")
+    client = holder.client()
+    if restart is not :not_at_all {
+      if restart is :after_kill { kill() } else { power_loss() }
+      start([])
+    }
+
+    for route in Route.all {
+      before = all_that_admin_sees()
+      refusal = refusal_for(holder, route.allowed)
+      expect (route, route.send(client, spare_id).status()) == (route, refusal else route.status)
+      if refusal is not none { expect all_that_admin_sees() == before }
+    }
+  })
+}
+
+test "whatever fails, a token whose revocation was acknowledged stays revoked" {
+  with_server(() => {
+    issued = issue("write")
+    other = client_with("write")
+    reply = simulate(() => revoke(issued))
+    power_loss()
+    start([])
+    is_listed = admin().get("/tokens").contains(issued.text_at("id"))
+    if reply.end is :status(204) { expect not is_listed }
+
+    samples = [live("cpu", "", 1.0)]
+    expect post(bearer("agent", issued.text_at("token")), samples).status()
+      == if is_listed { 200 } else { 401 }
+    expect post(other, samples).status() == 200
+  })
+}
