@@ -41,5 +41,7 @@
 - A batch's samples are taken in order, so the earlier ones get the last places under a cap.
 - A cap may be set before a metric's first sample, or below its number of series. None is removed.
 - Changing `stale_after_seconds` changes the answers about the past too.
+- A request whose token is revoked while its body is arriving gets 401, or 503 if it's a query that
+  took several seconds to arrive. A read that has already begun is finished, on the data as it was.
 - A query on a metric that has neither samples nor settings gets 404. One whose labels match nothing
   gets no groups. One that needs over 256 MiB, as with very many long labels, gets 507.

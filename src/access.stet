@@ -4,11 +4,15 @@ import error
 import server/auth
 import server/config
 import server/http
+import server/marks
 import server/verbs
-import ./state { database, Scope }
+import ./state { database, Scope, State }
 
 // This is above the role of every Scope, so an issued token is never the administrator's.
 pub const admin_role = 3
+
+// The id of a caller who has an issued token is this and then the token's id.
+const token_prefix = "token:"
 
 pub type Admin = http.Staff<Text>
 
@@ -24,15 +28,32 @@ pub Writer is verbs.Caller<Text> {
 }
 
 // A caller who may see every metric.
-pub check Reader {}
+pub check Reader { caller: http.SignedIn<Text> }
 
 pub Reader is verbs.Caller<Text> {
   checks = ["read token"]
   may_write = false
   fn admit(take by: http.SignedIn<Text>, _given: (), edit _tx: verbs.NoDatabase) -> Reader {
     if not has_scope(by.role, :read) { fail error.forbidden() }
-    Reader {}
+    Reader { caller: by }
   }
+}
+
+// Runs `look` on the State, unless the reader's token has been revoked since it signed in.
+// `State.check_caller` does the same for writes.
+pub fn Reader.read<T: Copy + Owned>(
+  self,
+  request: http.Request,
+  look: pure fn(State) -> T fails error.Error allowing marks.Rows,
+) -> T {
+  token_id: Text? = @caller.id.strip_prefix(token_prefix)
+  database.read(request, state => {
+    if token_id is some(id) and not state.tokens.has(id) {
+      fail error.new(401, code: "token_revoked")
+    }
+
+    look(state)
+  })
 }
 
 fn has_scope(role: Int, scope: Scope) -> Bool { role == scope.role or role == admin_role }
@@ -44,6 +65,6 @@ pub fn sign_in(admin: config.Tokens, request: http.SignInRequest) -> auth.SignIn
 
   auth.by_hash(request.bearer(), hash => {
     (id, token) = database.state().tokens.find(it => it.hash, codec.hex(hash)) else return :unknown
-    :found("token:{id}", token.scope.role)
+    :found("{token_prefix}{id}", token.scope.role)
   })
 }

@@ -670,3 +670,32 @@ test "whatever fails, a token whose revocation was acknowledged stays revoked" {
     expect post(other, samples).status() == 200
   })
 }
+
+// Sends the request over `duration`, and revokes its token in the meantime.
+fn status_if_revoked_midway(scope: Str, duration: Duration, route: Route) -> Int {
+  issued = issue(scope)
+  slow = bearer(scope, issued.text_at("token")).with_slow_body(duration)
+  expect route.send(slow, "").status() == 200
+
+  (reply, revoked) = tasks.all(
+    () => route.send(slow, ""),
+    () => {
+      _ = tasks.sleep(duration / 4)
+      revoke(issued)
+    },
+  )
+
+  expect revoked.status() == 204
+  reply.status()
+}
+
+test "a token that's revoked while its request is arriving does nothing" {
+  with_server(() => {
+    expect status_if_revoked_midway("write", 1s, :post_samples) == 401
+    expect status_if_revoked_midway("read", 1s, :query) == 401
+
+    // After a few seconds, the server library signs the caller in again, and gives its own refusal.
+    expect status_if_revoked_midway("write", 20s, :post_samples) == 401
+    expect status_if_revoked_midway("read", 20s, :query) == 503
+  })
+}

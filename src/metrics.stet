@@ -30,16 +30,16 @@ fn view(state: State, name: Str, metric: Metric) -> MetricView {
   }
 }
 
-fn list(_: Reader, request: Request, wanted: paging.Wanted) -> Page<MetricView> {
-  database.read(request, state => {
+fn list(reader: Reader, request: Request, wanted: paging.Wanted) -> Page<MetricView> {
+  reader.read(request, state => {
     page = state.metrics.all()
       .page(wanted.cursor, wanted.limit, (name, metric) => some(view(state, name, metric)))
     Page { items: page.items, next: page.next }
   })
 }
 
-fn show(_: Reader, request: Request, name: Name) -> MetricView {
-  database.read(request, state => view(state, name, error.found(state.metrics.get(name))))
+fn show(reader: Reader, request: Request, name: Name) -> MetricView {
+  reader.read(request, state => view(state, name, error.found(state.metrics.get(name))))
 }
 
 // The metric needn't exist yet, so that it can be capped before its first sample.

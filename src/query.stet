@@ -8,7 +8,7 @@ import ./access { Reader }
 import ./aggregates { Aggregate, Combined, Sourced }
 import ./labels { Labels, Name }
 import ./readings { Reading }
-import ./state { database, Series, State }
+import ./state { Series, State }
 
 pub fn add_routes(edit router: http.Router<Text>) { router.read("POST /query", post) }
 
@@ -47,8 +47,8 @@ type Side = numerator | denominator
 // divide, every track is on the numerator's side.
 data Track { side: Side, labels: Frozen<Labels>, readings: List<Reading> }
 
-fn post(_: Reader, request: Request, query: Query) -> Response {
-  database.read(request, state => match query.divide_by {
+fn post(reader: Reader, request: Request, query: Query) -> Response {
+  reader.read(request, state => match query.divide_by {
     none => http.json_of(200, totals(state, query))
     some(divisor) => http.json_of(200, ratios(state, query, divisor))
   })

@@ -7,7 +7,6 @@ import ./access { Reader }
 import ./labels { Labels, Name }
 import ./paging { Page, PageSize }
 import ./readings { Observation }
-import ./state { database }
 
 pub fn add_routes(edit router: http.Router<Text>) { router.read("GET /metrics/:name/series", list) }
 
@@ -19,14 +18,14 @@ type Status = live | stale | pending
 data SeriesView { labels: Labels, status: Status, latest: Observation? }
 SeriesView is Json { writes_null = true }
 
-fn list(_: Reader, request: Request, name: Name, wanted: Wanted) -> Page<SeriesView> {
+fn list(reader: Reader, request: Request, name: Name, wanted: Wanted) -> Page<SeriesView> {
   selector = error.check_field(
     "label",
     labels.from_pairs(wanted.label),
     "must be name:value, once for each name",
   )
   now = Clock.now()
-  database.read(request, state => {
+  reader.read(request, state => {
     metric = error.found(state.metrics.get(name))
     page = state.series.all().under(name).page(wanted.cursor, wanted.limit, (_, series) => {
       if not labels.matches(series.labels, selector) { return none }
