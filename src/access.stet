@@ -8,8 +8,11 @@ import server/marks
 import server/verbs
 import ./state { database, Scope, State }
 
-// This is above the role of every Scope, so an issued token is never the administrator's.
 pub const admin_role = 3
+
+// An issued token never passes for the administrator's, or for one of the other scope.
+claim every scope: Scope { scope.role < admin_role }
+claim Scope.read.role != Scope.write.role
 
 // The id of a caller who has an issued token is this and then the token's id.
 const token_prefix = "token:"
@@ -22,6 +25,8 @@ pub check Writer { pub readonly caller: http.SignedIn<Text> }
 pub Writer is verbs.Caller<Text> {
   checks = ["write token"]
   fn admit(take by: http.SignedIn<Text>, _given: (), edit _tx: verbs.NoDatabase) -> Writer {
+    claim succeeds == (old by.role == Scope.write.role or old by.role == admin_role)
+
     if not has_scope(by.role, :write) { fail error.forbidden() }
     Writer { caller: by }
   }
@@ -34,6 +39,8 @@ pub Reader is verbs.Caller<Text> {
   checks = ["read token"]
   may_write = false
   fn admit(take by: http.SignedIn<Text>, _given: (), edit _tx: verbs.NoDatabase) -> Reader {
+    claim succeeds == (old by.role == Scope.read.role or old by.role == admin_role)
+
     if not has_scope(by.role, :read) { fail error.forbidden() }
     Reader { caller: by }
   }
@@ -63,8 +70,17 @@ pub fn sign_in(admin: config.Tokens, request: http.SignInRequest) -> auth.SignIn
     return auth.by_proof(proof, admin_role)
   }
 
-  auth.by_hash(request.bearer(), hash => {
-    (id, token) = database.state().tokens.find(it => it.hash, codec.hex(hash)) else return :unknown
-    :found("{token_prefix}{id}", token.scope.role)
-  })
+  auth.by_hash(request.bearer(), hash => holder_of(database.state(), codec.hex(hash)))
+}
+
+fn holder_of(state: State, hash: Text) -> auth.LookupResult<Text> {
+  // Only a token that's stored signs in, and it gets the role of its own scope.
+  claim if result is :found(_, role) {
+    any id: Text {
+      state.tokens.row(id) is some(token) and token.hash == hash and token.scope.role == role
+    }
+  }
+
+  (id, token) = state.tokens.find(it => it.hash, hash) else return :unknown
+  :found("{token_prefix}{id}", token.scope.role)
 }

@@ -10,6 +10,9 @@ import ./paging { Page }
 import ./state { database, Scope, Token, TokenName }
 
 pub fn add_routes(edit router: http.Router<Text>) {
+  // Every route for tokens is the administrator's alone.
+  claim before http.Router.adds(_, route, _) { route.entry is :staff }
+
   router.write("POST /tokens", issue)
   router.read("GET /tokens", list)
   router.write("DELETE /tokens/:id", revoke)
