@@ -3,6 +3,7 @@ import error
 import json { Json }
 import server/saved_state { Tx }
 import server/store
+import ./access { admin_role }
 import ./labels { Labels, Name }
 
 pub type TokenName = Text where 1 <= it.size <= 100
@@ -66,7 +67,7 @@ pub const database = saved_state.Database<State>.new()
 
 pub State is saved_state.Stored {
   fn rules(before: State, after: State, edit tx: Tx) {
-    State { tokens: _, metrics, series, samples } = after
+    State { tokens, metrics, series, samples } = after
 
     // This looks only at new series, since a cap may be lowered below the number that exist.
     within_cap = series.all_changes(before.series, (key, _, _) => {
@@ -83,6 +84,22 @@ pub State is saved_state.Stored {
     samples_stay = samples.all_old_rows(before.samples, _ => false)
     kept_samples = tx.keeps_rule("a sample is never changed or removed", samples_stay)
     proved require kept_samples
+
+    // Routes refuse the wrong callers themselves. These rules are for the day that one doesn't.
+    is_admin = tx.role == admin_role
+    tokens_allowed = is_admin or tokens.all_changes(before.tokens, (_, _, _) => false)
+    tx.guard_rule("only the administrator issues or revokes a token", tokens_allowed)
+
+    // A metric's first sample creates it, with the settings that it would have had anyway.
+    settings_allowed = is_admin
+      or metrics.all_changes(before.metrics, (name, _, changed) => changed == before.metric(name))
+    tx.guard_rule("only the administrator changes a metric's settings", settings_allowed)
+
+    recording_allowed = is_admin
+      or tx.role == Scope.write.role
+      or (series.all_changes(before.series, (_, _, _) => false)
+        and samples.all_changes(before.samples, (_, _, _) => false))
+    tx.guard_rule("only a write token or the administrator records", recording_allowed)
   }
 
   // Stops a write whose token was revoked after it signed in.
