@@ -2,7 +2,9 @@
 
 ## Open questions about the spec
 - **Who may read?** The spec gives tokens only to agents. Here readers need a token too, and a
-  write token can't read, so a token taken from one machine shows nothing about the others.
+  write token can't read. But it may post to any series, and a refusal tells it something: that a
+  metric is full, that a series has a sample at some time, or whether a guess at its value is right.
+  Should a write token be limited to its own metrics or labels?
 - **How long is "silent"?** Five minutes, unless the administrator sets another time for the metric.
 - **How are series lined up?** Each step takes a series' latest sample at or before it. Nothing is
   interpolated, so a spike that falls between two steps isn't seen.

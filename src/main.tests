@@ -5,6 +5,7 @@ import tasks
 import server/scenarios {
   Reply, TestClient, anonymous, as_user, kill, move_clock, power_loss, start,
 }
+import server/two_worlds
 
 with scenarios
 
@@ -609,7 +610,7 @@ fn revoke(issued: Reply) -> Reply { admin().delete("/tokens/{issued.text_at("id"
 // The token is used first, so that anything which remembered it would be noticed.
 fn revoked_client(scope: Str) -> TestClient {
   issued = issue(scope)
-  client = bearer(scope, issued.text_at("token"))
+  client = bearer("revoked", issued.text_at("token"))
   expect client.get("/metrics").status() == if scope == "read" { 200 } else { 403 }
   expect revoke(issued).status() == 204
   client
@@ -697,5 +698,47 @@ test "a token that's revoked while its request is arriving does nothing" {
     // After a few seconds, the server library signs the caller in again, and gives its own refusal.
     expect status_if_revoked_midway("write", 20s, :post_samples) == 401
     expect status_if_revoked_midway("read", 20s, :query) == 503
+  })
+}
+
+test "a token's secret never reaches the disk or the log" {
+  with_server(() => {
+    since = scenarios.checkpoint()
+
+    // The reply to a request that has an idempotency key is usually stored.
+    issued = Route.issue_token.send(admin().with_header("idempotency-key", "first"), "")
+    secret = issued.text_at("token")
+    expect post(bearer("agent", secret), [live("cpu", "", 1.0)]).status() == 200
+    expect revoke(issued).status() == 204
+    expect post(bearer("agent", secret), [live("cpu", "", 1.0)]).status() == 401
+    for text in [secret, admin_token] {
+      expect scenarios.count_writes_containing(text) == 0
+      expect since.places_reached(text).is_empty()
+    }
+  })
+}
+
+// Posting is left out, since its refusals do say something. See NOTES.md.
+test "nothing else that a caller without a read token is sent depends on the samples" {
+  set_time_limit(120s)
+  two_worlds.run(
+    with_server,
+    worlds => {
+      outsiders = [client_with("write"), revoked_client("read"), anonymous()]
+      _ = worlds.secretly(owner: client_with("read"), outsiders, () => {
+        post(admin(), [live("cpu", "host=a", 1.0)])
+      })
+
+      for outsider in outsiders { _ = Route.query.send(outsider, "") }
+      worlds.also_get(["/metrics/cpu", "/metrics/cpu/series?label=host:a"])
+    },
+    except: ["POST /samples"],
+  )
+}
+
+test "only the administrator can tell that a token was issued" {
+  two_worlds.run(with_server, worlds => {
+    outsiders = [client_with("read"), client_with("write"), anonymous()]
+    _ = worlds.secretly(owner: admin(), outsiders, () => issue("write"))
   })
 }
