@@ -8,3 +8,4 @@ limits src/main.stet
   may edit ($DATA or data) including $MORE_DATA
   // Metrics are read through a `Reader`, and only the administrator's routes read the tokens.
   only src/access, src/tokens may use saved_state.Database.read, saved_state.Database.state
+  nobody may use saved_state.Tx.skip_proof

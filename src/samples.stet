@@ -31,22 +31,30 @@ pub type Refusal =
 data Refused { index: Int, reason: Refusal }
 data Receipt is Json { recorded: Int, refused: List<Refused> }
 
-// Each sample stands or falls alone, so one that's refused doesn't cost the agent the others.
 fn post(writer: Writer, request: Request, batch: Batch) -> Response {
   quota = settings.Given<Quota>.get()
   database.write(request, writer.caller, (state, _) => {
-    var refused = List<Refused>()
-    spec at_start = state
-    for index, sample in batch.samples {
-      invariant keeps_samples(at_start, state)
-
-      if record(edit state, sample, quota) is some(reason) {
-        refused.push(Refused { index, reason })
-      }
-    }
-
-    http.json_of(200, Receipt { recorded: batch.samples.size - refused.size, refused })
+    http.json_of(200, record_batch(edit state, batch.samples, quota))
   })
+}
+
+// Each sample stands or falls alone, so one that's refused doesn't cost the agent the others.
+fn record_batch(edit state: State, samples: [Sample], quota: Quota) -> Receipt {
+  claim only_adds(old state, state)
+  claim if (old state).is_valid() { state.is_valid() }
+
+  var refused = List<Refused>()
+  for index, sample in samples {
+    invariant only_adds(old state, state)
+    invariant if (old state).is_valid() { state.is_valid() }
+
+    spec before = state
+    if record(edit state, sample, quota) is some(reason) { refused.push(Refused { index, reason }) }
+
+    proof adds_twice(old state, before, state)
+  }
+
+  Receipt { recorded: samples.size - refused.size, refused }
 }
 
 spec fn keeps_samples(before: State, after: State) -> Bool {
@@ -55,27 +63,93 @@ spec fn keeps_samples(before: State, after: State) -> Bool {
   }
 }
 
+spec fn keeps_series(before: State, after: State) -> Bool {
+  every key: SeriesKey {
+    before.series.row(key) is none or identical(after.series.row(key), before.series.row(key))
+  }
+}
+
+spec fn keeps_settings(before: State, after: State) -> Bool {
+  every name: Text {
+    before.metrics.row(name) is none or after.metrics.row(name) == before.metrics.row(name)
+  }
+}
+
+spec fn series_count(state: State, metric: Text) -> Int { state.series.count_in(:under(metric)) }
+
+spec fn is_within_cap(state: State, name: Text) -> Bool {
+  state.metrics.row(name) is some(metric) and series_count(state, name) <= metric.max_series
+}
+
+// A metric that has gained a series is within its cap.
+spec fn keeps_caps(before: State, after: State) -> Bool {
+  counts_fit = every name: Text {
+    series_count(after, name) == series_count(before, name)
+      or (series_count(after, name) > series_count(before, name) and is_within_cap(after, name))
+  }
+
+  counts_fit and every key: SeriesKey {
+    if before.series.row(key) is none and after.series.row(key) is not none {
+      is_within_cap(after, key.0)
+    }
+  }
+}
+
+spec fn only_adds(before: State, after: State) -> Bool {
+  keeps_samples(before, after)
+    and keeps_series(before, after)
+    and keeps_settings(before, after)
+    and keeps_caps(before, after)
+}
+
+proof fn adds_twice(first: State, second: State, third: State) {
+  require only_adds(first, second), only_adds(second, third)
+  claim only_adds(first, third)
+}
+
+spec fn Sample.series_key(self) -> SeriesKey { (@metric, labels.key(@labels)) }
+
+spec fn is_stored(state: State, sample: Sample) -> Bool {
+  state.series.row(sample.series_key()) is some(series)
+    and state.samples.row((series.id, sample.time)) == sample.value
+}
+
+// The only grounds for refusing a sample. Neither limit applies to a series that exists.
+spec fn due_refusal(state: State, sample: Sample, quota: Quota) -> Refusal? {
+  if state.series.row(sample.series_key()) is some(series) {
+    stored = state.samples.row((series.id, sample.time)) else return none
+    return if stored == sample.value { none } else { :conflict }
+  }
+
+  cap = (state.metrics.row(sample.metric) else Metric {}).max_series
+  if state.series.count_in(:under(sample.metric)) >= cap { return :cap_reached }
+  if state.series.count_in(:all) >= quota.max_series { :store_full } else { none }
+}
+
 // Stores the sample, or returns why it can't. Storing one again changes nothing, so an agent can
 // always send a batch a second time.
 pub fn record(edit state: State, sample: Sample, quota: Quota) -> Refusal? {
-  spec series_key = (sample.metric, labels.key(sample.labels))
+  claim only_adds(old state, state)
+  claim if (old state).is_valid() { state.is_valid() }
 
-  claim keeps_samples(old state, state)
+  // A sample is refused just when it has to be, and for the right reason.
+  claim if (old state).is_valid() { result == due_refusal(old state, sample, quota) }
 
   // A sample that isn't refused is stored in its series.
-  claim if result is none {
-    state.series.row(series_key) is some(series)
-      and state.samples.row((series.id, sample.time)) == sample.value
-  }
+  claim if result is none { is_stored(state, sample) }
+
+  // A sample that's already stored is accepted again, and changes nothing. Nor does a refused one.
+  claim if is_stored(old state, sample) { result is none and identical(state, old state) }
+  claim if (old state).is_valid() and result is not none { identical(state, old state) }
 
   // An existing series is only ever refused for a time at which it already has a sample.
-  claim if (old state).series.row(series_key) is some(series) {
+  claim if (old state).series.row(sample.series_key()) is some(series) {
     result is none or (old state).samples.row((series.id, sample.time)) is not none
   }
 
   // The cap refuses a sample exactly when its series would be one too many.
   claim (result is some(:cap_reached))
-    == ((old state).series.row(series_key) is none
+    == ((old state).series.row(sample.series_key()) is none
       and (old state).series.count_in(:under(sample.metric))
         >= ((old state).metrics.row(sample.metric) else Metric {}).max_series)
 

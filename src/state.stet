@@ -63,6 +63,31 @@ pub State is store.Tables
 // Returns the metric's settings, or those that it would start with.
 pub fn State.metric(self, name: Str) -> Metric { @metrics.get(name) else Metric {} }
 
+// Each series has a number of its own, and the number that the next one will get has no samples. So
+// no series ever shows another's samples, or is refused because of them.
+pub spec fn State.is_valid(self) -> Bool {
+  next_id = @series.count_in(:all)
+  is_numbered = every key: SeriesKey {
+    if @series.row(key) is some(series) { series.id < next_id }
+  }
+
+  is_distinct = every a: SeriesKey {
+    every b: SeriesKey {
+      if @series.row(a) is some(first)
+          and @series.row(b) is some(second)
+          and first.id == second.id {
+        a == b
+      }
+    }
+  }
+
+  is_numbered and is_distinct and every key: (SeriesId, Moment) {
+    if @samples.row(key) is not none { key.0 < next_id }
+  }
+}
+
+pub proof fn new_state_is_valid() { claim State {}.is_valid() }
+
 pub const database = saved_state.Database<State>.new()
 
 pub State is saved_state.Stored {
@@ -100,6 +125,10 @@ pub State is saved_state.Stored {
       or (series.all_changes(before.series, (_, _, _) => false)
         and samples.all_changes(before.samples, (_, _, _) => false))
     tx.guard_rule("only a write token or the administrator records", recording_allowed)
+
+    if not tx.skips_proof {
+      proved require if before.is_valid() { after.is_valid() }
+    }
   }
 
   // Stops a write whose token was revoked after it signed in.
