@@ -34,109 +34,61 @@ data Receipt is Json { recorded: Int, refused: List<Refused> }
 fn post(writer: Writer, request: Request, batch: Batch) -> Response {
   quota = settings.Given<Quota>.get()
   database.write(request, writer.caller, (state, _) => {
+    // The reply is made from the receipt for the batch that was sent.
+    claim before record_batch(_, samples, _) { identical(samples, batch.samples) }
+    claim before http.json_of<Receipt>(_, sent) {
+      last record_batch returned receipt and sent == receipt
+    }
+
     http.json_of(200, record_batch(edit state, batch.samples, quota))
   })
 }
 
 // Each sample stands or falls alone, so one that's refused doesn't cost the agent the others.
 fn record_batch(edit state: State, samples: [Sample], quota: Quota) -> Receipt {
-  claim only_adds(old state, state)
+  claim only_adds(old state, state, quota)
   claim if (old state).is_valid() { state.is_valid() }
+
+  // The receipt lists just the samples that aren't in the store, once each and in order, with a
+  // reason that's true. It counts the others.
+  claim if (old state).is_valid() { is_true_list(result.refused, state, samples, quota) }
+  claim is_in_order(result.refused) and result.recorded + result.refused.size == samples.size
+
+  // Nothing is stored that wasn't in the batch.
+  claim if (old state).is_valid() { adds_only_from(samples, old state, state) }
 
   var refused = List<Refused>()
   for index, sample in samples {
-    invariant only_adds(old state, state)
+    invariant only_adds(old state, state, quota)
     invariant if (old state).is_valid() { state.is_valid() }
+    invariant is_in_order(refused) and every entry in refused { 0 <= entry.index < index }
+    invariant if (old state).is_valid() { is_true_list(refused, state, samples[..index], quota) }
+    invariant if (old state).is_valid() { adds_only_from(samples[..index], old state, state) }
 
     spec before = state
     if record(edit state, sample, quota) is some(reason) { refused.push(Refused { index, reason }) }
 
-    proof adds_twice(old state, before, state)
+    proof adds_twice(old state, before, state, quota)
+    prove every i in 0..index { has_same_outcome(before, state, samples[i], quota) } by {
+      outcome_lasts(before, state, samples[i], quota)
+    }
   }
 
   Receipt { recorded: samples.size - refused.size, refused }
 }
 
-spec fn keeps_samples(before: State, after: State) -> Bool {
-  every key: (SeriesId, Moment) {
-    before.samples.row(key) is none or identical(after.samples.row(key), before.samples.row(key))
-  }
-}
-
-spec fn keeps_series(before: State, after: State) -> Bool {
-  every key: SeriesKey {
-    before.series.row(key) is none or identical(after.series.row(key), before.series.row(key))
-  }
-}
-
-spec fn keeps_settings(before: State, after: State) -> Bool {
-  every name: Text {
-    before.metrics.row(name) is none or after.metrics.row(name) == before.metrics.row(name)
-  }
-}
-
-spec fn series_count(state: State, metric: Text) -> Int { state.series.count_in(:under(metric)) }
-
-spec fn is_within_cap(state: State, name: Text) -> Bool {
-  state.metrics.row(name) is some(metric) and series_count(state, name) <= metric.max_series
-}
-
-// A metric that has gained a series is within its cap.
-spec fn keeps_caps(before: State, after: State) -> Bool {
-  counts_fit = every name: Text {
-    series_count(after, name) == series_count(before, name)
-      or (series_count(after, name) > series_count(before, name) and is_within_cap(after, name))
-  }
-
-  counts_fit and every key: SeriesKey {
-    if before.series.row(key) is none and after.series.row(key) is not none {
-      is_within_cap(after, key.0)
-    }
-  }
-}
-
-spec fn only_adds(before: State, after: State) -> Bool {
-  keeps_samples(before, after)
-    and keeps_series(before, after)
-    and keeps_settings(before, after)
-    and keeps_caps(before, after)
-}
-
-proof fn adds_twice(first: State, second: State, third: State) {
-  require only_adds(first, second), only_adds(second, third)
-  claim only_adds(first, third)
-}
-
-spec fn Sample.series_key(self) -> SeriesKey { (@metric, labels.key(@labels)) }
-
-spec fn is_stored(state: State, sample: Sample) -> Bool {
-  state.series.row(sample.series_key()) is some(series)
-    and state.samples.row((series.id, sample.time)) == sample.value
-}
-
-// The only grounds for refusing a sample. Neither limit applies to a series that exists.
-spec fn due_refusal(state: State, sample: Sample, quota: Quota) -> Refusal? {
-  if state.series.row(sample.series_key()) is some(series) {
-    stored = state.samples.row((series.id, sample.time)) else return none
-    return if stored == sample.value { none } else { :conflict }
-  }
-
-  cap = (state.metrics.row(sample.metric) else Metric {}).max_series
-  if state.series.count_in(:under(sample.metric)) >= cap { return :cap_reached }
-  if state.series.count_in(:all) >= quota.max_series { :store_full } else { none }
-}
-
 // Stores the sample, or returns why it can't. Storing one again changes nothing, so an agent can
 // always send a batch a second time.
 pub fn record(edit state: State, sample: Sample, quota: Quota) -> Refusal? {
-  claim only_adds(old state, state)
+  claim only_adds(old state, state, quota)
   claim if (old state).is_valid() { state.is_valid() }
 
   // A sample is refused just when it has to be, and for the right reason.
   claim if (old state).is_valid() { result == due_refusal(old state, sample, quota) }
 
-  // A sample that isn't refused is stored in its series.
+  // A sample that isn't refused is stored in its series, and nothing else is.
   claim if result is none { is_stored(state, sample) }
+  claim if (old state).is_valid() { adds_only_from([sample], old state, state) }
 
   // A sample that's already stored is accepted again, and changes nothing. Nor does a refused one.
   claim if is_stored(old state, sample) { result is none and identical(state, old state) }
@@ -177,4 +129,134 @@ fn add_series(edit state: State, key: SeriesKey, series_labels: Labels) {
   if not state.metrics.has(key.0) { state.metrics.insert(key.0, Metric {}) }
   id = state.series.size()  // No series is ever removed, so this is unused.
   state.series.insert(key, Series { id, labels: Frozen.of(series_labels) })
+}
+
+// The rest of this file is only for proofs.
+
+spec fn Sample.series_key(self) -> SeriesKey { (@metric, labels.key(@labels)) }
+
+spec fn is_stored(state: State, sample: Sample) -> Bool {
+  state.series.row(sample.series_key()) is some(series)
+    and state.samples.row((series.id, sample.time)) == sample.value
+}
+
+// The only grounds for refusing a sample. Neither limit applies to a series that exists.
+spec fn due_refusal(state: State, sample: Sample, quota: Quota) -> Refusal? {
+  if state.series.row(sample.series_key()) is some(series) {
+    stored = state.samples.row((series.id, sample.time)) else return none
+    return if stored == sample.value { none } else { :conflict }
+  }
+
+  cap = (state.metrics.row(sample.metric) else Metric {}).max_series
+  if state.series.count_in(:under(sample.metric)) >= cap { return :cap_reached }
+  if state.series.count_in(:all) >= quota.max_series { :store_full } else { none }
+}
+
+spec fn is_in_order(refused: [Refused]) -> Bool {
+  every i in 1..refused.size { refused[i - 1].index < refused[i].index }
+}
+
+spec fn is_true_list(refused: [Refused], state: State, samples: [Sample], quota: Quota) -> Bool {
+  has_true_reasons = every entry in refused {
+    0 <= entry.index < samples.size
+      and not is_stored(state, samples[entry.index])
+      and due_refusal(state, samples[entry.index], quota) == entry.reason
+  }
+
+  has_true_reasons and every i in 0..samples.size {
+    is_stored(state, samples[i]) or refused.any(entry => entry.index == i)
+  }
+}
+
+// Each new series, and each new sample, comes from one of `samples`.
+spec fn adds_only_from(samples: [Sample], before: State, after: State) -> Bool {
+  has_own_series = every key: SeriesKey {
+    if before.series.row(key) is none and after.series.row(key) is some(series) {
+      any sample in samples { is_series_of(sample, key, series) }
+    }
+  }
+
+  has_own_series and every key: (SeriesId, Moment) {
+    if before.samples.row(key) is none and after.samples.row(key) is not none {
+      any sample in samples { is_stored_at(after, sample, key) }
+    }
+  }
+}
+
+spec fn is_series_of(sample: Sample, key: SeriesKey, series: Series) -> Bool {
+  sample.series_key() == key and sample.labels == series.labels
+}
+
+spec fn is_stored_at(state: State, sample: Sample, key: (SeriesId, Moment)) -> Bool {
+  state.series.row(sample.series_key())?.id == key.0
+    and sample.time == key.1
+    and state.samples.row(key) == sample.value
+}
+
+spec fn keeps_samples(before: State, after: State) -> Bool {
+  every key: (SeriesId, Moment) {
+    before.samples.row(key) is none or identical(after.samples.row(key), before.samples.row(key))
+  }
+}
+
+spec fn keeps_series(before: State, after: State) -> Bool {
+  every key: SeriesKey {
+    before.series.row(key) is none or identical(after.series.row(key), before.series.row(key))
+  }
+}
+
+spec fn keeps_settings(before: State, after: State) -> Bool {
+  every name: Text {
+    after.metrics.row(name) == before.metrics.row(name)
+      or (before.metrics.row(name) is none and after.metrics.row(name) == Metric {})
+  }
+}
+
+spec fn series_count(state: State, metric: Text) -> Int { state.series.count_in(:under(metric)) }
+
+spec fn is_within_cap(state: State, name: Text) -> Bool {
+  state.metrics.row(name) is some(metric) and series_count(state, name) <= metric.max_series
+}
+
+// A metric that has gained a series is within its cap, and a store that was full has gained none.
+spec fn keeps_limits(before: State, after: State, quota: Quota) -> Bool {
+  counts_fit = every name: Text {
+    if series_count(after, name) != series_count(before, name) {
+      series_count(after, name) > series_count(before, name)
+        and is_within_cap(after, name)
+        and before.series.count_in(:all) < quota.max_series
+    }
+  }
+
+  counts_fit and every key: SeriesKey {
+    if before.series.row(key) is none and after.series.row(key) is not none {
+      series_count(after, key.0) > series_count(before, key.0)
+    }
+  }
+}
+
+spec fn only_adds(before: State, after: State, quota: Quota) -> Bool {
+  keeps_samples(before, after)
+    and keeps_series(before, after)
+    and keeps_settings(before, after)
+    and keeps_limits(before, after, quota)
+    and before.series.count_in(:all) <= after.series.count_in(:all)
+}
+
+proof fn adds_twice(first: State, second: State, third: State, quota: Quota) {
+  require only_adds(first, second, quota), only_adds(second, third, quota)
+  claim only_adds(first, third, quota)
+}
+
+spec fn has_same_outcome(before: State, after: State, sample: Sample, quota: Quota) -> Bool {
+  refusal = due_refusal(before, sample, quota)
+  (is_stored(after, sample) or not is_stored(before, sample))
+    and (refusal is none
+      or (due_refusal(after, sample, quota) == refusal and not is_stored(after, sample)))
+}
+
+// Later samples in a batch don't change what the receipt has to say about an earlier one.
+proof fn outcome_lasts(before: State, after: State, sample: Sample, quota: Quota) {
+  require only_adds(before, after, quota)
+  claim has_same_outcome(before, after, sample, quota)
 }
