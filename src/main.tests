@@ -742,3 +742,85 @@ test "only the administrator can tell that a token was issued" {
     _ = worlds.secretly(owner: admin(), outsiders, () => issue("write"))
   })
 }
+
+// With so few of each, a batch often repeats a sample, contradicts one or meets a limit.
+type Few = Int where 0 <= it <= 2
+type Gauge = cpu | load
+data Report { gauge: Gauge, host: Few, minute: Few, value: Few }
+type Reports = List<Report> where it.size <= 8
+type Action = send(Reports) | cap(Gauge, Few) | lose_power
+type Actions = List<Action> where it.size <= 8
+
+const model_quota = 4
+
+data Ledger { kept: List<Report> = [], caps: Map<Gauge, Int> = Map() }
+
+// Keeps the report, or returns the reason that README.md gives for refusing it.
+fn Ledger.enter(edit self, report: Report) -> Text? {
+  series = Set.of(@kept.map(it => (it.gauge, it.host)))
+  if not series.has((report.gauge, report.host)) {
+    cap = @caps.get(report.gauge) else 1000
+    if series.count(((gauge, _)) => gauge == report.gauge) >= cap { return "cap_reached" }
+    if series.size >= model_quota { return "store_full" }
+  }
+
+  if @kept.has(report) { return none }
+  if @kept.any(it => Report { ..it, value: report.value } == report) { return "conflict" }
+  @kept.push(report)
+  none
+}
+
+fn Ledger.receipt(edit self, reports: [Report]) -> Text {
+  var refused = List<Text>()
+  for index, report in reports {
+    if @enter(report) is some(reason) {
+      refused.push(json.object().put("index", index).put("reason", reason).finish())
+    }
+  }
+
+  "\{\"recorded\":{reports.size - refused.size},\"refused\":[{refused.join(",")}]}"
+}
+
+fn Report.clock(self) -> Text { "08:0{@minute}:00" }
+
+fn Report.value_on_server(self) -> Text {
+  series = "\"metric\":\"{@gauge.name}\",\"labels\":\{\"host\":\"{@host}\"}"
+  values(ask(admin(), "\"select\":\{\"aggregate\":\"sum\",{series}}", @clock(), @clock()))
+}
+
+test "receipts agree with a plain list, and what they accept can be read" (actions: Actions) {
+  scenarios.run(main, settings: ["ADMIN_TOKEN={admin_token}", "MAX_SERIES={model_quota}"], () => {
+    var ledger = Ledger {}
+    for action in actions {
+      match action {
+        :send(reports) => {
+          batch =
+            reports.map(it => sample(it.gauge.name, "host={it.host}", it.clock(), F64(it.value)))
+          expected = ledger.receipt(reports)
+          expect post(admin(), batch).body == expected
+        }
+        :cap(gauge, cap) => {
+          ledger.caps[gauge] = cap
+          expect set_cap(gauge.name, cap).status() == 200
+        }
+        :lose_power => {
+          power_loss()
+          start([])
+        }
+      }
+    }
+
+    for report in ledger.kept { expect report.value_on_server() == "{report.value}" }
+  })
+}
+
+test "when several agents send different values for one time, the one that's accepted is kept" {
+  with_server(() => {
+    recorded = simulate(only: [], () => tasks.map_index(3, i => {
+      post(admin(), [live("cpu", "", F64(i))]).int_at("recorded")
+    }))
+
+    expect recorded.sum() == 1
+    expect values(ask(admin(), sum_of_cpu, "00:10:00", "00:10:00")).to_int() == recorded.find(1)
+  })
+}
