@@ -15,6 +15,18 @@ spec fn live_total(group: [Reading]) -> F64 {
   if last is :live(value) { earlier + value } else { earlier }
 }
 
+// All that `combine` claims, for the claims of the code that uses it.
+pub spec fn Combined.is_of(self, aggregate: Aggregate, group: [Reading]) -> Bool {
+  has_counts = @live == group.count(reading => reading is :live(_))
+    and @stale == group.count(reading => reading is :stale)
+  total = live_total(group)
+  has_counts and match @value {
+    none => @live == 0
+    some(value) =>
+      @live > 0 and identical(value, if aggregate is :sum { total } else { total / F64(@live) })
+  }
+}
+
 pub fn combine(aggregate: Aggregate, group: [Reading]) -> Combined {
   // A group that has gone quiet has no value, which isn't the same as zero.
   claim (result.value is none) == not group.any(reading => reading is :live(_))
@@ -27,6 +39,8 @@ pub fn combine(aggregate: Aggregate, group: [Reading]) -> Combined {
       if aggregate is :sum { live_total(group) } else { live_total(group) / F64(result.live) },
     )
   }
+
+  claim result.is_of(aggregate, group)
 
   var total = 0.0, live = 0, stale = 0
   for done, reading in group {
@@ -87,9 +101,71 @@ pub fn divide(top_by: Aggregate, top: [Sourced], bottom_by: Aggregate, bottom: [
   claim result.denominator.live
     == bottom.count(it => it.reading is :live(_) and not is_stale_on(top, it.source))
 
+  claim result.is_of(top_by, top, bottom_by, bottom)
+
+  // A side with no live series never passes for zero, and a ratio is always a real number.
+  claim if result.value is some(value) {
+    result.numerator.live > 0
+      and result.denominator.live > 0
+      and result.denominator.value != 0.0
+      and value.is_finite()
+  }
+
+  // A series that's dropped shows up as stale, so none that has reported goes uncounted.
+  claim result.numerator.live + result.numerator.stale
+    == top.count(it => it.reading is not :pending)
+  claim result.denominator.live + result.denominator.stale
+    == bottom.count(it => it.reading is not :pending)
+
   numerator = combine(top_by, paired(top, bottom))
   denominator = combine(bottom_by, paired(bottom, top))
   Ratio { value: quotient(numerator.value, denominator.value), numerator, denominator }
+}
+
+// Each side combines the readings that count, and the value is their quotient, if that's a number.
+pub spec fn Ratio.is_of(
+  self,
+  top_by: Aggregate,
+  top: [Sourced],
+  bottom_by: Aggregate,
+  bottom: [Sourced],
+) -> Bool {
+  has_sides = @numerator.is_of(top_by, counted(top, bottom))
+    and @denominator.is_of(bottom_by, counted(bottom, top))
+  has_sides and match (@numerator.value, @denominator.value) {
+    (some(above), some(below)) if (above / below).is_finite() =>
+      identical(@value, some(above / below))
+    else => @value is none
+  }
+}
+
+spec fn counted(side: [Sourced], other_side: [Sourced]) -> [Reading] {
+  side.map(it => if it.reading is :live(_) and is_stale_on(other_side, it.source) {
+    Reading.stale
+  } else {
+    it.reading
+  })
+}
+
+// If each source's series are stale on both sides or on neither, dividing changes neither side.
+pub proof fn sides_that_agree_are_left_alone(
+  top_by: Aggregate,
+  top: [Sourced],
+  bottom_by: Aggregate,
+  bottom: [Sourced],
+) {
+  require every a in top {
+    every b in bottom {
+      if a.source == b.source { (a.reading is :stale) == (b.reading is :stale) }
+    }
+  }
+
+  claim divide(top_by, top, bottom_by, bottom).numerator.is_of(top_by, top.map(it => it.reading))
+  claim divide(top_by, top, bottom_by, bottom).denominator
+    .is_of(bottom_by, bottom.map(it => it.reading))
+
+  prove identical(counted(top, bottom), top.map(it => it.reading))
+  prove identical(counted(bottom, top), bottom.map(it => it.reading))
 }
 
 spec fn is_stale_on(side: [Sourced], source: Int) -> Bool {
@@ -101,6 +177,7 @@ spec fn is_stale_on(side: [Sourced], source: Int) -> Bool {
 // They keep their order, so that their sum is rounded just as a plain query's is.
 fn paired(side: [Sourced], other_side: [Sourced]) -> List<Reading> {
   claim result.size == side.size
+  claim identical(result, counted(side, other_side))
   claim every i, series in side {
     if series.reading is :live(_) and is_stale_on(other_side, series.source) {
       result[i] is :stale
