@@ -46,6 +46,8 @@ pub proof fn different_labels_are_kept_apart(a: Labels, b: Labels) {
 
 // Returns whether `labels` has every label of `selector`, with the same value.
 pub fn matches(labels: Labels, selector: Labels) -> Bool {
+  claim result == every name, value in selector { labels.get(name) == value }
+
   selector.all((name, value) => labels.get(name) == value)
 }
 

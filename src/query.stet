@@ -1,4 +1,6 @@
 // Grouped range queries: select series, read them all at the same times, and combine each group.
+part query_spec
+
 import error
 import json { Json }
 import sha256 { sha256 }
@@ -8,7 +10,7 @@ import ./access { Reader }
 import ./aggregates { Aggregate, Combined, Sourced }
 import ./labels { Labels, Name }
 import ./readings { Reading }
-import ./state { Series, State }
+import ./state { Series, SeriesKey, State }
 
 pub fn add_routes(edit router: http.Router<Text>) { router.read("POST /query", post) }
 
@@ -141,6 +143,9 @@ fn sourced_at(tracks: [Track], sources: [Int], side: Side, step: Int) -> List<So
 
 // Returns `start`, and each later step up to and including `end`.
 fn step_times(query: Query) -> List<Moment> {
+  claim if succeeds { are_steps(result, query) and result.is_sorted() }
+  claim succeeds == (query.start <= query.end and query.end.micros() < query.time_of(11_000))
+
   if query.end < query.start {
     fail error.bad_request("end is before start", code: "bad_range")
   }
@@ -154,6 +159,33 @@ fn step_times(query: Query) -> List<Moment> {
   List.filled_by(count, i => query.start + step * i)
 }
 
+fn select(state: State, selection: Selection) -> List<Series> {
+  claim are_selected(result, state, selection)
+
+  var selected = List<Series>()
+  for row in state.series.all().under(selection.metric) {
+    invariant every series in selected {
+      any key: SeriesKey {
+        identical(state.series.row(key), some(series))
+          and selection.takes(key, series)
+          and not _rest.rows_left().has(key)
+      }
+    }
+
+    invariant every key: SeriesKey {
+      if state.series.row(key) is some(series) and selection.takes(key, series) {
+        _rest.rows_left().has(key) or any each in selected { identical(each, series) }
+      }
+    }
+
+    invariant if state.is_valid() { selected.all_distinct(series => series.id) }
+
+    if labels.matches(row.value().labels, selection.labels) { selected.push(row.value()) }
+  }
+
+  selected
+}
+
 // Fails if that would take more than `budget` readings.
 fn read_tracks(
   state: State,
@@ -163,11 +195,7 @@ fn read_tracks(
   budget: Int,
 ) -> List<Track> {
   metric = state.metrics.get(selection.metric) else fail error.new(404, code: "unknown_metric")
-  var selected = List<Series>()
-  for row in state.series.all().under(selection.metric) {
-    if labels.matches(row.value().labels, selection.labels) { selected.push(row.value()) }
-  }
-
+  selected = select(state, selection)
   if selected.size * times.size > budget {
     fail error.bad_request(
       "series times steps can be at most {max_readings}",

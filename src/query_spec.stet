@@ -1,0 +1,35 @@
+// What a query's answer has to be, in terms of the stored rows. Only claims use this.
+part of query
+
+// The time of a step, in microseconds.
+spec fn Query.time_of(self, step: Int) -> Int {
+  @start.micros() + step * (@step_seconds * 1_000_000)
+}
+
+// `start`, and every step after it that isn't past `end`.
+spec fn are_steps(times: [Moment], query: Query) -> Bool {
+  times.size > 0
+    and query.time_of(times.size - 1) <= query.end.micros() < query.time_of(times.size)
+    and every step, time in times { time.micros() == query.time_of(step) }
+}
+
+spec fn Selection.takes(self, key: SeriesKey, series: Series) -> Bool {
+  key.0 == @metric and every name, value in @labels { series.labels.get(name) == value }
+}
+
+// Every series of the metric that has the selection's labels, once each, and no others.
+spec fn are_selected(found: [Series], state: State, selection: Selection) -> Bool {
+  has_no_others = every series in found {
+    any key: SeriesKey {
+      identical(state.series.row(key), some(series)) and selection.takes(key, series)
+    }
+  }
+
+  has_all = every key: SeriesKey {
+    if state.series.row(key) is some(series) and selection.takes(key, series) {
+      any each in found { identical(each, series) }
+    }
+  }
+
+  has_no_others and has_all and if state.is_valid() { found.all_distinct(series => series.id) }
+}
