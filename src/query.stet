@@ -47,7 +47,7 @@ type Side = numerator | denominator
 
 // A selected series, and what it shows at each of the query's steps. In a query that doesn't
 // divide, every track is on the numerator's side.
-data Track { side: Side, labels: Frozen<Labels>, readings: List<Reading> }
+data Track { side: Side, series: Series, readings: List<Reading> }
 
 fn post(reader: Reader, request: Request, query: Query) -> Response {
   reader.read(request, state => match query.divide_by {
@@ -95,8 +95,11 @@ fn by_group<P: Owned>(
   points: fn([Track]) -> List<P>,
 ) -> Answer<P> {
   var groups = List<Group<P>>()
-  for _, members in tracks.group_by(track => labels.key(labels.only(track.labels, names))) {
-    groups.push(Group { labels: labels.only(members[0].labels, names), points: points(members) })
+  for _, members in tracks.group_by(track => labels.key(labels.only(track.series.labels, names))) {
+    groups.push(Group {
+      labels: labels.only(members[0].series.labels, names),
+      points: points(members),
+    })
   }
 
   groups.sort_by(group => labels.key(group.labels))
@@ -116,7 +119,7 @@ fn source_numbers(tracks: [Track], selected_by_both: [Name]) -> List<Int> {
   // The keys of many sources with long labels wouldn't fit in a request's memory, but digests do.
   var numbers = Map<[u8; 32], Int>()
   tracks.map(track => {
-    digest = sha256(labels.key(labels.only(track.labels, shared)))
+    digest = sha256(labels.key(labels.only(track.series.labels, shared)))
     numbers.get_or_insert(digest, numbers.size)
   })
 }
@@ -124,7 +127,7 @@ fn source_numbers(tracks: [Track], selected_by_both: [Name]) -> List<Int> {
 fn label_names(tracks: [Track], side: Side) -> Set<Name> {
   var names = Set<Name>()
   for track in tracks {
-    if track.side == side { names.extend(track.labels.keys()) }
+    if track.side == side { names.extend(track.series.labels.keys()) }
   }
 
   names
@@ -194,6 +197,15 @@ fn read_tracks(
   times: [Moment],
   budget: Int,
 ) -> List<Track> {
+  claim if succeeds {
+    are_tracks(result, state, selection, side, times)
+      and result.size == select(state, selection).size
+  }
+
+  claim succeeds
+    == (state.metrics.row(selection.metric) is not none
+      and select(state, selection).size * times.size <= budget)
+
   metric = state.metrics.get(selection.metric) else fail error.new(404, code: "unknown_metric")
   selected = select(state, selection)
   if selected.size * times.size > budget {
@@ -203,12 +215,16 @@ fn read_tracks(
     )
   }
 
-  selected.map(series => {
-    latest = readings.latest_at_each(state, series.id, times)
-    shown = List.filled_by(
-      times.size,
-      step => readings.reading(latest[step], times[step], metric.stale_after_seconds),
-    )
-    Track { side, labels: series.labels, readings: shown }
-  })
+  var tracks = List<Track>()
+  for done, series in selected {
+    invariant identical(tracks.map(track => track.series), selected[..done])
+    invariant every track in tracks {
+      track.side == side and track.is_read_from(state, selection.metric, times)
+    }
+
+    shown = readings.at_each(state, series.id, times, metric.stale_after_seconds)
+    tracks.push(Track { side, series, readings: shown })
+  }
+
+  tracks
 }

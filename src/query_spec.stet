@@ -33,3 +33,25 @@ spec fn are_selected(found: [Series], state: State, selection: Selection) -> Boo
 
   has_no_others and has_all and if state.is_valid() { found.all_distinct(series => series.id) }
 }
+
+// What the series shows at each of `times`, under its own metric's limit on silence.
+spec fn Track.is_read_from(self, state: State, metric: Name, times: [Moment]) -> Bool {
+  state.metrics.row(metric) is some(settings)
+    and @readings.size == times.size
+    and every step in 0..times.size {
+      readings.shows(state, @series.id, times[step], settings.stale_after_seconds, @readings[step])
+    }
+}
+
+// One track for each selected series.
+spec fn are_tracks(
+  tracks: [Track],
+  state: State,
+  selection: Selection,
+  side: Side,
+  times: [Moment],
+) -> Bool {
+  are_selected(tracks.map(track => track.series), state, selection) and every track in tracks {
+    track.side == side and track.is_read_from(state, selection.metric, times)
+  }
+}

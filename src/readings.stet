@@ -38,7 +38,7 @@ const samples_per_seek = 32
 
 // Returns `latest` for each of `times`. It walks through the samples, which is many times faster
 // than finding each, unless they're much closer together than the times are.
-pub fn latest_at_each(state: State, id: SeriesId, times: [Moment]) -> List<Observation?> {
+fn latest_at_each(state: State, id: SeriesId, times: [Moment]) -> List<Observation?> {
   require not times.is_empty(), times.is_sorted()
 
   claim result.size == times.size
@@ -90,18 +90,54 @@ pub fn latest_at_each(state: State, id: SeriesId, times: [Moment]) -> List<Obser
   found
 }
 
-// `last` is the series' last sample at or before `at`.
-pub fn reading(last: Observation?, at: Moment, stale_after_seconds: StaleAfter) -> Reading {
-  claim match last {
-    none => result is :pending
+spec fn follows_from(
+  shown: Reading,
+  last: Observation?,
+  at: Moment,
+  stale_after_seconds: Int,
+) -> Bool {
+  match last {
+    none => shown is :pending
     some(sample) => if at.micros() - sample.time.micros() > stale_after_seconds * 1_000_000 {
-      result is :stale
+      shown is :stale
     } else {
-      result is :live(value) and identical(value, sample.value)
+      shown is :live(value) and identical(value, sample.value)
     }
   }
+}
+
+// `last` is the series' last sample at or before `at`.
+pub fn reading(last: Observation?, at: Moment, stale_after_seconds: StaleAfter) -> Reading {
+  claim follows_from(result, last, at, stale_after_seconds)
 
   sample = last else return :pending
   is_silent = at - sample.time > Duration.from_seconds(stale_after_seconds)
   if is_silent { :stale } else { :live(sample.value) }
+}
+
+// Whether `shown` is what the series' stored samples make it at this time.
+pub spec fn shows(
+  state: State,
+  id: SeriesId,
+  at: Moment,
+  stale_after_seconds: Int,
+  shown: Reading,
+) -> Bool {
+  any last: Observation? {
+    is_latest(state, id, at, last) and follows_from(shown, last, at, stale_after_seconds)
+  }
+}
+
+// Returns what the series shows at each of `times`, which are in order.
+pub fn at_each(
+  state: State,
+  id: SeriesId,
+  times: [Moment],
+  stale_after_seconds: StaleAfter,
+) -> List<Reading> {
+  claim result.size == times.size
+  claim every i in 0..times.size { shows(state, id, times[i], stale_after_seconds, result[i]) }
+
+  found = latest_at_each(state, id, times)
+  List.filled_by(times.size, i => reading(found[i], times[i], stale_after_seconds))
 }
