@@ -33,9 +33,17 @@ pub proof fn order_is_ignored(a: Labels, b: Labels) {
   require a == b
   claim key(a) == key(b)
 
-  permutation_of_equal_maps(a, b)
-  prove is_permutation(in_order(a), in_order(b))
-  permutation_sorted(in_order(a), in_order(b), (x, y) => x < y)
+  has_one_order(a, b)
+}
+
+proof fn has_one_order(a: Labels, b: Labels) {
+  claim (in_order(a) == in_order(b)) == (a == b)
+
+  if a == b {
+    permutation_of_equal_maps(a, b)
+    prove is_permutation(in_order(a), in_order(b))
+    permutation_sorted(in_order(a), in_order(b), (x, y) => x < y)
+  }
 }
 
 pub proof fn different_labels_are_kept_apart(a: Labels, b: Labels) {
@@ -64,7 +72,25 @@ pub fn from_pairs(pairs: [Text]) -> Labels? {
 
 // Returns the labels that have one of these names.
 pub fn only(labels: Labels, names: Set<Name>) -> Labels {
+  claim every name: Name {
+    if names.has(name) { result.get(name) == labels.get(name) } else { not result.has(name) }
+  }
+
   var kept: Map<Name, LabelValue> = copy labels
   kept.retain((name, _) => names.has(name))
   kept
+}
+
+// Like `only`, in a form that can be a Map's key.
+pub fn pairs_named(labels: Labels, names: Set<Name>) -> List<(Name, LabelValue)> {
+  in_order(only(labels, names))
+}
+
+pub proof fn pairs_agree(a: Labels, b: Labels, names: Set<Name>) {
+  claim (pairs_named(a, names) == pairs_named(b, names))
+    == every name in names { a.get(name) == b.get(name) }
+
+  spec (first, second) = (only(a, names), only(b, names))
+  prove (first == second) == every name in names { a.get(name) == b.get(name) }
+  has_one_order(first, second)
 }

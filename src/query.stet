@@ -8,7 +8,7 @@ import server/http { Request, Response }
 import server/verbs { Verbs }
 import ./access { Reader }
 import ./aggregates { Aggregate, Combined, Sourced }
-import ./labels { Labels, Name }
+import ./labels { LabelValue, Labels, Name }
 import ./readings { Reading }
 import ./state { Series, SeriesKey, State }
 
@@ -49,6 +49,9 @@ type Side = numerator | denominator
 // divide, every track is on the numerator's side.
 data Track { side: Side, series: Series, readings: List<Reading> }
 
+// A group's labels, and the tracks that are in it.
+data Members { labels: Labels, tracks: List<Track> }
+
 fn post(reader: Reader, request: Request, query: Query) -> Response {
   reader.read(request, state => match query.divide_by {
     none => http.json_of(200, totals(state, query))
@@ -59,11 +62,19 @@ fn post(reader: Reader, request: Request, query: Query) -> Response {
 fn totals(state: State, query: Query) -> Answer<Point> {
   times = step_times(query)
   tracks = read_tracks(state, query.select, :numerator, times, max_readings)
-  by_group(tracks, Set.of(query.by), members => List.filled_by(times.size, step => {
-    combined =
-      aggregates.combine(query.select.aggregate, members.map(track => track.readings[step]))
+  groups = grouped(tracks, query.by).map(members => Group {
+    labels: members.labels,
+    points: total_points(members.tracks, query.select.aggregate, times),
+  })
+
+  Answer { groups }
+}
+
+fn total_points(members: [Track], aggregate: Aggregate, times: [Moment]) -> List<Point> {
+  List.filled_by(times.size, step => {
+    combined = aggregates.combine(aggregate, members.map(track => track.readings[step]))
     Point { time: times[step], value: combined.value, live: combined.live, stale: combined.stale }
-  }))
+  })
 }
 
 fn ratios(state: State, query: Query, divisor: Selection) -> Answer<RatioPoint> {
@@ -71,39 +82,76 @@ fn ratios(state: State, query: Query, divisor: Selection) -> Answer<RatioPoint> 
   numerators = read_tracks(state, query.select, :numerator, times, max_readings)
   budget_left = max_readings - numerators.size * times.size
   tracks = numerators + read_tracks(state, divisor, :denominator, times, budget_left)
-  selected_by_both = query.select.labels.keys().filter(name => divisor.labels.has(name))
-  by_group(tracks, Set.of(query.by), members => {
-    sources = source_numbers(members, selected_by_both)
-    List.filled_by(times.size, step => {
-      top = sourced_at(members, sources, :numerator, step)
-      bottom = sourced_at(members, sources, :denominator, step)
-      ratio = aggregates.divide(query.select.aggregate, top, divisor.aggregate, bottom)
-      RatioPoint {
-        time: times[step],
-        value: ratio.value,
-        numerator: ratio.numerator,
-        denominator: ratio.denominator,
-      }
-    })
+  groups = grouped(tracks, query.by).map(members => Group {
+    labels: members.labels,
+    points: ratio_points(members.tracks, query.select, divisor, times),
+  })
+
+  Answer { groups }
+}
+
+fn ratio_points(
+  members: [Track],
+  dividend: Selection,
+  divisor: Selection,
+  times: [Moment],
+) -> List<RatioPoint> {
+  selected_by_both = dividend.labels.keys().filter(name => divisor.labels.has(name))
+  sources = source_numbers(members, selected_by_both)
+  List.filled_by(times.size, step => {
+    top = sourced_at(members, sources, :numerator, step)
+    bottom = sourced_at(members, sources, :denominator, step)
+    ratio = aggregates.divide(dividend.aggregate, top, divisor.aggregate, bottom)
+    RatioPoint {
+      time: times[step],
+      value: ratio.value,
+      numerator: ratio.numerator,
+      denominator: ratio.denominator,
+    }
   })
 }
 
 // Groups come in the order of their labels.
-fn by_group<P: Owned>(
-  tracks: [Track],
-  names: Set<Name>,
-  points: fn([Track]) -> List<P>,
-) -> Answer<P> {
-  var groups = List<Group<P>>()
-  for _, members in tracks.group_by(track => labels.key(labels.only(track.series.labels, names))) {
-    groups.push(Group {
-      labels: labels.only(members[0].series.labels, names),
-      points: points(members),
-    })
+fn grouped(tracks: [Track], by: [Name]) -> List<Members> {
+  claim is_grouping(result, tracks, by)
+
+  var groups = unordered_groups(tracks, by)
+  spec unordered = groups
+  groups.sort_by(group => labels.key(group.labels))
+  proof permutation_distinct(groups, unordered, group => group.labels)
+  groups
+}
+
+fn unordered_groups(tracks: [Track], by: [Name]) -> List<Members> {
+  claim is_grouping(result, tracks, by)
+
+  names = Set.of(by)
+  by_key = tracks.group_by(track => track.key(names))
+  var groups = List<Members>()
+  for key, alike in by_key {
+    invariant every members in groups { members.are_from(tracks, by) }
+    invariant every track in tracks {
+      _rest.has(track.key(names)) != any members in groups { track.is_in(members.labels, by) }
+    }
+
+    invariant groups.all_distinct(members => members.labels)
+
+    shared = labels.only(alike[0].series.labels, names)
+    prove alike[0].key(names) == key and alike[0].is_in(shared, by)
+    prove every track in tracks { (track.key(names) == key) == track.is_in(shared, by) } by {
+      same_key_is_same_group(track, alike[0], shared, by, names)
+    }
+
+    prove identical(alike, members_of(shared, tracks, by))
+    prove every members in groups { not alike[0].is_in(members.labels, by) }
+    groups.push(Members { labels: shared, tracks: alike })
   }
 
-  groups.sort_by(group => labels.key(group.labels))
-  Answer { groups }
+  groups
+}
+
+fn Track.key(self, names: Set<Name>) -> List<(Name, LabelValue)> {
+  labels.pairs_named(@series.labels, names)
 }
 
 // Returns a number for each track, which is the same for those that have the same source.

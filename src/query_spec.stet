@@ -55,3 +55,41 @@ spec fn are_tracks(
     track.side == side and track.is_read_from(state, selection.metric, times)
   }
 }
+
+spec fn Track.is_in(self, group: Labels, by: [Name]) -> Bool {
+  every name: Name {
+    if by.has(name) { group.get(name) == @series.labels.get(name) } else { not group.has(name) }
+  }
+}
+
+// Each track is in a group, no group is empty, and no two groups have the same labels.
+spec fn is_grouping(groups: [Members], tracks: [Track], by: [Name]) -> Bool {
+  has_all = every track in tracks {
+    any group in groups { track.is_in(group.labels, by) }
+  }
+
+  has_all
+    and groups.all_distinct(group => group.labels)
+    and every group in groups { group.are_from(tracks, by) }
+}
+
+spec fn Members.are_from(self, tracks: [Track], by: [Name]) -> Bool {
+  @tracks.size > 0 and identical(@tracks, members_of(@labels, tracks, by))
+}
+
+spec fn members_of(group: Labels, tracks: [Track], by: [Name]) -> [Track] {
+  tracks.filter(track => track.is_in(group, by))
+}
+
+proof fn same_key_is_same_group(
+  track: Track,
+  member: Track,
+  group: Labels,
+  by: [Name],
+  names: Set<Name>,
+) {
+  require member.is_in(group, by), every name: Name { names.has(name) == by.has(name) }
+  claim (track.key(names) == member.key(names)) == track.is_in(group, by)
+
+  labels.pairs_agree(track.series.labels, member.series.labels, names)
+}
