@@ -60,17 +60,30 @@ fn post(reader: Reader, request: Request, query: Query) -> Response {
 }
 
 fn totals(state: State, query: Query) -> Answer<Point> {
+  claim if succeeds { is_right_total(result, state, query) }
+
+  // A query is refused just when its metric is unknown, or it's outside the limits.
+  claim succeeds
+    == (state.metrics.row(query.select.metric) is not none
+      and query.is_within_limits(select(state, query.select).size))
+
   times = step_times(query)
   tracks = read_tracks(state, query.select, :numerator, times, max_readings)
-  groups = grouped(tracks, query.by).map(members => Group {
-    labels: members.labels,
-    points: total_points(members.tracks, query.select.aggregate, times),
-  })
+  groups = grouped(tracks, query.by)
+  answer = Answer {
+    groups: groups.map(members => Group {
+      labels: members.labels,
+      points: total_points(members.tracks, query.select.aggregate, times),
+    }),
+  }
 
-  Answer { groups }
+  prove is_total_of(answer, state, query, times, tracks, groups)
+  answer
 }
 
 fn total_points(members: [Track], aggregate: Aggregate, times: [Moment]) -> List<Point> {
+  claim are_totals(result, members, aggregate, times)
+
   List.filled_by(times.size, step => {
     combined = aggregates.combine(aggregate, members.map(track => track.readings[step]))
     Point { time: times[step], value: combined.value, live: combined.live, stale: combined.stale }
@@ -194,8 +207,11 @@ fn sourced_at(tracks: [Track], sources: [Int], side: Side, step: Int) -> List<So
 
 // Returns `start`, and each later step up to and including `end`.
 fn step_times(query: Query) -> List<Moment> {
-  claim if succeeds { are_steps(result, query) and result.is_sorted() }
-  claim succeeds == (query.start <= query.end and query.end.micros() < query.time_of(11_000))
+  claim if succeeds {
+    are_steps(result, query) and result.size == query.step_count()
+  }
+
+  claim succeeds == (query.start <= query.end and query.step_count() <= 11_000)
 
   if query.end < query.start {
     fail error.bad_request("end is before start", code: "bad_range")

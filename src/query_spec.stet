@@ -93,3 +93,62 @@ proof fn same_key_is_same_group(
 
   labels.pairs_agree(track.series.labels, member.series.labels, names)
 }
+
+// Every track has a reading for every step, but a spec function needs a value for any input.
+spec fn Track.at(self, step: Int) -> Reading {
+  if 0 <= step < @readings.size { @readings[step] } else { :pending }
+}
+
+spec fn Point.is_of(self, members: [Track], aggregate: Aggregate, step: Int) -> Bool {
+  Combined { value: @value, live: @live, stale: @stale }.is_of(
+    aggregate,
+    members.map(track => track.at(step)),
+  )
+}
+
+spec fn are_totals(
+  points: [Point],
+  members: [Track],
+  aggregate: Aggregate,
+  times: [Moment],
+) -> Bool {
+  points.size == times.size and every step, point in points {
+    point.time == times[step] and point.is_of(members, aggregate, step)
+  }
+}
+
+// The whole answer to a query that doesn't divide.
+spec fn is_right_total(answer: Answer<Point>, state: State, query: Query) -> Bool {
+  any times: List<Moment> {
+    any tracks: List<Track> {
+      any groups: List<Members> { is_total_of(answer, state, query, times, tracks, groups) }
+    }
+  }
+}
+
+spec fn is_total_of(
+  answer: Answer<Point>,
+  state: State,
+  query: Query,
+  times: [Moment],
+  tracks: [Track],
+  groups: [Members],
+) -> Bool {
+  are_steps(times, query)
+    and are_tracks(tracks, state, query.select, :numerator, times)
+    and is_grouping(groups, tracks, query.by)
+    and answer.groups.size == groups.size
+    and every i, group in answer.groups {
+      group.labels == groups[i].labels
+        and are_totals(group.points, groups[i].tracks, query.select.aggregate, times)
+    }
+}
+
+spec fn Query.step_count(self) -> Int {
+  (@end.micros() - @start.micros()) / (@step_seconds * 1_000_000) + 1
+}
+
+// The numbers are README.md's, so a change to the code's constants is noticed.
+spec fn Query.is_within_limits(self, series_count: Int) -> Bool {
+  @start <= @end and @step_count() <= 11_000 and series_count * @step_count() <= 500_000
+}
