@@ -109,8 +109,7 @@ fn ratio_points(
   divisor: Selection,
   times: [Moment],
 ) -> List<RatioPoint> {
-  selected_by_both = dividend.labels.keys().filter(name => divisor.labels.has(name))
-  sources = source_numbers(members, selected_by_both)
+  sources = source_numbers(members, dividend, divisor)
   List.filled_by(times.size, step => {
     top = sourced_at(members, sources, :numerator, step)
     bottom = sourced_at(members, sources, :denominator, step)
@@ -172,20 +171,64 @@ fn Track.key(self, names: Set<Name>) -> List<(Name, LabelValue)> {
 // Series have the same source if they agree on the labels that both sides of a ratio use. Those
 // that both select on are left out, since they may be what tells the two sides apart. One that just
 // one side selects on stays in, since it's what tells a part's series from the rest of the whole.
-fn source_numbers(tracks: [Track], selected_by_both: [Name]) -> List<Int> {
-  shared = label_names(tracks, :numerator)
+fn source_numbers(tracks: [Track], dividend: Selection, divisor: Selection) -> List<Int> {
+  claim are_sources(result, tracks, dividend, divisor)
+
+  names = source_names(tracks, dividend, divisor)
+  digests = tracks.map(track => track.digest(names))
+  prove every a in tracks {
+    every b in tracks {
+      if have_same_source(a, b, tracks, dividend, divisor) {
+        a.digest(names) == b.digest(names)
+      } else {
+        a.digest(names) != b.digest(names) or digests_collide(a, b)
+      }
+    }
+  } by {
+    digests_tell_apart(a, b, names)
+  }
+
+  numbered(digests)
+}
+
+fn source_names(tracks: [Track], dividend: Selection, divisor: Selection) -> Set<Name> {
+  claim every name: Name {
+    result.has(name) == tells_sources_apart(name, tracks, dividend, divisor)
+  }
+
+  selected_by_both = dividend.labels.keys().filter(name => divisor.labels.has(name))
+  label_names(tracks, :numerator)
     .intersection(label_names(tracks, :denominator))
     .difference(Set.of(selected_by_both))
+}
 
-  // The keys of many sources with long labels wouldn't fit in a request's memory, but digests do.
-  var numbers = Map<[u8; 32], Int>()
-  tracks.map(track => {
-    digest = sha256(labels.key(labels.only(track.series.labels, shared)))
-    numbers.get_or_insert(digest, numbers.size)
-  })
+// The keys of many sources with long labels wouldn't fit in a request's memory, but digests do.
+type Digest = [u8; 32]
+
+fn Track.digest(self, names: Set<Name>) -> Digest {
+  sha256(labels.key(labels.only(@series.labels, names)))
+}
+
+fn numbered(digests: [Digest]) -> List<Int> {
+  claim result.size == digests.size
+  claim every i, a in digests {
+    every j, b in digests { (result[i] == result[j]) == (a == b) }
+  }
+
+  var first_at = Map<Digest, Int>(), numbers = List<Int>()
+  for at, digest in digests {
+    invariant numbers.size == at and every i in 0..at { first_at.get(digests[i]) == numbers[i] }
+    invariant every seen, i in first_at { 0 <= i < at and digests[i] == seen }
+
+    numbers.push(first_at.get_or_insert(digest, at))
+  }
+
+  numbers
 }
 
 fn label_names(tracks: [Track], side: Side) -> Set<Name> {
+  claim every name: Name { result.has(name) == side_uses(tracks, side, name) }
+
   var names = Set<Name>()
   for track in tracks {
     if track.side == side { names.extend(track.series.labels.keys()) }

@@ -152,3 +152,72 @@ spec fn Query.step_count(self) -> Int {
 spec fn Query.is_within_limits(self, series_count: Int) -> Bool {
   @start <= @end and @step_count() <= 11_000 and series_count * @step_count() <= 500_000
 }
+
+spec fn side_uses(tracks: [Track], side: Side, name: Name) -> Bool {
+  any track in tracks { track.side == side and track.series.labels.has(name) }
+}
+
+// Both sides use the label, and they don't both select on it.
+spec fn tells_sources_apart(
+  name: Name,
+  tracks: [Track],
+  dividend: Selection,
+  divisor: Selection,
+) -> Bool {
+  side_uses(tracks, :numerator, name)
+    and side_uses(tracks, :denominator, name)
+    and not (dividend.labels.has(name) and divisor.labels.has(name))
+}
+
+spec fn have_same_source(
+  a: Track,
+  b: Track,
+  tracks: [Track],
+  dividend: Selection,
+  divisor: Selection,
+) -> Bool {
+  every name: Name {
+    if tells_sources_apart(name, tracks, dividend, divisor) {
+      a.series.labels.get(name) == b.series.labels.get(name)
+    }
+  }
+}
+
+// This would take a collision in SHA-256. None is known, but no proof can rule one out. It doesn't
+// call `Track.digest`, or a mistake there would be excused.
+spec fn digests_collide(a: Track, b: Track) -> Bool {
+  any names: Set<Name> {
+    (first, second) = (labels.only(a.series.labels, names), labels.only(b.series.labels, names))
+    first != second and sha256(labels.key(first)) == sha256(labels.key(second))
+  }
+}
+
+spec fn are_sources(
+  numbers: [Int],
+  tracks: [Track],
+  dividend: Selection,
+  divisor: Selection,
+) -> Bool {
+  numbers.size == tracks.size and every i, a in tracks {
+    every j, b in tracks {
+      if have_same_source(a, b, tracks, dividend, divisor) {
+        numbers[i] == numbers[j]
+      } else {
+        numbers[i] != numbers[j] or digests_collide(a, b)
+      }
+    }
+  }
+}
+
+proof fn digests_tell_apart(a: Track, b: Track, names: Set<Name>) {
+  claim if every name in names { a.series.labels.get(name) == b.series.labels.get(name) } {
+    a.digest(names) == b.digest(names)
+  } else {
+    a.digest(names) != b.digest(names) or digests_collide(a, b)
+  }
+
+  spec (first, second) = (labels.only(a.series.labels, names), labels.only(b.series.labels, names))
+  prove (first == second)
+    == every name in names { a.series.labels.get(name) == b.series.labels.get(name) }
+  if first == second { labels.order_is_ignored(first, second) }
+}
