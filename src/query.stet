@@ -7,7 +7,7 @@ import sha256 { sha256 }
 import server/http { Request, Response }
 import server/verbs { Verbs }
 import ./access { Reader }
-import ./aggregates { Aggregate, Combined, Sourced }
+import ./aggregates { Aggregate, Combined, Ratio, Sourced }
 import ./labels { LabelValue, Labels, Name }
 import ./readings { Reading }
 import ./state { Series, SeriesKey, State }
@@ -91,16 +91,28 @@ fn total_points(members: [Track], aggregate: Aggregate, times: [Moment]) -> List
 }
 
 fn ratios(state: State, query: Query, divisor: Selection) -> Answer<RatioPoint> {
-  times = step_times(query)
-  numerators = read_tracks(state, query.select, :numerator, times, max_readings)
-  budget_left = max_readings - numerators.size * times.size
-  tracks = numerators + read_tracks(state, divisor, :denominator, times, budget_left)
-  groups = grouped(tracks, query.by).map(members => Group {
-    labels: members.labels,
-    points: ratio_points(members.tracks, query.select, divisor, times),
-  })
+  claim if succeeds { is_right_ratio(result, state, query, divisor) }
 
-  Answer { groups }
+  // The two sides share the limit on readings.
+  claim succeeds
+    == (state.metrics.row(query.select.metric) is not none
+      and state.metrics.row(divisor.metric) is not none
+      and query.is_within_limits(select(state, query.select).size + select(state, divisor).size))
+
+  times = step_times(query)
+  top = read_tracks(state, query.select, :numerator, times, max_readings)
+  bottom = read_tracks(state, divisor, :denominator, times, max_readings - top.size * times.size)
+  spec sides = (top, bottom)
+  groups = grouped(top + bottom, query.by)
+  answer = Answer {
+    groups: groups.map(members => Group {
+      labels: members.labels,
+      points: ratio_points(members.tracks, query.select, divisor, times),
+    }),
+  }
+
+  prove is_ratio_of(answer, state, query, divisor, times, sides.0, sides.1, groups)
+  answer
 }
 
 fn ratio_points(
@@ -109,6 +121,8 @@ fn ratio_points(
   divisor: Selection,
   times: [Moment],
 ) -> List<RatioPoint> {
+  claim are_ratios(result, members, dividend, divisor, times)
+
   sources = source_numbers(members, dividend, divisor)
   List.filled_by(times.size, step => {
     top = sourced_at(members, sources, :numerator, step)
@@ -238,8 +252,12 @@ fn label_names(tracks: [Track], side: Side) -> Set<Name> {
 }
 
 fn sourced_at(tracks: [Track], sources: [Int], side: Side, step: Int) -> List<Sourced> {
+  claim identical(result, side_at(tracks, sources, side, step))
+
   var found = List<Sourced>()
   for i, track in tracks {
+    invariant identical(found, side_at(tracks[..i], sources, side, step))
+
     if track.side == side {
       found.push(Sourced { source: sources[i], reading: track.readings[step] })
     }

@@ -221,3 +221,79 @@ proof fn digests_tell_apart(a: Track, b: Track, names: Set<Name>) {
     == every name in names { a.series.labels.get(name) == b.series.labels.get(name) }
   if first == second { labels.order_is_ignored(first, second) }
 }
+
+spec fn side_at(tracks: [Track], sources: [Int], side: Side, step: Int) -> [Sourced] {
+  last = tracks.last() else return []
+  earlier = side_at(tracks[..tracks.size - 1], sources, side, step)
+  source = sources.get(tracks.size - 1) else 0
+  if last.side == side { earlier + [Sourced { source, reading: last.at(step) }] } else { earlier }
+}
+
+spec fn are_ratios_for(
+  sources: [Int],
+  points: [RatioPoint],
+  members: [Track],
+  dividend: Selection,
+  divisor: Selection,
+) -> Bool {
+  every step, point in points {
+    Ratio { value: point.value, numerator: point.numerator, denominator: point.denominator }.is_of(
+      dividend.aggregate,
+      side_at(members, sources, :numerator, step),
+      divisor.aggregate,
+      side_at(members, sources, :denominator, step),
+    )
+  }
+}
+
+spec fn are_ratios(
+  points: [RatioPoint],
+  members: [Track],
+  dividend: Selection,
+  divisor: Selection,
+  times: [Moment],
+) -> Bool {
+  points.map(point => point.time) == times and any sources: List<Int> {
+    are_sources(sources, members, dividend, divisor)
+      and are_ratios_for(sources, points, members, dividend, divisor)
+  }
+}
+
+// The whole answer to a query that divides.
+spec fn is_right_ratio(
+  answer: Answer<RatioPoint>,
+  state: State,
+  query: Query,
+  divisor: Selection,
+) -> Bool {
+  any times: List<Moment> {
+    any top: List<Track> {
+      any bottom: List<Track> {
+        any groups: List<Members> {
+          is_ratio_of(answer, state, query, divisor, times, top, bottom, groups)
+        }
+      }
+    }
+  }
+}
+
+spec fn is_ratio_of(
+  answer: Answer<RatioPoint>,
+  state: State,
+  query: Query,
+  divisor: Selection,
+  times: [Moment],
+  top: [Track],
+  bottom: [Track],
+  groups: [Members],
+) -> Bool {
+  are_steps(times, query)
+    and are_tracks(top, state, query.select, :numerator, times)
+    and are_tracks(bottom, state, divisor, :denominator, times)
+    and is_grouping(groups, top + bottom, query.by)
+    and answer.groups.size == groups.size
+    and every i, group in answer.groups {
+      group.labels == groups[i].labels
+        and are_ratios(group.points, groups[i].tracks, query.select, divisor, times)
+    }
+}
