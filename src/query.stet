@@ -35,7 +35,7 @@ data Query is Json {
 data Answer<P> { groups: List<Group<P>> }
 Answer<P: Json> is Json
 
-data Group<P> { labels: Labels, points: List<P> }
+data Group<P> { labels: Frozen<Labels>, points: List<P> }
 
 data Point { time: Moment, value: F64?, live: Int, stale: Int }
 Point is Json { writes_null = true }
@@ -49,8 +49,8 @@ type Side = numerator | denominator
 // divide, every track is on the numerator's side.
 data Track { side: Side, series: Series, readings: List<Reading> }
 
-// A group's labels, and the tracks that are in it.
-data Members { labels: Labels, tracks: List<Track> }
+// A group's labels, and the tracks that are in it. The answer shares the labels, to save memory.
+data Members { labels: Frozen<Labels>, tracks: List<Track> }
 
 fn post(reader: Reader, request: Request, query: Query) -> Response {
   reader.read(request, state => match query.divide_by {
@@ -152,12 +152,20 @@ fn unordered_groups(tracks: [Track], by: [Name]) -> List<Members> {
   claim is_grouping(result, tracks, by)
 
   names = Set.of(by)
-  by_key = tracks.group_by(track => track.key(names))
+  by_key = tracks.group_by(track => track.key(names)).into_list()
+  spec keys = by_key.map(entry => entry.0)
+  prove keys.all_distinct(key => key) and every track in tracks { keys.has(track.key(names)) }
+  prove every entry in by_key {
+    entry.1.size > 0 and identical(entry.1, tracks.filter(track => track.key(names) == entry.0))
+  }
+
+  // Each key is freed as its group is made, since both might not fit in a request's memory.
   var groups = List<Members>()
-  for key, alike in by_key {
+  for done, (key, alike) in take by_key {
     invariant every members in groups { members.are_from(tracks, by) }
     invariant every track in tracks {
-      _rest.has(track.key(names)) != any members in groups { track.is_in(members.labels, by) }
+      keys[..done].has(track.key(names))
+        == any members in groups { track.is_in(members.labels, by) }
     }
 
     invariant groups.all_distinct(members => members.labels)
@@ -170,7 +178,7 @@ fn unordered_groups(tracks: [Track], by: [Name]) -> List<Members> {
 
     prove identical(alike, members_of(shared, tracks, by))
     prove every members in groups { not alike[0].is_in(members.labels, by) }
-    groups.push(Members { labels: shared, tracks: alike })
+    groups.push(Members { labels: Frozen.of(shared), tracks: alike })
   }
 
   groups

@@ -196,7 +196,7 @@ fn store_distinct(
 // A group that the selection has no series in isn't in a plain query's answer.
 fn plain_answer(state: State, selection: Selection, by: [Label], group: Labels) -> Combined {
   groups = totals(state, at_one_time(selection, by)).groups
-  match groups.first_where(it => it.labels == group).map(it => it.points[0]) {
+  match groups.first_where(it => it.labels == Frozen.of(group)).map(it => it.points[0]) {
     some(point) => point.combined()
     none => Combined { value: none, live: 0, stale: 0 }
   }

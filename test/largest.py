@@ -12,6 +12,7 @@ ADMIN_TOKEN = "the-administrators-token"
 START = datetime.datetime(2026, 1, 1, tzinfo=datetime.timezone.utc)
 HOSTS, MINUTES = 1000, 500
 LARGEST_CAP = 100_000
+OTHER_LABELS = {chr(97 + i): "v" for i in range(15)}
 opener = urllib.request.build_opener(urllib.request.ProxyHandler({}))
 
 
@@ -79,6 +80,13 @@ def post_largest():
             for host in range(first, first + 5000)
         ])
 
+    call("PATCH", "/metrics/labeled", {"max_series": LARGEST_CAP})
+    for first in range(0, LARGEST_CAP, 1000):
+        post([
+            {"metric": "labeled", "time": at(0), "value": 1, "labels": {"host": f"h{host}", **OTHER_LABELS}}
+            for host in range(first, first + 1000)
+        ])
+
 
 def ask_largest():
     cpu = {"metric": "cpu", "aggregate": "average"}
@@ -96,6 +104,10 @@ def ask_largest():
     assert ask(2, select=wide, divide_by=wide) == [[1, 1]]
     one_host = {**wide, "labels": {"host": "h0"}}
     assert ask(4, select=one_host, divide_by=wide) == [[1 / LARGEST_CAP] * 4]
+
+    # The most groups, each with the most labels, come close to a request's limit on memory.
+    labeled = {"metric": "labeled", "aggregate": "sum"}
+    assert ask(5, select=labeled, by=["host", *OTHER_LABELS]) == [[1] * 5] * LARGEST_CAP
 
 
 def run(*phases):
