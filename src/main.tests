@@ -824,3 +824,33 @@ test "when several agents send different values for one time, the one that's acc
     expect values(ask(admin(), sum_of_cpu, "00:10:00", "00:10:00")).to_int() == recorded.find(1)
   })
 }
+
+test "a batch can have 5,000 samples, and a new metric takes 1,000 series" {
+  with_server(() => {
+    batch = List.filled_by(5001, i => live("cpu", "host={i}", 1.0))
+    expect post(admin(), batch).status() == 400
+    expect admin().get("/metrics/cpu").status() == 404
+
+    reply = post(client_with("write"), batch[..5000])
+    expect reply.int_at("recorded") == 1000
+    expect reply.json_at("refused.0") == `{"index":1000,"reason":"cap_reached"}`
+    expect admin().get("/metrics/cpu").body
+      == `{"name":"cpu","series":1000,"max_series":1000,"stale_after_seconds":300}`
+  })
+}
+
+test "a microsecond decides whether a sample is too new, or too old" {
+  with_server(() => {
+    _ = post(admin(), [
+      sample("cpu", "host=a", "00:04:59.999999", 1.0),
+      sample("cpu", "host=b", "00:05:00", 2.0),
+      sample("cpu", "host=c", "00:10:00", 4.0),
+      sample("cpu", "host=c", "00:10:00.000001", 8.0),
+    ])
+
+    power_loss()
+    start([])
+    expect side_at(ask(admin(), sum_of_cpu, "00:10:00", "00:10:00"), "groups.0.points.0")
+      == "6 (2 live, 1 stale)"
+  })
+}
