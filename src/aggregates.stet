@@ -101,6 +101,7 @@ pub fn divide(top_by: Aggregate, top: [Sourced], bottom_by: Aggregate, bottom: [
   claim result.denominator.live
     == bottom.count(it => it.reading is :live(_) and not is_stale_on(top, it.source))
 
+  // Each side's value and stale count come from those same series.
   claim result.is_of(top_by, top, bottom_by, bottom)
 
   // A side with no live series never passes for zero, and a ratio is always a real number.
@@ -164,6 +165,7 @@ pub proof fn sides_that_agree_are_left_alone(
   claim divide(top_by, top, bottom_by, bottom).denominator
     .is_of(bottom_by, bottom.map(it => it.reading))
 
+  // Neither side has a reading dropped.
   prove identical(counted(top, bottom), top.map(it => it.reading))
   prove identical(counted(bottom, top), bottom.map(it => it.reading))
 }

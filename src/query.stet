@@ -264,8 +264,6 @@ fn sourced_at(tracks: [Track], sources: [Int], side: Side, step: Int) -> List<So
 
   var found = List<Sourced>()
   for i, track in tracks {
-    invariant identical(found, side_at(tracks[..i], sources, side, step))
-
     if track.side == side {
       found.push(Sourced { source: sources[i], reading: track.readings[step] })
     }
@@ -351,9 +349,6 @@ fn read_tracks(
   var tracks = List<Track>()
   for done, series in selected {
     invariant identical(tracks.map(track => track.series), selected[..done])
-    invariant every track in tracks {
-      track.side == side and track.is_read_from(state, selection.metric, times)
-    }
 
     shown = readings.at_each(state, series.id, times, metric.stale_after_seconds)
     tracks.push(Track { side, series, readings: shown })

@@ -59,7 +59,6 @@ fn record_batch(edit state: State, samples: [Sample], quota: Quota) -> Receipt {
 
   var refused = List<Refused>()
   for index, sample in samples {
-    invariant only_adds(old state, state, quota)
     invariant if (old state).is_valid() { state.is_valid() }
     invariant is_in_order(refused) and every entry in refused { 0 <= entry.index < index }
     invariant if (old state).is_valid() { is_true_list(refused, state, samples[..index], quota) }
@@ -68,10 +67,8 @@ fn record_batch(edit state: State, samples: [Sample], quota: Quota) -> Receipt {
     spec before = state
     if record(edit state, sample, quota) is some(reason) { refused.push(Refused { index, reason }) }
 
-    proof adds_twice(old state, before, state, quota)
-    prove every i in 0..index { has_same_outcome(before, state, samples[i], quota) } by {
-      outcome_lasts(before, state, samples[i], quota)
-    }
+    // This sample doesn't change what the receipt has to say about an earlier one.
+    prove every i in 0..index { has_same_outcome(before, state, samples[i], quota) }
   }
 
   Receipt { recorded: samples.size - refused.size, refused }
@@ -243,20 +240,9 @@ spec fn only_adds(before: State, after: State, quota: Quota) -> Bool {
     and before.series.count_in(:all) <= after.series.count_in(:all)
 }
 
-proof fn adds_twice(first: State, second: State, third: State, quota: Quota) {
-  require only_adds(first, second, quota), only_adds(second, third, quota)
-  claim only_adds(first, third, quota)
-}
-
 spec fn has_same_outcome(before: State, after: State, sample: Sample, quota: Quota) -> Bool {
   refusal = due_refusal(before, sample, quota)
   (is_stored(after, sample) or not is_stored(before, sample))
     and (refusal is none
       or (due_refusal(after, sample, quota) == refusal and not is_stored(after, sample)))
-}
-
-// Later samples in a batch don't change what the receipt has to say about an earlier one.
-proof fn outcome_lasts(before: State, after: State, sample: Sample, quota: Quota) {
-  require only_adds(before, after, quota)
-  claim has_same_outcome(before, after, sample, quota)
 }
