@@ -88,23 +88,63 @@ counts that a plain query of it gives. The rule has two limits:
 
 ## What's proved, and what isn't
 
-Proved, taking the store library's word for what its tables do:
+The proofs take the store library's word for what its tables do. They cover a request from its parsed
+body to the value that's written as its JSON reply, and not one that panics or runs out of memory or
+time.
+
+**Proved about recording**
 
 - The same labels in any order give the same series key, and different labels never do.
 - No route creates a series beyond its metric's cap, or changes or removes a series or a sample.
-- The cap refuses a sample exactly when its series would be one too many. A sample of an existing
-  series is refused only if the series already has one at that time. A sample that isn't refused is
-  put in its series.
-- The sample that's found for a series at a step is its latest at or before that time, and it's
-  stale exactly when it's older than the limit that's passed in.
-- A sum or an average of readings uses the live ones alone, has no value if there are none, and is
-  the same with or without a stale one.
-- Given each series' source, each side of a ratio counts as live just its live series whose source
-  isn't stale on the other side. A stale series never adds to that count.
+- A store that starts empty never gives two series the number that their samples are stored under,
+  or a new series a number that has samples. The proofs below rest on that. Data that an earlier
+  version saved was numbered in the same way, and isn't checked again.
+- A sample is refused exactly when its series has another value at that time, or would be one too
+  many for its metric or for the store. A refused sample changes nothing. One that's already stored
+  is accepted, and changes nothing.
+- A batch's `refused` lists just those of its samples that aren't in the store afterward, once each,
+  in order and with the true reason, and `recorded` counts the others. No other sample or series is
+  stored, and no metric's settings change.
 
-Checked on every write: no two series share the number that their samples are stored under.
+**Proved about queries** (src/query_spec.stet has the full statement)
 
-Only tested: choosing the steps, selecting and grouping series, passing the right readings and limit
-to the proved parts, finding each series' source, and the rest of dividing (these are compared with
-a plain model); that a part and its whole show what plain queries do; the replies; who may call
-what; and that acknowledged samples outlast crashes, power losses and disk faults.
+- A query is refused exactly when a metric is unknown, `end` is before `start`, or it has over 11,000
+  steps or 500,000 readings, counting both sides of a ratio.
+- Every group has a point at `start` and at each step after it, through `end`.
+- Each series that a selection matches is counted once for it, in the group that its labels name. No
+  other series is counted, and no group is empty or repeated.
+- At each step, a series shows its latest sample at or before that time, and is stale exactly when
+  that's older than its own metric allows.
+- A point's sum or average uses the live series alone, has no value if there are none, and is the
+  same with or without a stale one. `live` and `stale` count them. The proof leaves open the order in
+  which series are added, which can affect rounding.
+- Each side of a ratio is such a point, once its live series whose source is stale on the other side
+  are counted as stale. The value is the sides' quotient, and is null exactly when a side has no value
+  or the quotient isn't a finite number. If each source's series are stale on both sides or on
+  neither, none is dropped.
+- Sources follow the rule under Dividing, unless two sets of labels have the same SHA-256 digest.
+
+**Proved about access**
+
+- A token's hash is accepted only if it's stored, and then gets the role of that token's scope, which
+  is never the administrator's.
+- A route for readers admits just the read role and the administrator's, and one for writers just the
+  write role and the administrator's. Each route for tokens asks for the server library's staff role.
+
+**Checked on every write,** and not proved: only the administrator changes tokens or settings, only a
+write token or the administrator adds a series or a sample, and the token hasn't been revoked. Every
+read of metrics checks that last one too.
+
+**Only tested**
+
+- Which callers each route asks for, and the rest of signing in. Every route is tried with every kind
+  of token, including revoked ones, before and after a crash or a power loss.
+- That no token's secret reaches the disk or the log, and that a caller learns nothing of samples or
+  tokens that it may not see. The refusals of `POST /samples` are left out of that (see NOTES.md).
+- That a part and its whole show what plain queries do, down to their rounding.
+- That a batch's earlier samples get the last places under a cap, the default settings, and that
+  `MAX_SERIES` is the limit that's applied to the store.
+- Reading requests, choosing whether to divide, writing replies and error codes, the order of groups,
+  changing settings, and the lists of metrics, series and tokens.
+- That acknowledged samples and revocations outlast crashes, power losses and disk faults, and that
+  of several agents who race for a place or a time, just one gets it.
