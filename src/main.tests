@@ -1,5 +1,4 @@
 // These tests run the real server on a simulated network, disk and clock.
-import arrays
 import json
 import tasks
 import server/scenarios {
@@ -532,11 +531,12 @@ fn rack_of(size: Int) -> Text {
   "\"metric\":\"cpu\",\"labels\":\{\"rack\":\"{size}\"}"
 }
 
+fn sum_of(series: Str) -> Text { `"select":{"aggregate":"sum",` + series + "}" }
+
 // 53 series times 9,434 steps is 500,002. To make 500,001 would take 166,667 series.
 test "a query can have 500,000 readings, counting only the series that it selects" {
   with_server(() => {
-    [fifty, fifty_three] =
-      arrays.map([50, 53], size => "\"select\":\{\"aggregate\":\"sum\",{rack_of(size)}}")
+    (fifty, fifty_three) = (sum_of(rack_of(50)), sum_of(rack_of(53)))
     expect outcome_of(fifty, 10_000) == "10000 points"
     expect outcome_of(fifty, 10_001) == "400 too_many_readings"
     expect outcome_of(fifty_three, 9434) == "400 too_many_readings"
@@ -785,7 +785,7 @@ fn Report.clock(self) -> Text { "08:0{@minute}:00" }
 
 fn Report.value_on_server(self) -> Text {
   series = "\"metric\":\"{@gauge.name}\",\"labels\":\{\"host\":\"{@host}\"}"
-  values(ask(admin(), "\"select\":\{\"aggregate\":\"sum\",{series}}", @clock(), @clock()))
+  values(ask(admin(), sum_of(series), @clock(), @clock()))
 }
 
 test "receipts agree with a plain list, and what they accept can be read" (actions: Actions) {
