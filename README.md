@@ -126,8 +126,8 @@ time.
 
 **Proved about access**
 
-- A token's hash is accepted only if it's stored, and then gets the role of that token's scope, which
-  is never the administrator's.
+- A token's hash is accepted exactly when it's stored, and then gets the role of that token's scope,
+  which is never the administrator's.
 - A route for readers admits just the read role and the administrator's, and one for writers just the
   write role and the administrator's. Each route for tokens asks for the server library's staff role.
 

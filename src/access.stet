@@ -81,6 +81,11 @@ fn holder_of(state: State, hash: Text) -> auth.LookupResult<Text> {
     }
   }
 
+  // And every token that's stored does.
+  claim every id: Text {
+    if state.tokens.row(id) is some(token) and token.hash == hash { result is :found(_, _) }
+  }
+
   (id, token) = state.tokens.find(it => it.hash, hash) else return :unknown
   :found("{token_prefix}{id}", token.scope.role)
 }
