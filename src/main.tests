@@ -1,5 +1,6 @@
 // These tests run the real server on a simulated network, disk and clock.
 import json
+import runtime
 import tasks
 import server/scenarios {
   Reply, TestClient, anonymous, as_user, kill, move_clock, power_loss, start,
@@ -181,6 +182,21 @@ test "a full store refuses new metrics, and existing series keep recording" {
 
     expect reply.body == `{"recorded":2,"refused":[{"index":1,"reason":"store_full"}]}`
     expect admin().get("/metrics/load").status() == 404
+  })
+}
+
+test "when memory is short, new series are refused and existing ones keep recording" {
+  with_server(() => {
+    agent = client_with("write")
+    _ = post(agent, [sample("cpu", "host=a", "08:00:00", 1.0)])
+    batch = [sample("cpu", "host=b", "08:01:00", 2.0), sample("cpu", "host=a", "08:01:00", 4.0)]
+
+    runtime.simulate_memory_shortage(true)
+    expect post(agent, batch).body == `{"recorded":1,"refused":[{"index":0,"reason":"store_full"}]}`
+
+    runtime.simulate_memory_shortage(false)
+    expect values(ask(admin(), sum_of_cpu, "08:01:00", "08:01:00")) == "4"
+    expect post(agent, batch).int_at("recorded") == 2
   })
 }
 
