@@ -16,6 +16,12 @@ OTHER_LABELS = {chr(97 + i): "v" for i in range(15)}
 opener = urllib.request.build_opener(urllib.request.ProxyHandler({}))
 
 
+class Refused(Exception):
+    def __init__(self, status, detail):
+        super().__init__(f"{status} for {detail}")
+        self.status = status
+
+
 def call(method, path, body=None):
     request = urllib.request.Request(
         os.environ["URL"] + path,
@@ -27,7 +33,7 @@ def call(method, path, body=None):
         with opener.open(request, timeout=60) as reply:
             return reply.read()
     except urllib.error.HTTPError as refusal:
-        raise AssertionError(f"{method} {path}: {refusal.code} {refusal.read()}")
+        raise Refused(refusal.code, f"{method} {path}: {refusal.read()}")
 
 
 def start_server():

@@ -1,0 +1,84 @@
+#!/usr/bin/env python3
+"""Agents invent series until a small server is full. Existing series have to keep recording."""
+import concurrent.futures
+import json
+import os
+import sys
+import tempfile
+import time
+
+sys.dont_write_bytecode = True
+from largest import Refused, ask, at, call, post, run
+
+HOSTS = 1000
+
+# Each series' other labels, and how many such series go in a batch.
+SHAPES = {
+    "no other labels": ({}, 4000),
+    "ordinary labels": ({f"label_{i}": "an-ordinary-value" for i in range(8)}, 4000),
+    "the most labels": ({chr(97 + i): "v" for i in range(15)}, 4000),
+    "the longest labels": ({chr(97 + i) * 64: '"' * 200 for i in range(15)}, 250),
+}
+
+
+def cpu(host, second):
+    return {"metric": "cpu", "time": at(second), "value": 1, "labels": {"host": f"h{host}"}}
+
+
+def post_patiently(samples):
+    """Posts as an agent would, which tries again if the server says that it's busy."""
+    for _ in range(100):
+        try:
+            return json.loads(call("POST", "/samples", {"samples": samples}))
+        except Refused as refusal:
+            if refusal.status != 503:
+                raise
+            time.sleep(0.1)
+    raise AssertionError("the server stayed busy")
+
+
+def invent_series(agent, labels, count):
+    """Posts new series until some are refused. Each batch ends with a series that exists."""
+    for batch in range(1000):
+        invented = [
+            {"metric": f"m{agent}-{batch}-{i // HOSTS}", "time": at(0), "value": 1,
+             "labels": {"host": f"h{i}", **labels}}
+            for i in range(count)
+        ]
+        refused = post_patiently(invented + [cpu(0, -1 - agent * 1000 - batch)])["refused"]
+        assert all(it["index"] < count and it["reason"] == "store_full" for it in refused), refused
+        if refused:
+            return (batch + 1) * count - len(refused)
+    raise AssertionError("the server never filled up")
+
+
+def fill(agents, labels, count):
+    post([cpu(host, 0) for host in range(HOSTS)])
+    with concurrent.futures.ThreadPoolExecutor(agents) as pool:
+        stored = sum(pool.map(lambda agent: invent_series(agent, labels, count), range(agents)))
+
+    # This takes any room that they left. A server that refused too soon would pass all the rest.
+    stored += invent_series(agents, labels, count)
+    print(f"{stored} series were stored")
+    assert stored >= 5 * count
+
+
+def record_and_ask(first):
+    for second in range(first, first + 20):
+        post([cpu(host, second) for host in range(HOSTS)])
+    assert ask(100, 1, select={"metric": "cpu", "aggregate": "sum"}, by=["host"]) == [[1] * 100] * HOSTS
+
+
+for shape, (labels, count) in SHAPES.items():
+    for agents in [1, 16]:
+        def fill_up():
+            fill(agents, labels, count)
+            record_and_ask(1)
+
+        def after_restart():
+            record_and_ask(21)
+
+        print(f"{shape}, {agents} at a time")
+        with tempfile.TemporaryDirectory() as data:
+            os.environ.update(DATA=data, STET_MEMORY="256M")
+            run(fill_up, after_restart)
