@@ -41,6 +41,8 @@
 - Samples may arrive late, out of order or dated in the future. Each counts from its own time, which
   is kept to the microsecond.
 - A batch's samples are taken in order, so the earlier ones get the last places under a cap.
+- Many large batches at once can run the server short of memory while they last. Some then get 500,
+  503 or 507, and should be sent again.
 - A cap may be set before a metric's first sample, or below its number of series. None is removed.
 - Changing `stale_after_seconds` changes the answers about the past too.
 - A request whose token is revoked while its body is arriving gets 401, or 503 if it's a query that

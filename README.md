@@ -11,7 +11,9 @@ read at the same times. Silent series are marked stale, and each metric has a ca
     tmp/main &
 
 `ADMIN_TOKEN` is required. The other settings are `HOST` (127.0.0.1), `PORT` (8080), `DATA` (the
-folder `data`) and `MAX_SERIES` (500,000 series in the whole store).
+folder `data`), `MAX_SERIES` (500,000 series in the whole store) and `STET_MEMORY` (the machine's or
+the container's memory). The store also takes no new series while half of that memory is in use. A
+series needs about 0.3 KB with one short label, 2.5 KB with 16, and 25 KB with 16 of the longest.
 
     api() { curl -s -H "authorization: Bearer $1" "127.0.0.1:8080$2" "${@:3}"; }
     token() { api $ADMIN_TOKEN /tokens --json "$1" | sed 's/.*"token":"\([^"]*\)".*/\1/'; }
@@ -56,7 +58,8 @@ then up to 63 letters, digits, `_`, `.` or `-`. A sample has up to 16 labels, wh
 malformed batch gets 400 and saves nothing. Any other gets 200, so **check `refused`**, which has the
 `index` and `reason` of each sample that wasn't stored:
 
-- `cap_reached` or `store_full`: its series would be one too many for its metric, or for the store.
+- `cap_reached`: its series would be one too many for its metric.
+- `store_full`: its series is new, and the store is at `MAX_SERIES` or has used half of its memory.
 - `conflict`: its series has another value at that time. The same value again is fine, so a batch
   can always be sent twice.
 
@@ -144,6 +147,7 @@ read of metrics checks that last one too.
 - That a part and its whole show what plain queries do, down to their rounding.
 - That a batch's earlier samples get the last places under a cap, the default settings, and that
   `MAX_SERIES` is the limit that's applied to the store.
+- That new series are refused once half of the memory is in use, and existing ones keep recording.
 - Reading requests, choosing whether to divide, writing replies and error codes, the order of groups,
   changing settings, and the lists of metrics, series and tokens.
 - That acknowledged samples and revocations outlast crashes, power losses and disk faults, and that

@@ -32,6 +32,9 @@ pub Writer is verbs.Caller<Text> {
   }
 }
 
+// Asks about the State ahead of a write, which may find that it has changed.
+pub fn Writer.finds(self, test: pure fn(State) -> Bool) -> Bool { test(database.state()) }
+
 // A caller who may see every metric.
 pub check Reader { caller: http.SignedIn<Text> }
 

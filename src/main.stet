@@ -2,6 +2,7 @@
 // NOTES.md lists the rules that must always hold.
 
 import cores
+import semaphore
 import settings
 import system
 import server/config
@@ -35,7 +36,9 @@ fn main() {
 
   // Check the settings first, since opening the data may upgrade it, and that can't be undone.
   http_config.validate(host)
-  with saved_state.Store = saved_state_disk.open(database), settings.Given = settings.give(quota) {
+  with saved_state.Store = saved_state_disk.open(database),
+      settings.Given = settings.give(quota),
+      samples.Growth = semaphore.Semaphore.new(1) {
     cores.each(config.core_count(port), _ => {
       http.serve(
         host,

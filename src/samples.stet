@@ -1,6 +1,10 @@
 // Recording the samples that agents post.
+import error
 import json { Json }
+import runtime
+import semaphore
 import settings
+import tasks
 import server/http { Request, Response }
 import server/verbs { Verbs }
 import ./access { Writer }
@@ -13,9 +17,20 @@ pub fn add_routes(edit router: http.Router<Text>) {
   })
 }
 
-// A cap doesn't stop an agent from inventing metrics. This does, before their series fill the
-// memory and existing ones can't record either.
+// A cap doesn't stop an agent from inventing metrics. This does.
 pub data Quota { max_series: Int }
+
+// Series stay in memory for good, and a store that runs short of it refuses whole batches. So that
+// existing series keep recording, there's no room for new ones once half of it is in use.
+fn current_quota() -> Quota {
+  is_half_full = runtime.read(:memory_limit) is some(limit)
+    and runtime.read(:memory_long_lived) is some(used)
+    and used >= limit / 2
+  Quota { max_series: if is_half_full { 0 } else { settings.Given<Quota>.get().max_series } }
+}
+
+// Batches that add series take turns, or many could be given the same room.
+pub locked port Growth = semaphore.Semaphore
 
 pub data Sample is Json { metric: Name, time: Moment, value: Value, labels: Labels = Map() }
 
@@ -26,13 +41,24 @@ data Batch is Json { samples: Samples }
 pub type Refusal =
   | conflict     // The series already has another value at that time.
   | cap_reached  // The series would be new, and its metric has as many as it may.
-  | store_full   // The series would be new, and the whole store has as many as it may.
+  | store_full   // The series would be new, and the whole store has no room for another.
 
 data Refused { index: Int, reason: Refusal }
 data Receipt is Json { recorded: Int, refused: List<Refused> }
 
 fn post(writer: Writer, request: Request, batch: Batch) -> Response {
-  quota = settings.Given<Quota>.get()
+  quota = current_quota()
+  if writer.finds(state => batch.samples.any(sample => would_add_series(state, sample, quota))) {
+    semaphore.with_permit(Growth, () => save(writer, request, batch)) catch tasks.CancelReason(_) {
+      fail error.unavailable("a batch with new series didn't get its turn")
+    }
+  } else {
+    save(writer, request, batch)
+  }
+}
+
+fn save(writer: Writer, request: Request, batch: Batch) -> Response {
+  quota = current_quota()
   database.write(request, writer.caller, (state, _) => {
     // The reply is made from the receipt for the batch that was sent.
     claim before record_batch(_, samples, _) { identical(samples, batch.samples) }
@@ -116,6 +142,12 @@ pub fn record(edit state: State, sample: Sample, quota: Quota) -> Refusal? {
 
   state.samples.insert((id, sample.time), sample.value)
   none
+}
+
+fn would_add_series(state: State, sample: Sample, quota: Quota) -> Bool {
+  state.series.size() < quota.max_series
+    and not state.series.has((sample.metric, labels.key(sample.labels)))
+    and not is_at_cap(state, sample.metric)
 }
 
 fn is_at_cap(state: State, metric: Str) -> Bool {

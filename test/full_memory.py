@@ -25,19 +25,23 @@ def cpu(host, second):
     return {"metric": "cpu", "time": at(second), "value": 1, "labels": {"host": f"h{host}"}}
 
 
-def post_patiently(samples):
-    """Posts as an agent would, which tries again if the server says that it's busy."""
+def post_alone(samples):
+    return json.loads(call("POST", "/samples", {"samples": samples}))
+
+
+def post_in_crowd(samples):
+    """Many large batches at once run a small server short of memory, but only while they last."""
     for _ in range(100):
         try:
-            return json.loads(call("POST", "/samples", {"samples": samples}))
+            return post_alone(samples)
         except Refused as refusal:
-            if refusal.status != 503:
+            if refusal.status not in (500, 503, 507):
                 raise
             time.sleep(0.1)
-    raise AssertionError("the server stayed busy")
+    return post_alone(samples)
 
 
-def invent_series(agent, labels, count):
+def invent_series(send, agent, labels, count):
     """Posts new series until some are refused. Each batch ends with a series that exists."""
     for batch in range(1000):
         invented = [
@@ -45,7 +49,7 @@ def invent_series(agent, labels, count):
              "labels": {"host": f"h{i}", **labels}}
             for i in range(count)
         ]
-        refused = post_patiently(invented + [cpu(0, -1 - agent * 1000 - batch)])["refused"]
+        refused = send(invented + [cpu(0, -1 - agent * 1000 - batch)])["refused"]
         assert all(it["index"] < count and it["reason"] == "store_full" for it in refused), refused
         if refused:
             return (batch + 1) * count - len(refused)
@@ -54,13 +58,13 @@ def invent_series(agent, labels, count):
 
 def fill(agents, labels, count):
     post([cpu(host, 0) for host in range(HOSTS)])
+    send = post_alone if agents == 1 else post_in_crowd
     with concurrent.futures.ThreadPoolExecutor(agents) as pool:
-        stored = sum(pool.map(lambda agent: invent_series(agent, labels, count), range(agents)))
+        stored = sum(pool.map(lambda agent: invent_series(send, agent, labels, count), range(agents)))
 
-    # This takes any room that they left. A server that refused too soon would pass all the rest.
-    stored += invent_series(agents, labels, count)
+    stored += invent_series(post_alone, agents, labels, count)  # This takes any room that's left.
     print(f"{stored} series were stored")
-    assert stored >= 5 * count
+    assert stored >= 5 * count, "new series were refused too soon"
 
 
 def record_and_ask(first):
