@@ -36,6 +36,15 @@ pub fn latest(state: State, id: SeriesId, at: Moment) -> Observation? {
 // Finding a sample on disk costs about as much as walking past this many.
 const samples_per_seek = 32
 
+// Whether `at` is a step, and the series has a sample between the steps on either side of it.
+spec fn reports_near(state: State, id: SeriesId, times: [Moment], at: Moment) -> Bool {
+  any i in 1..times.size - 1 {
+    times[i] == at and any time: Moment {
+      times[i - 1] < time <= times[i + 1] and state.samples.row((id, time)) is not none
+    }
+  }
+}
+
 // Returns `latest` for each of `times`. It walks through the samples, which is many times faster
 // than finding each, unless they're much closer together than the times are.
 fn latest_at_each(state: State, id: SeriesId, times: [Moment]) -> List<Observation?> {
@@ -43,6 +52,11 @@ fn latest_at_each(state: State, id: SeriesId, times: [Moment]) -> List<Observati
 
   claim result.size == times.size
   claim every i in 0..times.size { is_latest(state, id, times[i], result[i]) }
+
+  // However many steps a series is silent for, it isn't searched for at those.
+  claim before latest(_, _, at) {
+    at == times[0] or at == times[times.size - 1] or reports_near(state, id, times, at)
+  }
 
   var found = List<Observation?>(), last = latest(state, id, times[0]), walked = 0
   spec var reached = times[0]
