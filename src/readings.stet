@@ -82,11 +82,20 @@ fn latest_at_each(state: State, id: SeriesId, times: [Moment]) -> List<Observati
     last = Observation { time, value: row.value() }
     walked += 1
     if walked > samples_per_seek * found.size {
-      while found.size < times.size {
-        invariant found.size <= times.size
-        invariant every i in 0..found.size { is_latest(state, id, times[i], found[i]) }
+      // Going backward, a sample that's found serves every step back to its own time.
+      done = found.size
+      var shown = latest(state, id, end)
+      found.grow_to(times.size, shown)
+      for step in reverse done..times.size - 1 {
+        invariant found.size == times.size and is_latest(state, id, times[step], shown)
+        invariant every i in 0..done { is_latest(state, id, times[i], found[i]) }
+        invariant every i in step..times.size { is_latest(state, id, times[i], found[i]) }
 
-        found.push(latest(state, id, times[found.size]))
+        if shown is some(sample) and sample.time > times[step] {
+          shown = latest(state, id, times[step])
+        }
+
+        found[step] = shown
       }
 
       return found
