@@ -107,7 +107,7 @@ time.
   is accepted, and changes nothing.
 - A batch's `refused` lists just those of its samples that aren't in the store afterward, once each,
   in order and with the true reason, and `recorded` counts the others. No other sample or series is
-  stored, and no metric's settings change.
+  stored, no metric's settings change, and the batch doesn't take the store past its limit on series.
 
 **Proved about queries** (src/query_spec.stet has the full statement)
 

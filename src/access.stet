@@ -77,10 +77,14 @@ pub fn sign_in(admin: config.Tokens, request: http.SignInRequest) -> auth.SignIn
 }
 
 fn holder_of(state: State, hash: Text) -> auth.LookupResult<Text> {
-  // Only a token that's stored signs in, and it gets the role of its own scope.
-  claim if result is :found(_, role) {
+  // Only a token that's stored signs in, and it gets the role of its own scope. It also gets its
+  // own id, which is how `Reader.read` tells whether it has been revoked.
+  claim if result is :found(caller_id, role) {
     any id: Text {
-      state.tokens.row(id) is some(token) and token.hash == hash and token.scope.role == role
+      state.tokens.row(id) is some(token)
+        and token.hash == hash
+        and token.scope.role == role
+        and caller_id.strip_prefix(token_prefix) == id
     }
   }
 

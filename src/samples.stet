@@ -80,6 +80,9 @@ fn record_batch(edit state: State, samples: [Sample], quota: Quota) -> Receipt {
   claim if (old state).is_valid() { is_true_list(result.refused, state, samples, quota) }
   claim is_in_order(result.refused) and result.recorded + result.refused.size == samples.size
 
+  // A batch that begins under the quota doesn't end over it.
+  claim state.series.count_in(:all) <= max((old state).series.count_in(:all), quota.max_series)
+
   // Nothing is stored that wasn't in the batch.
   claim if (old state).is_valid() { adds_only_from(samples, old state, state) }
 
@@ -105,6 +108,7 @@ fn record_batch(edit state: State, samples: [Sample], quota: Quota) -> Receipt {
 pub fn record(edit state: State, sample: Sample, quota: Quota) -> Refusal? {
   claim only_adds(old state, state, quota)
   claim if (old state).is_valid() { state.is_valid() }
+  claim state.series.count_in(:all) <= max((old state).series.count_in(:all), quota.max_series)
 
   // A sample is refused just when it has to be, and for the right reason.
   claim if (old state).is_valid() { result == due_refusal(old state, sample, quota) }
