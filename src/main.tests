@@ -870,3 +870,38 @@ test "a microsecond decides whether a sample is too new, or too old" {
       == "6 (2 live, 1 stale)"
   })
 }
+
+test "on a disk that takes no writes, readers are served, and writes resume once it does" {
+  with_server(() => {
+    issued = issue("write")
+    agent = bearer("agent", issued.text_at("token"))
+    _ = post(agent, [live("cpu", "host=a", 1.0)])
+    scenarios.set_disk_fault(:full)
+    expect post(agent, [live("cpu", "host=b", 2.0)]).status() == 507
+    expect values(ask(admin(), sum_of_cpu, "00:10:00", "00:10:00")) == "1"
+    expect revoke(issued).status() == 507
+
+    scenarios.set_disk_fault(:ok)
+    scenarios.wait(5s)
+    expect revoke(issued).status() == 204
+    expect post(agent, [live("cpu", "host=b", 2.0)]).status() == 401
+  })
+}
+
+test "a filtered list of series has each one on exactly one page" {
+  with_server(() => {
+    for metric in ["cp", "cpu", "cpu2"] {
+      _ = post(admin(), List.filled_by(9, i => live(metric, "host={i} rack={i % 2}", 1.0)))
+    }
+
+    var hosts = List<Text>(), cursor = ""
+    for size in [2, 2, 1] {
+      page = admin().get("/metrics/cpu/series?label=rack:0&limit=2&cursor={cursor}")
+      expect page.int_at("items.size") == size
+      hosts += List.filled_by(size, i => page.text_at("items.{i}.labels.host"))
+      cursor = page.json_at("next").replace("\"", "")
+    }
+
+    expect hosts == ["0", "2", "4", "6", "8"] and cursor == "null"
+  })
+}
