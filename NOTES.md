@@ -4,7 +4,17 @@
 - **Who may read?** The spec gives tokens only to agents. Here readers need a token too, and a
   write token can't read. But it may post to any series, and a refusal tells it something: that a
   metric is full, that a series has a sample at some time, or whether a guess at its value is right.
-  Should a write token be limited to its own metrics or labels?
+  One batch holds 5,000 guesses, which is enough to read a percentage whose time is known. It may
+  also use up the store's room for series, for good. Should a write token be limited to its own
+  metrics or labels?
+- **Should a ratio about the past change when a new series appears?** It can, since a side uses a
+  label if any of its series has it, even one that first reports later. Say `used` has `host` and
+  `disk`, and `total` has just `host`. Once any `total` has a `disk`, stale hosts stay in the
+  denominator at every step, as if they used nothing. The alternative is to go by the series that
+  had reported by each step.
+- **Should a source that's partly stale drop out of a ratio?** It stays in. If one of a host's two
+  disks goes stale in `used`, the host's whole `total` still counts, so the ratio is what it would be
+  if that disk showed zero. The alternative drops the host for good once it retires a disk.
 - **How long is "silent"?** Five minutes, unless the administrator sets another time for the metric.
 - **How are series lined up?** Each step takes a series' latest sample at or before it. Nothing is
   interpolated, so a spike that falls between two steps isn't seen.
@@ -43,6 +53,8 @@
 - A batch's samples are taken in order, so the earlier ones get the last places under a cap.
 - Many large batches at once can run the server short of memory while they last. Some then get 500,
   503 or 507, and should be sent again.
+- A write that repeats an `idempotency-key` header within a day isn't run again. So a sample that
+  was refused needs a new key, or none, to be tried again.
 - A cap may be set before a metric's first sample, or below its number of series. None is removed.
 - Changing `stale_after_seconds` changes the answers about the past too.
 - A request whose token is revoked while its body is arriving gets 401, or 503 if it's a query that

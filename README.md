@@ -54,9 +54,9 @@ The administrator's token works on every route. A list takes `limit` and `cursor
 
 **Samples.** A batch has up to 5,000 samples and 4 MiB. A metric's or a label's name is a letter and
 then up to 63 letters, digits, `_`, `.` or `-`. A sample has up to 16 labels, whose values have 1 to
-200 bytes and no control characters. Its time is RFC 3339, and its value is within ±1e100. A
-malformed batch gets 400 and saves nothing. Any other gets 200, so **check `refused`**, which has the
-`index` and `reason` of each sample that wasn't stored:
+200 bytes and no ASCII control characters. Its time is RFC 3339, and its value is within ±1e100. A
+malformed batch gets 400 and saves nothing, and one that gets a 5xx should be sent again. Any other
+gets 200, so **check `refused`**, which has the `index` and `reason` of each sample that wasn't stored:
 
 - `cap_reached`: its series would be one too many for its metric.
 - `store_full`: its series is new, and the store is at `MAX_SERIES` or has used half of its memory.
@@ -117,7 +117,7 @@ time.
 - Each series that a selection matches is counted once for it, in the group that its labels name. No
   other series is counted, and no group is empty or repeated.
 - At each step, a series shows its latest sample at or before that time, and is stale exactly when
-  that's older than its own metric allows.
+  that's older than its own metric allows. The disk isn't searched for it at each step of a silence.
 - A point's sum or average uses the live series alone, has no value if there are none, and is the
   same with or without a stale one. `live` and `stale` count them. The proof leaves open the order in
   which series are added, which can affect rounding.

@@ -24,3 +24,6 @@ test "unusable labels are refused" {
 
 expect from_pairs(["host:a", "url:http://x"]) == parse(`{"host":"a","url":"http://x"}`)
 expect from_pairs(["host"]) is none and from_pairs(["host:a", "host:b"]) is none
+
+// Only ASCII's control characters are refused. Stored series may have the others, and have to load.
+expect parse(`{"a":"\u0085"}`).size == 1
