@@ -1,7 +1,7 @@
 #!/usr/bin/env python3
 """Asks for one host's share of a full metric whose series' keys wouldn't fit in a request's memory.
 
-Run it after `stet build`. It needs about 3 GB of memory and 2 GB of disk.
+Run it after `stet build`. It needs a machine with 6 GB of memory, and 2 GB of disk.
 """
 import os
 import pathlib
