@@ -65,11 +65,11 @@ test "a revoked token no longer signs in" {
   })
 }
 
-// Scenes start at 09:00 on this day. A `clock` such as "08:00:30" is a time of that day.
-fn at(clock: Str) -> Text { "2027-03-01T{clock}Z" }
+// Scenes start at 09:00 on the first of this month. A `clock` such as "08:00:30" is a time of day.
+fn at(clock: Str, day: Int = 1) -> Text { "2027-03-{day.zero_pad(2)}T{clock}Z" }
 
 // Returns a sample as JSON. `labels` is written as "host=a region=eu".
-fn sample(metric: Str, labels: Str, clock: Str, value: F64) -> Text {
+fn sample(metric: Str, labels: Str, clock: Str, value: F64, day: Int = 1) -> Text {
   var pairs = json.object()
   for word in labels.words() {
     (name, text) = word.cut('=')
@@ -78,7 +78,7 @@ fn sample(metric: Str, labels: Str, clock: Str, value: F64) -> Text {
 
   json.object()
     .put("metric", metric)
-    .put("time", at(clock))
+    .put("time", at(clock, day))
     .put("value", value)
     .object("labels", pairs)
     .finish()
@@ -395,12 +395,16 @@ fn stale(metric: Str, labels: Str) -> Text { sample(metric, labels, "00:00:00", 
 // Returns each group's ratio, and the two sides that it came from.
 fn fractions(numerator: Str, denominator: Str, by: Str = "[]") -> List<Text> {
   reply = ask(admin(), ratio(numerator, denominator, by), "00:10:00", "00:10:00")
-  List.filled_by(reply.int_at("groups.size"), group => {
-    point = "groups.{group}.points.0"
-    top = side_at(reply, "{point}.numerator")
-    bottom = side_at(reply, "{point}.denominator")
-    "{reply.json_at("{point}.value")} = {top} / {bottom}"
-  })
+  List.filled_by(
+    reply.int_at("groups.size"),
+    group => fraction_at(reply, "groups.{group}.points.0"),
+  )
+}
+
+fn fraction_at(reply: Reply, point: Str) -> Text {
+  top = side_at(reply, "{point}.numerator")
+  bottom = side_at(reply, "{point}.denominator")
+  "{reply.json_at("{point}.value")} = {top} / {bottom}"
 }
 
 fn side_at(reply: Reply, path: Str) -> Text {
@@ -519,6 +523,78 @@ test "a share's total is rounded just as a plain query's is" {
     expect values(ask(admin(), plain, "00:10:00", "00:10:00")) == "2"
     expect fractions(`"metric":"growth","labels":{"host":"a"}`, `"metric":"growth"`)
       == ["0.5 = 1 (1 live, 0 stale) / 2 (4 live, 0 stale)"]
+  })
+}
+
+// Host a is stale in `used`, which has a label that `total` doesn't.
+fn with_two_hosts(scene: fn()) {
+  with_server(() => {
+    _ = post(admin(), [
+      sample("used", "host=a disk=x", "00:00:00", 1.0),
+      live("used", "host=b disk=x", 5.0),
+      live("total", "host=a", 10.0),
+      live("total", "host=b", 10.0),
+    ])
+
+    scene()
+  })
+}
+
+fn post_total_with_disk(clock: Str, day: Int = 1) {
+  expect post(admin(), [sample("total", "host=c disk=x", clock, 10.0, day)]).int_at("recorded") == 1
+}
+
+// Returns the ratio and its two sides for each minute.
+fn used_of_total(from: Str, to: Str) -> List<Text> {
+  reply = ask(admin(), ratio(`"metric":"used"`, `"metric":"total"`), from, to)
+  points = "groups.0.points"
+  List.filled_by(reply.int_at("{points}.size"), step => fraction_at(reply, "{points}.{step}"))
+}
+
+const without_host_a = "0.5 = 5 (1 live, 1 stale) / 10 (1 live, 1 stale)"
+
+test "a new host with another label doesn't change yesterday's ratio" {
+  with_two_hosts(() => {
+    expect used_of_total("00:10:00", "00:10:00") == [without_host_a]
+    post_total_with_disk("00:10:00", day: 2)
+    expect used_of_total("00:10:00", "00:10:00") == [without_host_a]
+    expect fractions(`"metric":"total"`, `"metric":"used"`)
+      == ["2 = 10 (1 live, 1 stale) / 5 (1 live, 1 stale)"]
+
+    // Its own group is listed all the same.
+    expect fractions(`"metric":"used"`, `"metric":"total"`, `["host"]`)[2]
+      == "null = null (0 live, 0 stale) / null (0 live, 0 stale)"
+  })
+}
+
+test "a series' labels count from its first sample, to the microsecond" {
+  (first_sample, second_step) = each(
+    ("00:11:00", "{5.0 / 30.0} = 5 (1 live, 1 stale) / 30 (3 live, 0 stale)"),
+    ("00:11:00.000001", "{without_host_a}"),
+  )
+
+  with_two_hosts(() => {
+    post_total_with_disk(first_sample)
+    expect used_of_total("00:10:00", "00:11:00") == [without_host_a, second_step]
+    expect used_of_total("00:10:00", "00:10:00") == [without_host_a]
+    expect used_of_total("00:11:00", "00:11:00") == [second_step]
+  })
+}
+
+test "a late sample makes its series' labels count from its own time, even once it's stale" {
+  with_two_hosts(() => {
+    post_total_with_disk("00:10:00", day: 2)
+    post_total_with_disk("00:00:00")
+    expect used_of_total("00:10:00", "00:10:00")
+      == ["0.25 = 5 (1 live, 1 stale) / 20 (2 live, 1 stale)"]
+  })
+}
+
+test "a host with a stale disk and a live one stays in a ratio" {
+  with_two_hosts(() => {
+    _ = post(admin(), [live("used", "host=a disk=y", 2.0)])
+    expect used_of_total("00:10:00", "00:10:00")
+      == ["0.35 = 7 (2 live, 1 stale) / 20 (2 live, 0 stale)"]
   })
 }
 
