@@ -194,13 +194,15 @@ fn Track.key(self, names: Set<Name>) -> List<(Name, LabelValue)> {
 // that both select on are left out, since they may be what tells the two sides apart. One that just
 // one side selects on stays in, since it's what tells a part's series from the rest of the whole.
 fn source_numbers(tracks: [Track], dividend: Selection, divisor: Selection) -> List<Int> {
-  claim are_sources(result, tracks, dividend, divisor)
+  claim every step in 0..(tracks.first()?.readings.size else 0) {
+    are_sources(result, tracks, dividend, divisor, step)
+  }
 
   names = source_names(tracks, dividend, divisor)
   digests = tracks.map(track => track.digest(names))
   prove every a in tracks {
     every b in tracks {
-      if have_same_source(a, b, tracks, dividend, divisor) {
+      if every name in names { a.series.labels.get(name) == b.series.labels.get(name) } {
         a.digest(names) == b.digest(names)
       } else {
         a.digest(names) != b.digest(names) or digests_collide(a, b)
@@ -215,7 +217,9 @@ fn source_numbers(tracks: [Track], dividend: Selection, divisor: Selection) -> L
 
 fn source_names(tracks: [Track], dividend: Selection, divisor: Selection) -> Set<Name> {
   claim every name: Name {
-    result.has(name) == tells_sources_apart(name, tracks, dividend, divisor)
+    every step in 0..(tracks.first()?.readings.size else 0) {
+      result.has(name) == tells_sources_apart(name, tracks, dividend, divisor, step)
+    }
   }
 
   selected_by_both = dividend.labels.keys().filter(name => divisor.labels.has(name))
@@ -249,7 +253,11 @@ fn numbered(digests: [Digest]) -> List<Int> {
 }
 
 fn label_names(tracks: [Track], side: Side) -> Set<Name> {
-  claim every name: Name { result.has(name) == side_uses(tracks, side, name) }
+  claim every name: Name {
+    every step in 0..(tracks.first()?.readings.size else 0) {
+      result.has(name) == side_uses(tracks, side, name, step)
+    }
+  }
 
   var names = Set<Name>()
   for track in tracks {

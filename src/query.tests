@@ -208,15 +208,16 @@ const selectors: List<Labels> = Choice.all.flat_map(agent => Choice.all.flat_map
   Choice.all.map(region => Choices { agent, host, region }.labels(Label.all))
 }))
 
+// Sums of these fractions round, so they depend on the order in which they're added.
+fn fraction(n: u8) -> F64 { 1.0 / (F64(n) + 9.0) }
+
 test "a part and a whole that contains it each show what a plain query does" (
   drawn: List<Drawn>,
   part_by: Aggregate,
   whole_by: Aggregate,
 ) {
   var state = State {}
-
-  // Sums of these fractions round, so they depend on the order in which they're added.
-  series = store_distinct(edit state, :used, drawn, n => 1.0 / (F64(n) + 9.0))
+  series = store_distinct(edit state, :used, drawn, fraction)
   for narrow in selectors {
     for wide in selectors {
       if series.any(it => it.is_in(narrow) and not it.is_in(wide)) { continue }
@@ -241,7 +242,7 @@ fn expect_plain_sides(state: State, top: Selection, bottom: Selection) {
 data DrawnSide { series: List<Drawn>, selected_on: List<Label>, aggregate: Aggregate }
 
 fn DrawnSide.uses(self, label: Label) -> Bool {
-  @series.any(it => it.choices.get(label) is not :missing)
+  @series.any(it => it.choices.get(label) is not :missing and it.shows is not :pending)
 }
 
 // This follows README.md's rule for sources, one series at a time.
@@ -301,6 +302,106 @@ test "whatever each side selects on, a ratio drops just the sources that the mod
           expect group.points[0].denominator == side_by_model(below, above)
         }
       }
+    }
+  }
+}
+
+// The tests below give such series histories, so that their labels come into use at different
+// steps.
+data Dated { kind: Kind, choices: Choices, second: Second, value: u8 }
+
+fn state_after(history: [Dated], value_of: fn(u8) -> F64) -> State {
+  var state = State {}
+  for kind in Kind.all {
+    state.metrics.put(kind.name, Metric { stale_after_seconds: kind.stale_after })
+  }
+
+  for dated in history {
+    sample = Sample {
+      metric: dated.kind.name,
+      time: Moment.from_seconds(dated.second),
+      value: value_of(dated.value),
+      labels: dated.choices.labels(Label.all),
+    }
+
+    _ = samples.record(edit state, sample, Quota { max_series: 100 })
+  }
+
+  state
+}
+
+fn each_second(select: Selection, by: [Label], from: Int, to: Int) -> Query {
+  Query {
+    ..at_one_time(select, by),
+    start: Moment.from_seconds(from),
+    end: Moment.from_seconds(to),
+  }
+}
+
+// By this time, every series of a history is stale.
+const last_second = 22
+
+// Expects each of `alone`'s groups to have its point at this step of `range`, and others `empty`.
+fn expect_step<P: Equal + Copy>(range: Answer<P>, step: Int, alone: Answer<P>, empty: P) {
+  expect alone.groups.all(group => range.groups.any(it => it.labels == group.labels))
+  for group in range.groups {
+    expected = alone.groups.first_where(it => it.labels == group.labels).map(it => it.points[0])
+    expect group.points[step] == (expected else empty)
+  }
+}
+
+test "neither later samples nor a query's other steps change what a step shows" (
+  history: List<Dated>,
+  first: Second,
+  top_by: Aggregate,
+  bottom_by: Aggregate,
+) {
+  by = each(groupings)
+  used = Selection { metric: "used", aggregate: top_by }
+  total = Selection { metric: "total", aggregate: bottom_by }
+  state = state_after(history, fraction)
+  range = each_second(used, by, first, last_second)
+  (all_totals, all_ratios) = (totals(state, range), ratios(state, range, total))
+  for at in first..=last_second {
+    time = Moment.from_seconds(at)
+    nothing = Combined { value: none, live: 0, stale: 0 }
+    no_total = Point { time, value: none, live: 0, stale: 0 }
+    no_ratio = RatioPoint { time, value: none, numerator: nothing, denominator: nothing }
+    alone = each_second(used, by, at, at)
+    for known in [copy state, state_after(history.filter(it => it.second <= at), fraction)] {
+      expect_step(all_totals, at - first, totals(known, alone), no_total)
+      expect_step(all_ratios, at - first, ratios(known, alone, total), no_ratio)
+    }
+  }
+}
+
+// What each of a metric's series shows at one time. Of two samples for a time, the first is kept.
+fn shown_by_model(history: [Dated], kind: Kind, at: Int) -> List<Drawn> {
+  history.filter(it => it.kind == kind).group_by(it => it.choices).map((choices, own) => {
+    shows: Shows = match own.filter(it => it.second <= at).sorted_by(it => at - it.second).first() {
+      some(last) => if at - last.second > kind.stale_after { :stale } else { :live(last.value) }
+      none => :pending
+    }
+
+    Drawn { choices, shows }
+  })
+}
+
+test "at each step of a range, a ratio drops just the sources that the model does" (
+  history: List<Dated>,
+  top_choices: Choices,
+  bottom_choices: Choices,
+) {
+  by = each(groupings)
+  top = Selection { metric: "used", labels: top_choices.labels([:agent]), aggregate: :sum }
+  bottom = Selection { metric: "total", labels: bottom_choices.labels([:agent]), aggregate: :sum }
+  state = state_after(history, n => F64(n))
+  for group in ratios(state, each_second(top, by, 0, last_second), bottom).groups {
+    for at, point in group.points {
+      above = selected_by_model(shown_by_model(history, :used, at), top, by, group.labels)
+      below = selected_by_model(shown_by_model(history, :total, at), bottom, by, group.labels)
+      expect point.numerator == side_by_model(above, below)
+      expect point.denominator == side_by_model(below, above)
     }
   }
 }

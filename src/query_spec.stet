@@ -153,8 +153,11 @@ spec fn Query.is_within_limits(self, series_count: Int) -> Bool {
   @start <= @end and @step_count() <= 11_000 and series_count * @step_count() <= 500_000
 }
 
-spec fn side_uses(tracks: [Track], side: Side, name: Name) -> Bool {
-  any track in tracks { track.side == side and track.series.labels.has(name) }
+// One of the side's series has the label, and has a sample at or before the step.
+spec fn side_uses(tracks: [Track], side: Side, name: Name, step: Int) -> Bool {
+  any track in tracks {
+    track.side == side and track.series.labels.has(name) and track.at(step) is not :pending
+  }
 }
 
 // Both sides use the label, and they don't both select on it.
@@ -163,9 +166,10 @@ spec fn tells_sources_apart(
   tracks: [Track],
   dividend: Selection,
   divisor: Selection,
+  step: Int,
 ) -> Bool {
-  side_uses(tracks, :numerator, name)
-    and side_uses(tracks, :denominator, name)
+  side_uses(tracks, :numerator, name, step)
+    and side_uses(tracks, :denominator, name, step)
     and not (dividend.labels.has(name) and divisor.labels.has(name))
 }
 
@@ -175,9 +179,10 @@ spec fn have_same_source(
   tracks: [Track],
   dividend: Selection,
   divisor: Selection,
+  step: Int,
 ) -> Bool {
   every name: Name {
-    if tells_sources_apart(name, tracks, dividend, divisor) {
+    if tells_sources_apart(name, tracks, dividend, divisor, step) {
       a.series.labels.get(name) == b.series.labels.get(name)
     }
   }
@@ -197,10 +202,11 @@ spec fn are_sources(
   tracks: [Track],
   dividend: Selection,
   divisor: Selection,
+  step: Int,
 ) -> Bool {
   numbers.size == tracks.size and every i, a in tracks {
     every j, b in tracks {
-      if have_same_source(a, b, tracks, dividend, divisor) {
+      if have_same_source(a, b, tracks, dividend, divisor, step) {
         numbers[i] == numbers[j]
       } else {
         numbers[i] != numbers[j] or digests_collide(a, b)
@@ -229,21 +235,21 @@ spec fn side_at(tracks: [Track], sources: [Int], side: Side, step: Int) -> [Sour
   if last.side == side { earlier + [Sourced { source, reading: last.at(step) }] } else { earlier }
 }
 
-spec fn are_ratios_for(
+spec fn RatioPoint.is_of(
+  self,
   sources: [Int],
-  points: [RatioPoint],
   members: [Track],
   dividend: Selection,
   divisor: Selection,
+  step: Int,
 ) -> Bool {
-  every step, point in points {
-    Ratio { value: point.value, numerator: point.numerator, denominator: point.denominator }.is_of(
+  are_sources(sources, members, dividend, divisor, step)
+    and Ratio { value: @value, numerator: @numerator, denominator: @denominator }.is_of(
       dividend.aggregate,
       side_at(members, sources, :numerator, step),
       divisor.aggregate,
       side_at(members, sources, :denominator, step),
     )
-  }
 }
 
 spec fn are_ratios(
@@ -253,9 +259,8 @@ spec fn are_ratios(
   divisor: Selection,
   times: [Moment],
 ) -> Bool {
-  points.map(point => point.time) == times and any sources: List<Int> {
-    are_sources(sources, members, dividend, divisor)
-      and are_ratios_for(sources, points, members, dividend, divisor)
+  points.map(point => point.time) == times and every step, point in points {
+    any sources: List<Int> { point.is_of(sources, members, dividend, divisor, step) }
   }
 }
 
