@@ -7,11 +7,6 @@
   One batch holds 5,000 guesses, which is enough to read a percentage whose time is known. It may
   also use up the store's room for series, for good. Should a write token be limited to its own
   metrics or labels?
-- **Should a ratio about the past change when a new series appears?** It can, since a side uses a
-  label if any of its series has it, even one that first reports later. Say `used` has `host` and
-  `disk`, and `total` has just `host`. Once any `total` has a `disk`, stale hosts stay in the
-  denominator at every step, as if they used nothing. The alternative is to go by the series that
-  had reported by each step.
 - **Should a source that's partly stale drop out of a ratio?** It stays in. If one of a host's two
   disks goes stale in `used`, the host's whole `total` still counts, so the ratio is what it would be
   if that disk showed zero. The alternative drops the host for good once it retires a disk.
@@ -38,12 +33,17 @@
    both select on it.
 9. When a part of a metric is divided by a whole that contains it, or the reverse, each side has the
    same value, live count and stale count as a plain query of it gives.
+10. A sample dated after a step never changes a group's value or counts at that step. So at each
+    step, a side of a ratio uses a label only if one of its series in the group has that label and
+    has a sample at or before the step, even a stale one.
+11. A step has the same value and counts whether it's asked for alone or within a longer range.
 
 ## Other rules
 - A source with a stale series and no live one on a side of a ratio is stale on that side. Its live
   series on the other side are then counted as `stale`.
-- A side of a ratio uses a label if any of its series in the group has it, even one that's stale or
-  hasn't yet reported. A series that lacks the label agrees only with others that lack it.
+- A series that lacks a label which both sides of a ratio use agrees only with others that lack it.
+- A group whose series have all yet to report is listed, with null values and counts of zero. Those
+  series count toward a query's limits.
 - A source that hasn't yet reported on one side of a ratio stays in the other, so a host that has
   never had an error still counts toward an error rate.
 - Before its first sample, a series is counted as neither live nor stale.

@@ -89,6 +89,10 @@ counts that a plain query of it gives. The rule has two limits:
 - Series that differ in a label which both sides use, such as `agent`, aren't paired unless both
   sides select on it. One stays in when the other goes stale.
 
+At each step, a side uses a label if one of its series in the group has that label and a sample dated
+at or before the step, even a stale one. So the labels that tell sources apart may differ between the
+steps of a query, and a new series doesn't change a ratio from before its first sample.
+
 ## What's proved, and what isn't
 
 The proofs take the store library's word for what its tables do. They cover a request from its parsed
@@ -125,7 +129,7 @@ time.
   are counted as stale. The value is the sides' quotient, and is null exactly when a side has no value
   or the quotient isn't a finite number. If each source's series are stale on both sides or on
   neither, none is dropped.
-- Sources follow the rule under Dividing, unless two sets of labels have the same SHA-256 digest.
+- At each step, sources follow the rule under Dividing, by the series that have reported by then.
 
 **Proved about access**
 
@@ -145,6 +149,8 @@ read of metrics checks that last one too.
 - That no token's secret reaches the disk or the log, and that a caller learns nothing of samples or
   tokens that it may not see. The refusals of `POST /samples` are left out of that (see NOTES.md).
 - That a part and its whole show what plain queries do, down to their rounding.
+- That a step shows the same alone as in a range, and with or without the samples dated after it,
+  down to its rounding. That a ratio isn't much slower if its hosts first report at many steps.
 - That a batch's earlier samples get the last places under a cap, the default settings, and that
   `MAX_SERIES` is the limit that's applied to the store.
 - That new series are refused once half of the memory is in use, and existing ones keep recording.

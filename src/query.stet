@@ -3,7 +3,6 @@ part query_spec
 
 import error
 import json { Json }
-import sha256 { sha256 }
 import server/http { Request, Response }
 import server/verbs { Verbs }
 import ./access { Reader }
@@ -123,18 +122,22 @@ fn ratio_points(
 ) -> List<RatioPoint> {
   claim are_ratios(result, members, dividend, divisor, times)
 
-  sources = source_numbers(members, dividend, divisor)
-  List.filled_by(times.size, step => {
-    top = sourced_at(members, sources, :numerator, step)
-    bottom = sourced_at(members, sources, :denominator, step)
+  var sources = Sources.all_alike(members.size), points = List<RatioPoint>()
+  for step, new_labels in source_labels(members, dividend, divisor, times.size) {
+    for name, holders in new_labels { sources.split(members, name, holders) }
+
+    top = sourced_at(members, sources.numbers, :numerator, step)
+    bottom = sourced_at(members, sources.numbers, :denominator, step)
     ratio = aggregates.divide(dividend.aggregate, top, divisor.aggregate, bottom)
-    RatioPoint {
+    points.push(RatioPoint {
       time: times[step],
       value: ratio.value,
       numerator: ratio.numerator,
       denominator: ratio.denominator,
-    }
-  })
+    })
+  }
+
+  points
 }
 
 // Groups come in the order of their labels.
@@ -188,83 +191,63 @@ fn Track.key(self, names: Set<Name>) -> List<(Name, LabelValue)> {
   labels.pairs_named(@series.labels, names)
 }
 
-// Returns a number for each track, which is the same for those that have the same source.
+// Returns, for each step, the labels that begin to tell sources apart there. Each comes with the
+// positions of the tracks that have it.
 //
 // Series have the same source if they agree on the labels that both sides of a ratio use. Those
 // that both select on are left out, since they may be what tells the two sides apart. One that just
 // one side selects on stays in, since it's what tells a part's series from the rest of the whole.
-fn source_numbers(tracks: [Track], dividend: Selection, divisor: Selection) -> List<Int> {
-  claim every step in 0..(tracks.first()?.readings.size else 0) {
-    are_sources(result, tracks, dividend, divisor, step)
-  }
-
-  names = source_names(tracks, dividend, divisor)
-  digests = tracks.map(track => track.digest(names))
-  prove every a in tracks {
-    every b in tracks {
-      if every name in names { a.series.labels.get(name) == b.series.labels.get(name) } {
-        a.digest(names) == b.digest(names)
-      } else {
-        a.digest(names) != b.digest(names) or digests_collide(a, b)
+fn source_labels(
+  tracks: [Track],
+  dividend: Selection,
+  divisor: Selection,
+  step_count: Size,
+) -> List<Map<Str, List<u32>>> {
+  (top, bottom) = (first_uses(tracks, :numerator), first_uses(tracks, :denominator))
+  var found = List.filled(step_count, Map<Str, List<u32>>())
+  for at, track in tracks {
+    for name, _ in track.series.labels {
+      if dividend.labels.has(name) and divisor.labels.has(name) { continue }
+      if top.get(name) is some(above) and bottom.get(name) is some(below) {
+        found[max(above, below)].get_or_insert(name, []).push(u32(at))
       }
     }
-  } by {
-    digests_tell_apart(a, b, names)
   }
 
-  numbered(digests)
+  found
 }
 
-fn source_names(tracks: [Track], dividend: Selection, divisor: Selection) -> Set<Name> {
-  claim every name: Name {
-    every step in 0..(tracks.first()?.readings.size else 0) {
-      result.has(name) == tells_sources_apart(name, tracks, dividend, divisor, step)
-    }
-  }
-
-  selected_by_both = dividend.labels.keys().filter(name => divisor.labels.has(name))
-  label_names(tracks, :numerator)
-    .intersection(label_names(tracks, :denominator))
-    .difference(Set.of(selected_by_both))
-}
-
-// The keys of many sources with long labels wouldn't fit in a request's memory, but digests do.
-type Digest = [u8; 32]
-
-fn Track.digest(self, names: Set<Name>) -> Digest {
-  sha256(labels.key(labels.only(@series.labels, names)))
-}
-
-fn numbered(digests: [Digest]) -> List<Int> {
-  claim result.size == digests.size
-  claim every i, a in digests {
-    every j, b in digests { (result[i] == result[j]) == (a == b) }
-  }
-
-  var first_at = Map<Digest, Int>(), numbers = List<Int>()
-  for at, digest in digests {
-    invariant numbers.size == at and every i in 0..at { first_at.get(digests[i]) == numbers[i] }
-    invariant every seen, i in first_at { 0 <= i < at and digests[i] == seen }
-
-    numbers.push(first_at.get_or_insert(digest, at))
-  }
-
-  numbers
-}
-
-fn label_names(tracks: [Track], side: Side) -> Set<Name> {
-  claim every name: Name {
-    every step in 0..(tracks.first()?.readings.size else 0) {
-      result.has(name) == side_uses(tracks, side, name, step)
-    }
-  }
-
-  var names = Set<Name>()
+// Returns the step from which the side uses each label.
+fn first_uses(tracks: [Track], side: Side) -> Map<Str, Int> {
+  var found = Map<Str, Int>()
   for track in tracks {
-    if track.side == side { names.extend(track.series.labels.keys()) }
+    if track.side != side { continue }
+    first = track.readings.find_where(reading => reading is not :pending) else continue
+    for name, _ in track.series.labels {
+      edit earliest = found.get_or_insert(name, first)
+      earliest = min(earliest, first)
+    }
   }
 
-  names
+  found
+}
+
+// A number for each of a group's tracks, which is the same for those that have the same source.
+type Sources { numbers: List<Int>, unused: Int }
+
+fn Sources.all_alike(count: Size) -> Sources {
+  Sources { numbers: List.filled(count, 0), unused: 1 }
+}
+
+// Tells apart the tracks that differ in one more label. It visits just those that have the label,
+// so a query's work is the same whether its labels come into use at one step or at many.
+fn Sources.split(edit self, tracks: [Track], name: Str, holders: [u32]) {
+  var renumbered = Map<(Int, Str), Int>()
+  for at in holders {
+    key = (@numbers[at], tracks[at].series.labels[name][..])
+    @numbers[at] = renumbered.get_or_insert(key, @unused)
+    @unused += 1
+  }
 }
 
 fn sourced_at(tracks: [Track], sources: [Int], side: Side, step: Int) -> List<Sourced> {

@@ -188,15 +188,6 @@ spec fn have_same_source(
   }
 }
 
-// This would take a collision in SHA-256. None is known, but no proof can rule one out. It doesn't
-// call `Track.digest`, or a mistake there would be excused.
-spec fn digests_collide(a: Track, b: Track) -> Bool {
-  any names: Set<Name> {
-    (first, second) = (labels.only(a.series.labels, names), labels.only(b.series.labels, names))
-    first != second and sha256(labels.key(first)) == sha256(labels.key(second))
-  }
-}
-
 spec fn are_sources(
   numbers: [Int],
   tracks: [Track],
@@ -206,26 +197,9 @@ spec fn are_sources(
 ) -> Bool {
   numbers.size == tracks.size and every i, a in tracks {
     every j, b in tracks {
-      if have_same_source(a, b, tracks, dividend, divisor, step) {
-        numbers[i] == numbers[j]
-      } else {
-        numbers[i] != numbers[j] or digests_collide(a, b)
-      }
+      (numbers[i] == numbers[j]) == have_same_source(a, b, tracks, dividend, divisor, step)
     }
   }
-}
-
-proof fn digests_tell_apart(a: Track, b: Track, names: Set<Name>) {
-  claim if every name in names { a.series.labels.get(name) == b.series.labels.get(name) } {
-    a.digest(names) == b.digest(names)
-  } else {
-    a.digest(names) != b.digest(names) or digests_collide(a, b)
-  }
-
-  spec (first, second) = (labels.only(a.series.labels, names), labels.only(b.series.labels, names))
-  prove (first == second)
-    == every name in names { a.series.labels.get(name) == b.series.labels.get(name) }
-  if first == second { labels.order_is_ignored(first, second) }
 }
 
 spec fn side_at(tracks: [Track], sources: [Int], side: Side, step: Int) -> [Sourced] {
