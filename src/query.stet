@@ -124,8 +124,11 @@ fn ratio_points(
 
   var sources = Sources.all_alike(members.size), points = List<RatioPoint>()
   for step, new_labels in source_labels(members, dividend, divisor, times.size) {
-    for name, holders in new_labels { sources.split(members, name, holders) }
+    invariant are_sources(sources.numbers, members, dividend, divisor, step - 1)
+    invariant are_ratios(points, members, dividend, divisor, times[..step])
 
+    sources.split_by_each(members, new_labels)
+    prove are_sources(sources.numbers, members, dividend, divisor, step)
     top = sourced_at(members, sources.numbers, :numerator, step)
     bottom = sourced_at(members, sources.numbers, :denominator, step)
     ratio = aggregates.divide(dividend.aggregate, top, divisor.aggregate, bottom)
@@ -135,6 +138,8 @@ fn ratio_points(
       numerator: ratio.numerator,
       denominator: ratio.denominator,
     })
+
+    prove points[step].is_of(sources.numbers, members, dividend, divisor, step)
   }
 
   points
@@ -203,10 +208,58 @@ fn source_labels(
   divisor: Selection,
   step_count: Size,
 ) -> List<Map<Str, List<u32>>> {
+  claim result.size == step_count
+  claim every step, new_labels in result {
+    every name: Text {
+      new_labels.has(name) == begins_to_tell(name, tracks, dividend, divisor, step)
+    }
+  }
+
+  claim every new_labels in result {
+    every name, holders in new_labels { are_holders(holders, tracks, name, tracks.size) }
+  }
+
   (top, bottom) = (first_uses(tracks, :numerator), first_uses(tracks, :denominator))
   var found = List.filled(step_count, Map<Str, List<u32>>())
+  prove every name: Text {
+    every step: Int {
+      begins_to_tell(name, tracks, dividend, divisor, step)
+        == (not (dividend.labels.has(name) and divisor.labels.has(name))
+          and top.get(name) is some(above)
+          and bottom.get(name) is some(below)
+          and step == max(above, below))
+    }
+  }
+
   for at, track in tracks {
+    invariant found.size == step_count
+    invariant every step in 0..step_count {
+      every label: Text {
+        if found[step].get(label) is some(holders) {
+          begins_to_tell(label, tracks, dividend, divisor, step)
+            and are_holders(holders, tracks, label, at)
+        } else {
+          not begins_to_tell(label, tracks, dividend, divisor, step)
+            or are_holders([], tracks, label, at)
+        }
+      }
+    }
+
     for name, _ in track.series.labels {
+      invariant found.size == step_count
+      invariant every step in 0..step_count {
+        every label: Text {
+          done = if _rest.has(label) { at } else { at + 1 }
+          if found[step].get(label) is some(holders) {
+            begins_to_tell(label, tracks, dividend, divisor, step)
+              and are_holders(holders, tracks, label, done)
+          } else {
+            not begins_to_tell(label, tracks, dividend, divisor, step)
+              or are_holders([], tracks, label, done)
+          }
+        }
+      }
+
       if dividend.labels.has(name) and divisor.labels.has(name) { continue }
       if top.get(name) is some(above) and bottom.get(name) is some(below) {
         found[max(above, below)].get_or_insert(name, []).push(u32(at))
@@ -219,6 +272,12 @@ fn source_labels(
 
 // Returns the step from which the side uses each label.
 fn first_uses(tracks: [Track], side: Side) -> Map<Str, Int> {
+  claim every name: Text {
+    every step: Int {
+      side_uses(tracks, side, name, step) == (result.get(name) is some(first) and first <= step)
+    }
+  }
+
   var found = Map<Str, Int>()
   for track in tracks {
     if track.side != side { continue }
@@ -234,16 +293,71 @@ fn first_uses(tracks: [Track], side: Side) -> Map<Str, Int> {
 
 // A number for each of a group's tracks, which is the same for those that have the same source.
 type Sources { numbers: List<Int>, unused: Int }
+  claim every number in @numbers { number < @unused }
 
 fn Sources.all_alike(count: Size) -> Sources {
   Sources { numbers: List.filled(count, 0), unused: 1 }
 }
 
+fn Sources.split_by_each(edit self, tracks: [Track], new_labels: Map<Str, List<u32>>) {
+  proved require @numbers.size == tracks.size
+  proved require every name, holders in new_labels {
+    are_holders(holders, tracks, name, tracks.size)
+  }
+
+  claim @numbers.size == tracks.size
+  claim every i, a in tracks {
+    every j, b in tracks {
+      @pairs(i, j)
+        == ((old self).pairs(i, j) and every name, _ in new_labels { agree_on(a, b, name) })
+    }
+  }
+
+  for name, holders in new_labels {
+    invariant @numbers.size == tracks.size
+    invariant every i, a in tracks {
+      every j, b in tracks {
+        @pairs(i, j)
+          == ((old self).pairs(i, j)
+            and every label, _ in new_labels { _rest.has(label) or agree_on(a, b, label) })
+      }
+    }
+
+    @split(tracks, name, holders)
+  }
+}
+
 // Tells apart the tracks that differ in one more label. It visits just those that have the label,
 // so a query's work is the same whether its labels come into use at one step or at many.
 fn Sources.split(edit self, tracks: [Track], name: Str, holders: [u32]) {
+  proved require @numbers.size == tracks.size and are_holders(holders, tracks, name, tracks.size)
+
+  claim @numbers.size == tracks.size
+  claim every i, a in tracks {
+    every j, b in tracks {
+      @pairs(i, j) == ((old self).pairs(i, j) and agree_on(a, b, name))
+    }
+  }
+
   var renumbered = Map<(Int, Str), Int>()
-  for at in holders {
+  for done, at in holders {
+    invariant @numbers.size == tracks.size and @unused >= old @unused
+    invariant every _, number in renumbered { old @unused <= number < @unused }
+    invariant every a, first in renumbered {
+      every b, second in renumbered {
+        if first == second { a == b }
+      }
+    }
+
+    invariant every i, track in tracks {
+      if any held in holders[..done] { held == i } {
+        track.series.labels.get(name) is some(value)
+          and renumbered.get(((old @numbers)[i], value[..])) == @numbers[i]
+      } else {
+        @numbers[i] == (old @numbers)[i]
+      }
+    }
+
     key = (@numbers[at], tracks[at].series.labels[name][..])
     @numbers[at] = renumbered.get_or_insert(key, @unused)
     @unused += 1

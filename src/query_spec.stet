@@ -153,16 +153,33 @@ spec fn Query.is_within_limits(self, series_count: Int) -> Bool {
   @start <= @end and @step_count() <= 11_000 and series_count * @step_count() <= 500_000
 }
 
-// One of the side's series has the label, and has a sample at or before the step.
-spec fn side_uses(tracks: [Track], side: Side, name: Name, step: Int) -> Bool {
+spec fn Track.has_reported(self, step: Int) -> Bool {
+  any earlier, reading in @readings { earlier <= step and reading is not :pending }
+}
+
+// That depends on the step's time and the samples up to it, and not on a query's other steps.
+pub proof fn reporting_goes_by_sample_times(
+  track: Track,
+  state: State,
+  metric: Name,
+  times: [Moment],
+  step: Int,
+) {
+  require track.is_read_from(state, metric, times), times.is_sorted(), 0 <= step < times.size
+  claim track.has_reported(step) == any time: Moment {
+    time <= times[step] and state.samples.row((track.series.id, time)) is not none
+  }
+}
+
+spec fn side_uses(tracks: [Track], side: Side, name: Str, step: Int) -> Bool {
   any track in tracks {
-    track.side == side and track.series.labels.has(name) and track.at(step) is not :pending
+    track.side == side and track.series.labels.has(name) and track.has_reported(step)
   }
 }
 
 // Both sides use the label, and they don't both select on it.
 spec fn tells_sources_apart(
-  name: Name,
+  name: Str,
   tracks: [Track],
   dividend: Selection,
   divisor: Selection,
@@ -173,6 +190,23 @@ spec fn tells_sources_apart(
     and not (dividend.labels.has(name) and divisor.labels.has(name))
 }
 
+// The positions of the tracks that have the label, among the first `count`, in order.
+spec fn are_holders(holders: [u32], tracks: [Track], name: Str, count: Int) -> Bool {
+  is_rising = every i in 0..holders.size {
+    every j in 0..i { holders[j] < holders[i] }
+  }
+
+  is_rising
+    and (every at in holders {
+      at < count and at < tracks.size and tracks[at].series.labels.has(name)
+    })
+    and every at, track in tracks {
+      if at < count and track.series.labels.has(name) {
+        any held in holders { held == at }
+      }
+    }
+}
+
 spec fn have_same_source(
   a: Track,
   b: Track,
@@ -181,12 +215,27 @@ spec fn have_same_source(
   divisor: Selection,
   step: Int,
 ) -> Bool {
-  every name: Name {
-    if tells_sources_apart(name, tracks, dividend, divisor, step) {
-      a.series.labels.get(name) == b.series.labels.get(name)
-    }
+  every name: Text {
+    if tells_sources_apart(name, tracks, dividend, divisor, step) { agree_on(a, b, name) }
   }
 }
+
+spec fn begins_to_tell(
+  name: Str,
+  tracks: [Track],
+  dividend: Selection,
+  divisor: Selection,
+  step: Int,
+) -> Bool {
+  tells_sources_apart(name, tracks, dividend, divisor, step)
+    and not tells_sources_apart(name, tracks, dividend, divisor, step - 1)
+}
+
+spec fn agree_on(a: Track, b: Track, name: Str) -> Bool {
+  a.series.labels.get(name) == b.series.labels.get(name)
+}
+
+spec fn Sources.pairs(self, i: Int, j: Int) -> Bool { @numbers.get(i) == @numbers.get(j) }
 
 spec fn are_sources(
   numbers: [Int],
