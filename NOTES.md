@@ -22,7 +22,8 @@
 2. A stale series drops out of a sum, an average or a ratio. It's never counted as zero.
 3. A step shows each series' latest sample at that time, and never one from later.
 4. No series is created beyond its metric's cap.
-5. A series that exists keeps recording, whatever the cap is and whatever else is in the batch.
+5. A series that exists keeps recording, whatever the cap is and whatever else is in the batch. It
+   does so when new ones are refused, however many agents add series at once.
 6. A sample that was acknowledged is never lost, changed or counted twice.
 7. Only a write token posts, only a read token reads, and only the administrator, who may do both,
    sets caps and issues tokens. A revoked token does nothing.

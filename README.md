@@ -153,7 +153,8 @@ read of metrics checks that last one too.
   down to its rounding. That a ratio isn't much slower if its hosts first report at many steps.
 - That a batch's earlier samples get the last places under a cap, the default settings, and that
   `MAX_SERIES` is the limit that's applied to the store.
-- That new series are refused once half of the memory is in use, and existing ones keep recording.
+- That new series are refused once half of the memory is in use, and existing ones keep recording,
+  also when many agents add series at once.
 - Reading requests, choosing whether to divide, writing replies and error codes, the order of groups,
   changing settings, and the lists of metrics, series and tokens.
 - That acknowledged samples and revocations outlast crashes, power losses and disk faults, and that

@@ -200,6 +200,45 @@ test "when memory is short, new series are refused and existing ones keep record
   })
 }
 
+test "when many agents add series at once, those after the store is half full are refused" {
+  (agents, batches_that_fit) = each((16, 1), (16, 5))
+  with_server(() => {
+    agent = client_with("write")
+    _ = post(agent, [sample("cpu", "", "07:00:00", 0.0)])
+
+    // The memory fills while a batch is being synced, so the next one has to notice.
+    scenarios.set_disk_fault(:slow(100ms))
+    (receipts, _) = tasks.all(
+      () => tasks.map_index(agents, i => {
+        invented = [live("load", "host=invented{i}", 1.0), live("disk", "host={i}", 1.0)]
+        post(agent, invented + [sample("cpu", "", minute_of_day(i), F64(i))]).body
+      }),
+      () => {
+        expect scenarios.becomes_true(10s, () => {
+          scenarios.count_writes_containing("invented") >= batches_that_fit
+        })
+
+        runtime.simulate_memory_shortage(true)
+      },
+    )
+
+    accepted = `{"recorded":3,"refused":[]}`
+    refused = `{"recorded":1,"refused":`
+      + `[{"index":0,"reason":"store_full"},{"index":1,"reason":"store_full"}]}`
+    expect receipts.count(it => it == accepted) == batches_that_fit
+    expect receipts.count(it => it == refused) == agents - batches_that_fit
+
+    runtime.simulate_memory_shortage(false)
+    expect admin().get("/metrics/load").int_at("series") == batches_that_fit
+    expect values(ask(admin(), sum_of_cpu, minute_of_day(0), minute_of_day(agents - 1)))
+      == List.filled_by(agents, i => "{i}").join(" ")
+  })
+}
+
+fn minute_of_day(minute: Int) -> Text {
+  "{(minute / 60).zero_pad(2)}:{(minute % 60).zero_pad(2)}:00"
+}
+
 test "when several agents want the last place under the cap, only one gets it" {
   with_server(() => {
     _ = set_cap("cpu", 1)
