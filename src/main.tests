@@ -204,7 +204,7 @@ test "when many agents add series at once, those after the store is half full ar
   (agents, batches_that_fit) = each((16, 1), (16, 5), (600, 5))
   with_server(() => {
     agent = client_with("write")
-    _ = post(agent, [sample("cpu", "", "07:00:00", 0.0)])
+    _ = post(agent, [sample("cpu", "", "23:00:00", 0.0)])
 
     // The memory fills while a batch is being synced, so the next one has to notice.
     scenarios.set_disk_fault(:slow(100ms))
@@ -230,13 +230,42 @@ test "when many agents add series at once, those after the store is half full ar
 
     runtime.simulate_memory_shortage(false)
     expect admin().get("/metrics/load").int_at("series") == batches_that_fit
-    expect values(ask(admin(), sum_of_cpu, minute_of_day(0), minute_of_day(agents - 1)))
-      == List.filled_by(agents, i => "{i}").join(" ")
+    expect_cpu_to_count_minutes(agents)
   })
 }
 
 fn minute_of_day(minute: Int) -> Text {
   "{(minute / 60).zero_pad(2)}:{(minute % 60).zero_pad(2)}:00"
+}
+
+fn expect_cpu_to_count_minutes(count: Int) {
+  expect values(ask(admin(), sum_of_cpu, minute_of_day(0), minute_of_day(count - 1)))
+    == List.filled_by(count, i => "{i}").join(" ")
+}
+
+type Obstacle = cap | quota | same_series
+
+test "batches that turn out to add no series don't wait for each other's syncs" {
+  obstacle = each(Obstacle.all)
+  agents = each(20, 100)
+  quota = if obstacle is :quota { 2 } else { 1000 }
+  scenarios.run(main, settings: ["ADMIN_TOKEN={admin_token}", "MAX_SERIES={quota}"], () => {
+    _ = post(admin(), [sample("cpu", "", "23:00:00", 0.0)])
+    if obstacle is :cap { _ = set_cap("load", 1) }
+
+    sync = 100ms
+    scenarios.set_disk_fault(:slow(sync))
+    began = Clock.monotonic()
+    statuses = tasks.map_index(agents, i => {
+      invented = live("load", if obstacle is :same_series { "" } else { "host={i}" }, 1.0)
+      post(admin(), [invented, sample("cpu", "", minute_of_day(i), F64(i))]).status()
+    })
+
+    expect Clock.monotonic() - began < sync * 10
+    expect statuses.all(status => status == 200)
+    expect admin().get("/metrics/load").int_at("series") == 1
+    expect_cpu_to_count_minutes(agents)
+  })
 }
 
 test "when several agents want the last place under the cap, only one gets it" {
