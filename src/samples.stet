@@ -47,18 +47,32 @@ data Refused { index: Int, reason: Refusal }
 data Receipt is Json { recorded: Int, refused: List<Refused> }
 
 fn post(writer: Writer, request: Request, batch: Batch) -> Response {
-  quota = current_quota()
-  if writer.finds(state => batch.samples.any(sample => would_add_series(state, sample, quota))) {
-    semaphore.with_permit(Growth, () => save(writer, request, batch)) catch tasks.CancelReason(_) {
+  var quota = current_quota()
+  if needs_turn(writer, batch, quota) {
+    // The batches ahead may have taken the room. This one then gives up its turn before it's saved,
+    // or those behind it would wait for a sync each, and could run out of time.
+    saved: Response? = semaphore.with_permit(Growth, () => {
+      quota = current_quota()
+      if needs_turn(writer, batch, quota) {
+        some(save(writer, request, batch, quota))
+      } else {
+        none
+      }
+    }) catch tasks.CancelReason(_) {
       fail error.unavailable("a batch with new series didn't get its turn")
     }
-  } else {
-    save(writer, request, batch)
+
+    if saved is some(response) { return response }
   }
+
+  save(writer, request, batch, quota)
 }
 
-fn save(writer: Writer, request: Request, batch: Batch) -> Response {
-  quota = current_quota()
+fn needs_turn(writer: Writer, batch: Batch, quota: Quota) -> Bool {
+  writer.finds(state => batch.samples.any(sample => would_add_series(state, sample, quota)))
+}
+
+fn save(writer: Writer, request: Request, batch: Batch, quota: Quota) -> Response {
   database.write(request, writer.caller, (state, _) => {
     // The reply is made from the receipt for the batch that was sent.
     claim before record_batch(_, samples, _) { identical(samples, batch.samples) }
