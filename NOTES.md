@@ -2,14 +2,7 @@
 
 ## Open questions about the spec
 - **Who may read?** The spec gives tokens only to agents. Here readers need a token too, and a
-  write token can't read. But it may post to any series, and a refusal tells it something: that a
-  metric is full, that a series has a sample at some time, or whether a guess at its value is right.
-  One batch holds 5,000 guesses, which is enough to read a percentage whose time is known. It may
-  also use up the store's room for series, for good. Should a write token be limited to its own
-  metrics or labels?
-- **Should a source that's partly stale drop out of a ratio?** It stays in. If one of a host's two
-  disks goes stale in `used`, the host's whole `total` still counts, so the ratio is what it would be
-  if that disk showed zero. The alternative drops the host for good once it retires a disk.
+  write token can't read.
 - **How long is "silent"?** Five minutes, unless the administrator sets another time for the metric.
 - **How are series lined up?** Each step takes a series' latest sample at or before it. Nothing is
   interpolated, so a spike that falls between two steps isn't seen.
@@ -40,6 +33,11 @@
 11. A step has the same value and counts whether it's asked for alone or within a longer range.
 
 ## Other rules
+- Settled by the owner: a write token isn't limited to its own metrics or labels, since the agents
+  are all one team's, and refusals keep their reasons.
+- Settled by the owner: a source with both stale and live series on one side of a ratio stays in,
+  since samples can't tell a retired disk from a broken one.
+- Settled by the owner: sums stay in plain floating point.
 - A source with a stale series and no live one on a side of a ratio is stale on that side. Its live
   series on the other side are then counted as `stale`.
 - A series that lacks a label which both sides of a ratio use agrees only with others that lack it.
@@ -54,6 +52,8 @@
 - A batch's samples are taken in order, so the earlier ones get the last places under a cap.
 - Many large batches at once can run the server short of memory while they last. Some then get 500,
   503 or 507, and should be sent again.
+- Batches that add series are saved one at a time. One that waits 30 s for its turn gets 503, and
+  should be sent again.
 - A write that repeats an `idempotency-key` header within a day isn't run again. So a sample that
   was refused needs a new key, or none, to be tried again.
 - A cap may be set before a metric's first sample, or below its number of series. None is removed.

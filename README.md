@@ -93,6 +93,15 @@ At each step, a side uses a label if one of its series in the group has that lab
 at or before the step, even a stale one. So the labels that tell sources apart may differ between the
 steps of a query, and a new series doesn't change a ratio from before its first sample.
 
+## Limits
+
+- A write token isn't limited to its own metrics or labels, and refusals give their reasons. So it can
+  check a guess at a value, and can use up the room for series.
+- A source with both stale and live series on one side of a ratio stays in. If one of a host's two
+  disks goes stale in `used`, its whole `total` still counts. That side's `stale` count shows that
+  something is missing.
+- Sums are in plain floating point, so a small value can be lost beside a far larger one.
+
 ## What's proved, and what isn't
 
 The proofs take the store library's word for what its tables do. They cover a request from its parsed
@@ -147,7 +156,7 @@ read of metrics checks that last one too.
 - Which callers each route asks for, and the rest of signing in. Every route is tried with every kind
   of token, including revoked ones, before and after a crash or a power loss.
 - That no token's secret reaches the disk or the log, and that a caller learns nothing of samples or
-  tokens that it may not see. The refusals of `POST /samples` are left out of that (see NOTES.md).
+  tokens that it may not see. The refusals of `POST /samples` are left out of that (see Limits).
 - That a part and its whole show what plain queries do, down to their rounding.
 - That a step shows the same alone as in a range, and with or without the samples dated after it,
   down to its rounding. That a ratio isn't much slower if its hosts first report at many steps.

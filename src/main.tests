@@ -878,7 +878,7 @@ test "a token's secret never reaches the disk or the log" {
   })
 }
 
-// Posting is left out, since its refusals do say something. See NOTES.md.
+// Posting is left out, since its refusals do say something. See Limits in README.md.
 test "nothing else that a caller without a read token is sent depends on the samples" {
   set_time_limit(120s)
   two_worlds.run(
