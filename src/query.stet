@@ -197,7 +197,7 @@ fn Track.key(self, names: Set<Name>) -> List<(Name, LabelValue)> {
 }
 
 // Returns, for each step, the labels that begin to tell sources apart there. Each comes with the
-// positions of the tracks that have it.
+// positions of the tracks that have it, which are u32s because there can be millions in all.
 //
 // Series have the same source if they agree on the labels that both sides of a ratio use. Those
 // that both select on are left out, since they may be what tells the two sides apart. One that just
@@ -235,13 +235,8 @@ fn source_labels(
     invariant found.size == step_count
     invariant every step in 0..step_count {
       every label: Text {
-        if found[step].get(label) is some(holders) {
-          begins_to_tell(label, tracks, dividend, divisor, step)
-            and are_holders(holders, tracks, label, at)
-        } else {
-          not begins_to_tell(label, tracks, dividend, divisor, step)
-            or are_holders([], tracks, label, at)
-        }
+        is_due = begins_to_tell(label, tracks, dividend, divisor, step)
+        is_listed_so_far(found[step], tracks, label, is_due, at)
       }
     }
 
@@ -250,13 +245,8 @@ fn source_labels(
       invariant every step in 0..step_count {
         every label: Text {
           done = if _rest.has(label) { at } else { at + 1 }
-          if found[step].get(label) is some(holders) {
-            begins_to_tell(label, tracks, dividend, divisor, step)
-              and are_holders(holders, tracks, label, done)
-          } else {
-            not begins_to_tell(label, tracks, dividend, divisor, step)
-              or are_holders([], tracks, label, done)
-          }
+          is_due = begins_to_tell(label, tracks, dividend, divisor, step)
+          is_listed_so_far(found[step], tracks, label, is_due, done)
         }
       }
 
@@ -341,7 +331,6 @@ fn Sources.split(edit self, tracks: [Track], name: Str, holders: [u32]) {
 
   var renumbered = Map<(Int, Str), Int>()
   for done, at in holders {
-    invariant @numbers.size == tracks.size and @unused >= old @unused
     invariant every _, number in renumbered { old @unused <= number < @unused }
     invariant every a, first in renumbered {
       every b, second in renumbered {

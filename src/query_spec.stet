@@ -190,23 +190,6 @@ spec fn tells_sources_apart(
     and not (dividend.labels.has(name) and divisor.labels.has(name))
 }
 
-// The positions of the tracks that have the label, among the first `count`, in order.
-spec fn are_holders(holders: [u32], tracks: [Track], name: Str, count: Int) -> Bool {
-  is_rising = every i in 0..holders.size {
-    every j in 0..i { holders[j] < holders[i] }
-  }
-
-  is_rising
-    and (every at in holders {
-      at < count and at < tracks.size and tracks[at].series.labels.has(name)
-    })
-    and every at, track in tracks {
-      if at < count and track.series.labels.has(name) {
-        any held in holders { held == at }
-      }
-    }
-}
-
 spec fn have_same_source(
   a: Track,
   b: Track,
@@ -220,22 +203,9 @@ spec fn have_same_source(
   }
 }
 
-spec fn begins_to_tell(
-  name: Str,
-  tracks: [Track],
-  dividend: Selection,
-  divisor: Selection,
-  step: Int,
-) -> Bool {
-  tells_sources_apart(name, tracks, dividend, divisor, step)
-    and not tells_sources_apart(name, tracks, dividend, divisor, step - 1)
-}
-
 spec fn agree_on(a: Track, b: Track, name: Str) -> Bool {
   a.series.labels.get(name) == b.series.labels.get(name)
 }
-
-spec fn Sources.pairs(self, i: Int, j: Int) -> Bool { @numbers.get(i) == @numbers.get(j) }
 
 spec fn are_sources(
   numbers: [Int],
@@ -325,3 +295,50 @@ spec fn is_ratio_of(
         and are_ratios(group.points, groups[i].tracks, query.select, divisor, times)
     }
 }
+
+// The rest of this file describes how the code finds sources, and not what the answer has to be.
+
+spec fn begins_to_tell(
+  name: Str,
+  tracks: [Track],
+  dividend: Selection,
+  divisor: Selection,
+  step: Int,
+) -> Bool {
+  tells_sources_apart(name, tracks, dividend, divisor, step)
+    and not tells_sources_apart(name, tracks, dividend, divisor, step - 1)
+}
+
+// The positions of the tracks that have the label, among the first `count`, in order.
+spec fn are_holders(holders: [u32], tracks: [Track], name: Str, count: Int) -> Bool {
+  is_rising = every i in 0..holders.size {
+    every j in 0..i { holders[j] < holders[i] }
+  }
+
+  is_rising
+    and (every at in holders {
+      at < count and at < tracks.size and tracks[at].series.labels.has(name)
+    })
+    and every at, track in tracks {
+      if at < count and track.series.labels.has(name) {
+        any held in holders { held == at }
+      }
+    }
+}
+
+// A label that's due is listed, unless none of the first `count` tracks has it. No other is listed.
+spec fn is_listed_so_far(
+  listed: Map<Str, List<u32>>,
+  tracks: [Track],
+  name: Str,
+  is_due: Bool,
+  count: Int,
+) -> Bool {
+  if listed.get(name) is some(holders) {
+    is_due and are_holders(holders, tracks, name, count)
+  } else {
+    not is_due or are_holders([], tracks, name, count)
+  }
+}
+
+spec fn Sources.pairs(self, i: Int, j: Int) -> Bool { @numbers.get(i) == @numbers.get(j) }
