@@ -4,16 +4,21 @@
 - **Who may read?** The spec gives tokens only to agents. Here readers need a token too, and a
   write token can't read.
 - **How long is "silent"?** Five minutes, unless the administrator sets another time for the metric.
-- **How are series lined up?** Each step takes a series' latest sample at or before it. Nothing is
-  interpolated, so a spike that falls between two steps isn't seen.
-- **What does "divide" divide?** A group's sum or average of one selection by that of another.
+- **How are series lined up?** Each step takes a series' latest sample at or before it, unless
+  `within_step` asks about the step's span. Nothing is interpolated.
+- **Are there instants between two microseconds?** Yes. So a value that's replaced a microsecond
+  into a span counts toward its `max` and `min`, as it does for that microsecond in its `average`.
+- **What does "divide" divide?** A group's aggregate of one selection by that of another.
 - **Does a stale series hold its place under the cap?** Yes, so that it can always come back. The
   spec has no deletion or retention, so series and samples are kept for good.
 
 ## Rules that must always hold
 1. The same labels in any order name the same series, and different labels never do.
-2. A stale series drops out of a sum, an average or a ratio. It's never counted as zero.
-3. A step shows each series' latest sample at that time, and never one from later.
+2. A stale series drops out of every aggregate and ratio. It's never counted as zero, and nor is any
+   time in a span for which a series is stale or has yet to report.
+3. Under `latest`, a step shows each series' latest sample at that time. Under any other
+   `within_step`, it shows what the series did while live in the step's span, and the series is live
+   if it was at any instant of that. A step never uses a sample from later.
 4. No series is created beyond its metric's cap.
 5. A series that exists keeps recording, whatever the cap is and whatever else is in the batch. It
    does so when new ones are refused, however many agents add series at once.
@@ -26,11 +31,18 @@
    of the same name, and series that differ in a label which both sides use aren't paired unless
    both select on it.
 9. When a part of a metric is divided by a whole that contains it, or the reverse, each side has the
-   same value, live count and stale count as a plain query of it gives.
+   same value, live count and stale count as a plain query of it gives, unless just one side is
+   `latest`.
 10. A sample dated after a step never changes a group's value or counts at that step. So at each
     step, a side of a ratio uses a label only if one of its series in the group has that label and
     has a sample at or before the step, even a stale one.
-11. A step has the same value and counts whether it's asked for alone or within a longer range.
+11. A step has the same value and counts whether it's asked for alone or within a longer range with
+    the same `step_seconds`.
+12. Zooming out loses nothing. A series' `max` or `min` at a step is the largest or smallest of its
+    values at shorter steps whose spans exactly fill that span. Its `increase` is the sum of theirs,
+    apart from rounding.
+13. Rounding never takes a series' `average` outside its `min` and `max`.
+14. A query's memory doesn't grow with the number of samples in its spans.
 
 ## Other rules
 - Settled by the owner: a write token isn't limited to its own metrics or labels, since the agents
@@ -60,5 +72,9 @@
 - Changing `stale_after_seconds` changes the answers about the past too.
 - A request whose token is revoked while its body is arriving gets 401, or 503 if it's a query that
   took several seconds to arrive. A read that has already begun is finished, on the data as it was.
+- `too_many_samples` counts a sample once for each side that selects it and isn't `latest`. It leaves
+  out one that's carried into the first span, and any between the last step and `end`.
+- A `within_step` of null gets 400. So does an unknown word, before the metric is looked up.
+- An `increase` may be over 1e100, though no sample is.
 - A query on a metric that has neither samples nor settings gets 404. One whose labels match nothing
   gets no groups. One that needs over 256 MiB, as with very many long labels, gets 507.
