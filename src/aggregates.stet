@@ -1,8 +1,9 @@
 // Combining the readings that a group's series show at one time.
 import json { Json }
+import ./extremes { Extremes }
 import ./readings { Reading }
 
-pub type Aggregate = sum | average
+pub type Aggregate = sum | average | max | min
 
 // `value` comes from the `live` series alone, and is none if there aren't any.
 pub data Combined { value: F64?, live: Int, stale: Int }
@@ -15,15 +16,30 @@ spec fn live_total(group: [Reading]) -> F64 {
   if last is :live(value) { earlier + value } else { earlier }
 }
 
+spec fn is_aggregate(value: F64, aggregate: Aggregate, group: [Reading], live: Int) -> Bool {
+  match aggregate {
+    :sum => identical(value, live_total(group))
+    :average => identical(value, live_total(group) / F64(live))
+    :max => has_live(group, value) and every reading in group {
+      if reading is :live(other) { other <= value }
+    }
+    :min => has_live(group, value) and every reading in group {
+      if reading is :live(other) { other >= value }
+    }
+  }
+}
+
+spec fn has_live(group: [Reading], value: F64) -> Bool {
+  any reading in group { reading is :live(own) and identical(own, value) }
+}
+
 // All that `combine` claims, for the claims of the code that uses it.
 pub spec fn Combined.is_of(self, aggregate: Aggregate, group: [Reading]) -> Bool {
   has_counts = @live == group.count(reading => reading is :live(_))
     and @stale == group.count(reading => reading is :stale)
-  total = live_total(group)
   has_counts and match @value {
     none => @live == 0
-    some(value) =>
-      @live > 0 and identical(value, if aggregate is :sum { total } else { total / F64(@live) })
+    some(value) => @live > 0 and is_aggregate(value, aggregate, group, @live)
   }
 }
 
@@ -33,13 +49,7 @@ pub fn combine(aggregate: Aggregate, group: [Reading]) -> Combined {
   claim result.live == group.count(reading => reading is :live(_))
   claim result.stale == group.count(reading => reading is :stale)
 
-  claim if result.value is some(value) {
-    identical(
-      value,
-      if aggregate is :sum { live_total(group) } else { live_total(group) / F64(result.live) },
-    )
-  }
-
+  claim if result.value is some(value) { is_aggregate(value, aggregate, group, result.live) }
   claim result.is_of(aggregate, group)
 
   var total = 0.0, live = 0, stale = 0
@@ -57,12 +67,23 @@ pub fn combine(aggregate: Aggregate, group: [Reading]) -> Combined {
   }
 
   if live == 0 { return Combined { value: none, live, stale } }
-  value = match aggregate {
+  value: F64? = match aggregate {
     :sum => total
     :average => total / F64(live)
+    :max => live_extremes(group)?.max
+    :min => live_extremes(group)?.min
   }
 
   Combined { value, live, stale }
+}
+
+fn live_extremes(group: [Reading]) -> Extremes? {
+  var found: Extremes? = none
+  for reading in group {
+    if reading is :live(value) { found = extremes.including(found, value) }
+  }
+
+  found
 }
 
 // Wherever it stands in a group, a stale series makes no difference to the group's value.

@@ -3,6 +3,8 @@ expect combine(:average, [:live(10.0), :stale, :live(20.0), :pending])
 
 expect combine(:average, [:live(10.0), :live(0.0)]).value == 5.0
 expect combine(:sum, [:live(10.0), :stale, :live(-2.5)]).value == 7.5
+expect combine(:max, [:live(-10.0), :stale, :live(-2.5), :pending]).value == -2.5
+expect combine(:min, [:pending, :live(10.0), :stale, :live(2.5)]).value == 2.5
 expect combine(each(Aggregate.all), [:stale, :pending]).value is none
 
 // What one source shows on each side of a ratio.

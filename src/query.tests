@@ -49,7 +49,13 @@ fn last_by_model(kept: [Posted], kind: Kind, host: Int, at: Int) -> Posted? {
 
 fn combined_by_model(aggregate: Aggregate, values: [Int], stale: Int) -> Combined {
   if values.is_empty() { return Combined { value: none, live: 0, stale } }
-  value = F64(values.sum()) / if aggregate is :average { F64(values.size) } else { 1.0 }
+  value = match aggregate {
+    :sum => F64(values.sum())
+    :average => F64(values.sum()) / F64(values.size)
+    :max => F64(values.sorted()[values.size - 1])
+    :min => F64(values.sorted()[0])
+  }
+
   Combined { value, live: values.size, stale }
 }
 
@@ -108,7 +114,7 @@ fn regions(kept: [Posted]) -> List<Text> {
 
 fn Point.combined(self) -> Combined { Combined { value: @value, live: @live, stale: @stale } }
 
-test "sums and averages agree with the model" (posts: List<Posted>, aggregate: Aggregate) {
+test "every aggregate agrees with the model" (posts: List<Posted>, aggregate: Aggregate) {
   kept = kept_by_model(posts).filter(it => it.kind is :used)
   groups = totals(stored(posts), by_region(aggregate)).groups
   expect groups.map(group => group.labels["region"]) == regions(kept)
