@@ -5,8 +5,11 @@ import ./state { SeriesId, StaleAfter, State, Value }
 
 pub data Observation is Json { time: Moment, value: Value }
 
+// What a live series shows. An increase can be beyond the range of a sample's value.
+pub type Amount = F64 where it.is_finite()
+
 pub type Reading =
-  | live(Value)
+  | live(Amount)
   | stale    // It has reported, but has been silent for too long.
   | pending  // Its first sample is later than this.
 
