@@ -316,11 +316,11 @@ test "the administrator sets how long a series may be silent, without disturbing
   })
 }
 
-// Asks for each minute from `from` to `to`. `fields` is the JSON of the query's other fields.
-fn ask(reader: TestClient, fields: Str, from: Str, to: Str) -> Reply {
+// Asks for each step from `from` to `to`. `fields` is the JSON of the query's other fields.
+fn ask(reader: TestClient, fields: Str, from: Str, to: Str, step_seconds: Int = 60) -> Reply {
   reader.post(
     "/query",
-    "\{{fields},\"start\":\"{at(from)}\",\"end\":\"{at(to)}\",\"step_seconds\":60}",
+    "\{{fields},\"start\":\"{at(from)}\",\"end\":\"{at(to)}\",\"step_seconds\":{step_seconds}}",
   )
 }
 
@@ -1047,5 +1047,180 @@ test "a filtered list of series has each one on exactly one page" {
     }
 
     expect hosts == ["0", "2", "4", "6", "8"] and cursor == "null"
+  })
+}
+
+// The scenes below ask what happened between the steps.
+fn selection(metric: Str, within_step: Str, aggregate: Str = "sum") -> Text {
+  json.object()
+    .put("metric", metric)
+    .put("within_step", within_step)
+    .put("aggregate", aggregate)
+    .finish()
+}
+
+fn post_history(metric: Str, labels: Str, history: [(Str, F64)]) {
+  samples = history.map(((clock, value)) => sample(metric, labels, clock, value))
+  expect post(admin(), samples).int_at("recorded") == history.size
+}
+
+fn post_last_night(metric: Str, labels: Str, value: F64) {
+  dated = sample(metric, labels, "23:00:00", value).replace("-03-01T", "-02-28T")
+  expect post(admin(), [dated]).int_at("recorded") == 1
+}
+
+fn chart(select: Str, from: Str, to: Str, step_seconds: Int) -> Reply {
+  ask(admin(), "\"select\":{select}", from, to, step_seconds)
+}
+
+fn points_with_counts(reply: Reply) -> List<Text> {
+  List.filled_by(reply.int_at("groups.0.points.size"), i => side_at(reply, "groups.0.points.{i}"))
+}
+
+fn post_busy_host() {
+  post_history("cpu", "host=a", [("00:00:00", 90.0), ("00:03:00", 10.0), ("00:04:00", 50.0)])
+}
+
+test "a step shows its span's average and extremes, whatever comes a microsecond later" {
+  with_server(() => {
+    post_busy_host()
+    if each(false, true) { post_history("cpu", "host=a", [("00:04:00.000001", 99.0)]) }
+    for (within_step, whole, minutes) in [
+      ("latest", "50", "90 90 10 50"),
+      ("average", "70", "90 90 90 10"),
+      ("max", "90", "90 90 90 50"),
+      ("min", "10", "90 90 10 10"),
+    ] {
+      expect values(chart(selection("cpu", within_step), "00:04:00", "00:04:00", 240)) == whole
+      expect values(chart(selection("cpu", within_step), "00:01:00", "00:04:00", 60)) == minutes
+    }
+  })
+}
+
+test "an average leaves out the time for which a series is stale or has yet to report" {
+  with_server(() => {
+    post_history("cpu", "", [("00:10:00", 80.0), ("00:58:20", 20.0)])
+    expect points_with_counts(chart(selection("cpu", "average"), "00:00:00", "03:00:00", 3600)) == [
+      "null (0 live, 0 stale)",
+      "65 (1 live, 0 stale)",
+      "20 (1 live, 0 stale)",
+      "null (0 live, 1 stale)",
+    ]
+  })
+}
+
+test "a microsecond decides which spans a sample is live in" {
+  seven = "7 (1 live, 0 stale)"
+  (clock, expected) = each(
+    ("00:05:00", [seven, seven, "null (0 live, 1 stale)"]),
+    ("00:05:00.000001", ["null (0 live, 0 stale)", seven, seven]),
+  )
+
+  with_server(() => {
+    post_history("cpu", "", [(clock, 7.0)])
+    expect points_with_counts(chart(selection("cpu", "average"), "00:05:00", "00:15:00", 300))
+        .join("; ")
+      == expected.join("; ")
+  })
+}
+
+test "a value is carried into a span unless it's replaced by the span's start" {
+  (replaced_at, peak) = each(("00:01:00", "10"), ("00:01:00.000001", "90"))
+  with_server(() => {
+    post_history("cpu", "", [("00:00:00", 90.0), (replaced_at, 10.0)])
+    expect values(chart(selection("cpu", "max"), "00:02:00", "00:02:00", 60)) == peak
+  })
+}
+
+test "an increase adds up a counter's rises, across restarts and silences" {
+  with_server(() => {
+    var history: List<(Str, F64)> = [
+      ("00:00:30", 100.0),
+      ("00:01:00", 130.0),
+      ("00:01:30", 160.0),
+      ("00:02:00", 5.0),
+      ("00:02:30", 25.0),
+      ("00:20:00", 125.0),
+      ("00:21:00", -3.0),
+    ]
+
+    if each(false, true) { history.reverse() }
+    post_history("requests", "", history)
+    counted = selection("requests", "increase")
+    expect values(chart(counted, "00:01:00", "00:04:00", 60)) == "30 35 20 0"
+    expect points_with_counts(chart(counted, "00:19:00", "00:21:00", 60))
+      == ["null (0 live, 1 stale)", "100 (1 live, 0 stale)", "0 (1 live, 0 stale)"]
+    expect values(chart(counted, "01:00:00", "01:00:00", 3600)) == "185"
+  })
+}
+
+test "each series is worked out before its group's largest, smallest or sum" {
+  with_server(() => {
+    post_busy_host()
+    post_history("cpu", "host=b", [("00:00:00", 20.0), ("00:03:30", 95.0)])
+    post_last_night("cpu", "host=c", 1.0)
+    cases: List<(Text, Int)> = [
+      (selection("cpu", "max", aggregate: "max"), 95),
+      (selection("cpu", "max", aggregate: "min"), 90),
+      (selection("cpu", "max", aggregate: "sum"), 185),
+      (selection("cpu", "min", aggregate: "min"), 10),
+      (`{"metric":"cpu","aggregate":"min"}`, 50),
+    ]
+
+    for (select, value) in cases {
+      expect points_with_counts(chart(select, "00:04:00", "00:04:00", 240))
+        == ["{value} (2 live, 1 stale)"]
+    }
+  })
+}
+
+test "a ratio pairs its sources by what each side's own within_step shows" {
+  (errors_within, expected) = each(
+    ("increase", "0.03 = 6 (1 live, 1 stale) / 200 (1 live, 1 stale)"),
+    ("latest", "null = null (0 live, 2 stale) / null (0 live, 2 stale)"),
+  )
+
+  with_server(() => {
+    post_history("errors", "host=a", [("00:00:00", 0.0), ("00:30:00", 6.0)])
+    post_history("requests", "host=a", [("00:00:00", 0.0), ("01:00:00", 200.0)])
+    post_last_night("errors", "host=b", 2.0)
+    post_history("requests", "host=b", [("00:00:00", 0.0), ("01:00:00", 500.0)])
+    (errors, requests) = (selection("errors", errors_within), selection("requests", "increase"))
+    reply =
+      ask(admin(), "\"select\":{errors},\"divide_by\":{requests}", "01:00:00", "01:00:00", 3600)
+    expect fraction_at(reply, "groups.0.points.0") == expected
+  })
+}
+
+test "rounding doesn't take an average outside its series' values" {
+  with_server(() => {
+    post_history("cpu", "", [("00:00:00", 0.1), ("00:00:01", 0.1)])
+    expect values(chart(selection("cpu", "average"), "00:00:03", "00:00:03", 3)) == "0.1"
+  })
+}
+
+test "any other word for within_step or aggregate is refused, on either side" {
+  with_server(() => {
+    post_busy_host()
+    for wrong in [
+      selection("cpu", "peak"),
+      selection("cpu", "sum"),
+      selection("cpu", "max", aggregate: "increase"),
+      selection("cpu", "max").replace(`"max"`, "null"),
+    ] {
+      expect chart(wrong, "00:00:03", "00:00:03", 3).status() == 400
+      expect ask(admin(), "{sum_of_cpu},\"divide_by\":{wrong}", "00:00:03", "00:00:03").status()
+        == 400
+    }
+  })
+}
+
+test "the longest span can end at the earliest or the latest time that can be written" {
+  time = each("0000-01-01T00:00:00Z", "9999-12-31T23:59:59.999999Z")
+  with_server(() => {
+    _ = post(admin(), [sample("cpu", "", "00:00:00", 7.0).replace(at("00:00:00"), time)])
+    range = "\"start\":\"{time}\",\"end\":\"{time}\",\"step_seconds\":{366 * 86_400}"
+    expect values(admin().post("/query", "\{\"select\":{selection("cpu", "average")},{range}}"))
+      == "7"
   })
 }

@@ -9,6 +9,7 @@ import ./access { Reader }
 import ./aggregates { Aggregate, Combined, Ratio, Sourced }
 import ./labels { LabelValue, Labels, Name }
 import ./readings { Reading }
+import ./spans { Statistic, Timing }
 import ./state { Series, SeriesKey, State }
 
 pub fn add_routes(edit router: http.Router<Text>) { router.read("POST /query", post) }
@@ -20,7 +21,21 @@ const max_readings = 500_000
 type StepSeconds = Int where 1 <= it <= 366 * 86_400
 type GroupBy = List<Name> where it.size <= labels.max_labels, "can have at most 16 names"
 
-data Selection { metric: Name, labels: Labels = Map(), aggregate: Aggregate }
+// What a series shows at a step. All but `latest` look at the step's whole span.
+table WithinStep | statistic: Statistic? {
+  latest         | none
+  average        | :average
+  max            | :max
+  min            | :min
+  increase       | :increase
+}
+
+data Selection {
+  metric: Name,
+  labels: Labels = Map(),
+  aggregate: Aggregate,
+  within_step: WithinStep = :latest,
+}
 
 data Query is Json {
   select: Selection,
@@ -30,6 +45,8 @@ data Query is Json {
   end: Moment,
   step_seconds: StepSeconds,
 }
+
+fn Query.step(self) -> Duration { Duration.from_seconds(@step_seconds) }
 
 data Answer<P> { groups: List<Group<P>> }
 Answer<P: Json> is Json
@@ -67,7 +84,7 @@ fn totals(state: State, query: Query) -> Answer<Point> {
       and query.is_within_limits(select(state, query.select).size))
 
   times = step_times(query)
-  tracks = read_tracks(state, query.select, :numerator, times, max_readings)
+  tracks = read_tracks(state, query.select, :numerator, times, query.step(), max_readings)
   groups = grouped(tracks, query.by)
   answer = Answer {
     groups: groups.map(members => Group {
@@ -99,8 +116,15 @@ fn ratios(state: State, query: Query, divisor: Selection) -> Answer<RatioPoint> 
       and query.is_within_limits(select(state, query.select).size + select(state, divisor).size))
 
   times = step_times(query)
-  top = read_tracks(state, query.select, :numerator, times, max_readings)
-  bottom = read_tracks(state, divisor, :denominator, times, max_readings - top.size * times.size)
+  top = read_tracks(state, query.select, :numerator, times, query.step(), max_readings)
+  bottom = read_tracks(
+    state,
+    divisor,
+    :denominator,
+    times,
+    query.step(),
+    max_readings - top.size * times.size,
+  )
   spec sides = (top, bottom)
   groups = grouped(top + bottom, query.by)
   answer = Answer {
@@ -378,7 +402,7 @@ fn step_times(query: Query) -> List<Moment> {
     fail error.bad_request("end is before start", code: "bad_range")
   }
 
-  step = Duration.from_seconds(query.step_seconds)
+  step = query.step()
   count = (query.end - query.start).micros() / step.micros() + 1
   if count > max_steps {
     fail error.bad_request("a query can have at most {max_steps} steps", code: "too_many_steps")
@@ -420,6 +444,7 @@ fn read_tracks(
   selection: Selection,
   side: Side,
   times: [Moment],
+  step: Duration,
   budget: Int,
 ) -> List<Track> {
   claim if succeeds {
@@ -440,11 +465,16 @@ fn read_tracks(
     )
   }
 
+  timing = Timing { step, stale_after: Duration.from_seconds(metric.stale_after_seconds) }
   var tracks = List<Track>()
   for done, series in selected {
     invariant identical(tracks.map(track => track.series), selected[..done])
 
-    shown = readings.at_each(state, series.id, times, metric.stale_after_seconds)
+    shown = match selection.within_step.statistic {
+      none => readings.at_each(state, series.id, times, metric.stale_after_seconds)
+      some(statistic) => spans.at_each(state, series.id, times, timing, statistic)
+    }
+
     tracks.push(Track { side, series, readings: shown })
   }
 

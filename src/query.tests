@@ -411,3 +411,70 @@ test "at each step of a range, a ratio drops just the sources that the model doe
     }
   }
 }
+
+// The tests below ask about those histories with every `within_step`, and steps of several seconds.
+type ShortStep = Int where 1 <= it <= 7
+data Asked { aggregate: Aggregate, within_step: WithinStep }
+
+fn Asked.about(self, metric: Name, selector: Labels = Map()) -> Selection {
+  Selection { metric, labels: selector, aggregate: @aggregate, within_step: @within_step }
+}
+
+test "neither later samples nor a query's other steps change what a span shows" (
+  history: List<Dated>,
+  first: Second,
+  step_seconds: ShortStep,
+  top: Asked,
+  bottom: Asked,
+) {
+  (used, total) = (top.about("used"), bottom.about("total"))
+  state = state_after(history, fraction)
+  range = Query { ..each_second(used, each(groupings), first, last_second + 7), step_seconds }
+  (all_totals, all_ratios) = (totals(state, range), ratios(state, range, total))
+  for step, time in step_times(range) {
+    nothing = Combined { value: none, live: 0, stale: 0 }
+    no_total = Point { time, value: none, live: 0, stale: 0 }
+    no_ratio = RatioPoint { time, value: none, numerator: nothing, denominator: nothing }
+    alone = Query { ..range, start: time, end: time }
+    for known in [
+      copy state,
+      state_after(history.filter(it => it.second <= time.seconds()), fraction),
+    ] {
+      expect_step(all_totals, step, totals(known, alone), no_total)
+      expect_step(all_ratios, step, ratios(known, alone, total), no_ratio)
+    }
+  }
+}
+
+test "a part and its whole show what plain queries do, unless just one is latest" (
+  history: List<Dated>,
+  choices: Choices,
+  step_seconds: ShortStep,
+  part_by: Aggregate,
+  whole_by: Aggregate,
+) {
+  state = state_after(history, fraction)
+  for part_within in WithinStep.all {
+    for whole_within in WithinStep.all {
+      if (part_within is :latest) != (whole_within is :latest) { continue }
+      part = Asked { aggregate: part_by, within_step: part_within }.about("used", choices.labels([
+        :host,
+      ]))
+      whole = Asked { aggregate: whole_by, within_step: whole_within }.about("used")
+      expect_plain_range(state, part, whole, step_seconds)
+      expect_plain_range(state, whole, part, step_seconds)
+    }
+  }
+}
+
+fn expect_plain_range(state: State, top: Selection, bottom: Selection, step_seconds: ShortStep) {
+  range = Query { ..each_second(top, [], 0, last_second + 7), step_seconds }
+  divided = ratios(state, range, bottom).groups.flat_map(group => group.points)
+  for group in totals(state, range).groups {
+    expect divided.map(point => point.numerator) == group.points.map(point => point.combined())
+  }
+
+  for group in totals(state, Query { ..range, select: bottom }).groups {
+    expect divided.map(point => point.denominator) == group.points.map(point => point.combined())
+  }
+}
