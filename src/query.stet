@@ -18,6 +18,9 @@ pub fn add_routes(edit router: http.Router<Text>) { router.read("POST /query", p
 const max_steps = 11_000
 const max_readings = 500_000
 
+// A side that isn't `latest` also reads every sample in its spans.
+const max_samples = 10_000_000
+
 type StepSeconds = Int where 1 <= it <= 366 * 86_400
 type GroupBy = List<Name> where it.size <= labels.max_labels, "can have at most 16 names"
 
@@ -75,7 +78,7 @@ fn post(reader: Reader, request: Request, query: Query) -> Response {
   })
 }
 
-fn totals(state: State, query: Query) -> Answer<Point> {
+fn totals(state: State, query: Query, sample_limit: Int = max_samples) -> Answer<Point> {
   claim if succeeds { is_right_total(result, state, query) }
 
   // A query is refused just when its metric is unknown, or it's outside the limits.
@@ -84,7 +87,11 @@ fn totals(state: State, query: Query) -> Answer<Point> {
       and query.is_within_limits(select(state, query.select).size))
 
   times = step_times(query)
-  tracks = read_tracks(state, query.select, :numerator, times, query.step(), max_readings)
+  step = query.step()
+  selected = select_within(state, query.select, times.size, max_readings)
+  check_sample_count(samples_to_read(state, query.select, selected, times, step), sample_limit)
+
+  tracks = read_tracks(state, query.select, selected, :numerator, times, step)
   groups = grouped(tracks, query.by)
   answer = Answer {
     groups: groups.map(members => Group {
@@ -106,7 +113,12 @@ fn total_points(members: [Track], aggregate: Aggregate, times: [Moment]) -> List
   })
 }
 
-fn ratios(state: State, query: Query, divisor: Selection) -> Answer<RatioPoint> {
+fn ratios(
+  state: State,
+  query: Query,
+  divisor: Selection,
+  sample_limit: Int = max_samples,
+) -> Answer<RatioPoint> {
   claim if succeeds { is_right_ratio(result, state, query, divisor) }
 
   // The two sides share the limit on readings.
@@ -116,15 +128,15 @@ fn ratios(state: State, query: Query, divisor: Selection) -> Answer<RatioPoint> 
       and query.is_within_limits(select(state, query.select).size + select(state, divisor).size))
 
   times = step_times(query)
-  top = read_tracks(state, query.select, :numerator, times, query.step(), max_readings)
-  bottom = read_tracks(
-    state,
-    divisor,
-    :denominator,
-    times,
-    query.step(),
-    max_readings - top.size * times.size,
-  )
+  step = query.step()
+  above = select_within(state, query.select, times.size, max_readings)
+  below = select_within(state, divisor, times.size, max_readings - above.size * times.size)
+  sample_count = samples_to_read(state, query.select, above, times, step)
+    + samples_to_read(state, divisor, below, times, step)
+  check_sample_count(sample_count, sample_limit)
+
+  top = read_tracks(state, query.select, above, :numerator, times, step)
+  bottom = read_tracks(state, divisor, below, :denominator, times, step)
   spec sides = (top, bottom)
   groups = grouped(top + bottom, query.by)
   answer = Answer {
@@ -438,33 +450,67 @@ fn select(state: State, selection: Selection) -> List<Series> {
   selected
 }
 
-// Fails if that would take more than `budget` readings.
-fn read_tracks(
+// Fails if the metric is unknown, or its series would take more than `budget` readings.
+fn select_within(
   state: State,
   selection: Selection,
-  side: Side,
-  times: [Moment],
-  step: Duration,
+  step_count: Size,
   budget: Int,
-) -> List<Track> {
-  claim if succeeds {
-    are_tracks(result, state, selection, side, times)
-      and result.size == select(state, selection).size
-  }
-
+) -> List<Series> {
+  claim if succeeds { identical(result, select(state, selection)) }
   claim succeeds
     == (state.metrics.row(selection.metric) is not none
-      and select(state, selection).size * times.size <= budget)
+      and select(state, selection).size * step_count <= budget)
 
-  metric = state.metrics.get(selection.metric) else fail error.new(404, code: "unknown_metric")
+  if not state.metrics.has(selection.metric) { fail error.new(404, code: "unknown_metric") }
   selected = select(state, selection)
-  if selected.size * times.size > budget {
+  if selected.size * step_count > budget {
     fail error.bad_request(
       "series times steps can be at most {max_readings}",
       code: "too_many_readings",
     )
   }
 
+  selected
+}
+
+// Returns how many samples one side has in the query's spans, or 0 if it doesn't look at spans.
+fn samples_to_read(
+  state: State,
+  selection: Selection,
+  selected: [Series],
+  times: [Moment],
+  step: Duration,
+) -> Int {
+  if selection.within_step is :latest { return 0 }
+  (start, end) = (times[0] - step, times[times.size - 1])
+  var count = 0
+  for series in selected { count += spans.count_samples(state, series.id, start, end) }
+  count
+}
+
+fn check_sample_count(count: Int, limit: Int) {
+  if count > limit {
+    fail error.bad_request(
+      "a query's spans can have at most {limit} samples",
+      code: "too_many_samples",
+    )
+  }
+}
+
+fn read_tracks(
+  state: State,
+  selection: Selection,
+  selected: [Series],
+  side: Side,
+  times: [Moment],
+  step: Duration,
+) -> List<Track> {
+  claim if are_selected(selected, state, selection) {
+    are_tracks(result, state, selection, side, times)
+  }
+
+  metric = state.metric(selection.metric)
   timing = Timing { step, stale_after: Duration.from_seconds(metric.stale_after_seconds) }
   var tracks = List<Track>()
   for done, series in selected {

@@ -478,3 +478,60 @@ fn expect_plain_range(state: State, top: Selection, bottom: Selection, step_seco
     expect divided.map(point => point.denominator) == group.points.map(point => point.combined())
   }
 }
+
+test "the limit counts the samples in the spans of each side that isn't latest" (
+  posts: List<Posted>,
+  first: Second,
+  length: Second,
+  step_seconds: ShortStep,
+  top: Asked,
+  bottom: Asked,
+) {
+  last_step = first + length - length % step_seconds
+  in_spans = kept_by_model(posts)
+    .filter(it => it.kind is :used and first - step_seconds < it.second <= last_step)
+  above = if top.within_step is :latest { 0 } else { in_spans.count(it => it.host == 0) }
+  below = if bottom.within_step is :latest { 0 } else { in_spans.size }
+
+  state = stored(posts)
+  (part, whole) = (top.about("used", Map.of_pairs([("host", "0")])), bottom.about("used"))
+  query = Query { ..each_second(part, [], first, first + length), step_seconds }
+  _ = totals(state, query, sample_limit: above)
+  _ = ratios(state, query, whole, sample_limit: above + below)
+  expect totals(state, query, sample_limit: above - 1) fails error.Error {
+    status: 400,
+    code: "too_many_samples",
+    ..,
+  }
+
+  expect ratios(state, query, whole, sample_limit: above + below - 1) fails error.Error {
+    status: 400,
+    code: "too_many_samples",
+    ..,
+  }
+}
+
+test "a divisor's other refusals come before the dividend's too many samples" {
+  state = state_after(
+    Choice.all.flat_map(agent => Choice.all.flat_map(host => Choice.all.map(region => {
+      Dated { kind: :used, choices: Choices { agent, host, region }, second: 1, value: 1 }
+    }))),
+    fraction,
+  )
+
+  peak = Asked { aggregate: :max, within_step: :max }
+  (divisor, step_count, expected) = each(
+    ("used", 9000, "too_many_samples"),
+    ("used", 10_000, "too_many_readings"),
+    ("used", 11_001, "too_many_steps"),
+    ("other", 9000, "unknown_metric"),
+  )
+
+  query = each_second(peak.about("used"), [], 1, step_count)
+  _ = ratios(state, query, peak.about(divisor), sample_limit: 1) catch refusal {
+    expect refusal.code == expected
+    return
+  }
+
+  panic("the query was answered")
+}

@@ -39,6 +39,11 @@ pub fn at_each(
   found
 }
 
+// Returns how many samples the series has after `start`, through `end`, without reading each.
+pub fn count_samples(state: State, id: SeriesId, start: Moment, end: Moment) -> Size {
+  state.samples.all().under(id).after((id, start)).through((id, end)).count()
+}
+
 // The time after `start`, up to and including `end`.
 data Span { start: Moment, end: Moment, stale_after: Duration }
 

@@ -116,6 +116,19 @@ def ask_largest():
     assert ask(5, select=labeled, by=["host", *OTHER_LABELS]) == [[1] * 5] * LARGEST_CAP
 
 
+def ask_largest_spans():
+    peak = {"metric": "cpu", "aggregate": "max", "within_step": "max"}
+    counted = {"metric": "cpu", "aggregate": "sum", "within_step": "increase"}
+    assert ask(MINUTES, select=peak, by=["host"]) == [list(range(MINUTES))] * HOSTS
+    assert ask(2, MINUTES * 60, select=counted) == [[0, HOSTS * (MINUTES - 1)]]
+    assert ask(250, select=counted, divide_by=counted, by=["host"]) == [[None] + [1] * 249] * HOSTS
+
+    wide = {"metric": "wide", "aggregate": "sum", "within_step": "average"}
+    assert ask(2, 120, select=wide, divide_by=wide) == [[1, 1]]
+    labeled = {"metric": "labeled", "aggregate": "min", "within_step": "min"}
+    assert ask(5, 61, select=labeled, by=["host", *OTHER_LABELS]) == [[1] * 5] * LARGEST_CAP
+
+
 def run(*phases):
     for phase in phases:
         server = start_server()
@@ -129,4 +142,4 @@ def run(*phases):
 
 
 if __name__ == "__main__":
-    run(post_largest, ask_largest)
+    run(post_largest, ask_largest, ask_largest_spans)
