@@ -16,16 +16,31 @@ spec fn live_total(group: [Reading]) -> F64 {
   if last is :live(value) { earlier + value } else { earlier }
 }
 
+// 0 and -0 are equal, so this says which of them a group with both shows.
+spec fn first_extremes(group: [Reading]) -> Extremes? {
+  last = group.last() else return none
+  earlier = first_extremes(group[..group.size - 1])
+  if last is :live(value) { some(extremes.including(earlier, value)) } else { earlier }
+}
+
 spec fn is_aggregate(value: F64, aggregate: Aggregate, group: [Reading], live: Int) -> Bool {
   match aggregate {
     :sum => identical(value, live_total(group))
     :average => identical(value, live_total(group) / F64(live))
-    :max => has_live(group, value) and every reading in group {
-      if reading is :live(other) { other <= value }
-    }
-    :min => has_live(group, value) and every reading in group {
-      if reading is :live(other) { other >= value }
-    }
+    :max => is_max(value, group)
+    :min => is_min(value, group)
+  }
+}
+
+spec fn is_max(value: F64, group: [Reading]) -> Bool {
+  has_live(group, value) and every reading in group {
+    if reading is :live(other) { other <= value }
+  }
+}
+
+spec fn is_min(value: F64, group: [Reading]) -> Bool {
+  has_live(group, value) and every reading in group {
+    if reading is :live(other) { other >= value }
   }
 }
 
@@ -51,6 +66,13 @@ pub fn combine(aggregate: Aggregate, group: [Reading]) -> Combined {
 
   claim if result.value is some(value) { is_aggregate(value, aggregate, group, result.live) }
   claim result.is_of(aggregate, group)
+  claim if aggregate is :max and result.value is some(value) {
+    first_extremes(group) is some(range) and identical(value, range.max)
+  }
+
+  claim if aggregate is :min and result.value is some(value) {
+    first_extremes(group) is some(range) and identical(value, range.min)
+  }
 
   var total = 0.0, live = 0, stale = 0
   for done, reading in group {
@@ -77,9 +99,19 @@ pub fn combine(aggregate: Aggregate, group: [Reading]) -> Combined {
   Combined { value, live, stale }
 }
 
+spec fn are_extremes(found: Extremes?, group: [Reading]) -> Bool {
+  range = found else return every reading in group { reading is not :live(_) }
+  is_min(range.min, group) and is_max(range.max, group)
+}
+
 fn live_extremes(group: [Reading]) -> Extremes? {
+  claim are_extremes(result, group) and identical(result, first_extremes(group))
+
   var found: Extremes? = none
-  for reading in group {
+  for done, reading in group {
+    invariant are_extremes(found, group[..done])
+    invariant identical(found, first_extremes(group[..done]))
+
     if reading is :live(value) { found = extremes.including(found, value) }
   }
 
@@ -96,12 +128,19 @@ pub proof fn stale_series_drops_out(aggregate: Aggregate, first: [Reading], rest
   )
 
   total_skips_stale(first, rest)
+  extremes_skip_stale(first, rest)
 }
 
 proof fn total_skips_stale(first: [Reading], rest: [Reading]) {
   claim identical(live_total(first + [Reading.stale] + rest), live_total(first + rest))
 
   if not rest.is_empty() { total_skips_stale(first, rest[..rest.size - 1]) }
+}
+
+proof fn extremes_skip_stale(first: [Reading], rest: [Reading]) {
+  claim identical(first_extremes(first + [Reading.stale] + rest), first_extremes(first + rest))
+
+  if not rest.is_empty() { extremes_skip_stale(first, rest[..rest.size - 1]) }
 }
 
 // What a series shows on one side of a ratio, and the number of its source, such as a host.

@@ -10,7 +10,7 @@ import ./aggregates { Aggregate, Combined, Ratio, Sourced }
 import ./labels { LabelValue, Labels, Name }
 import ./readings { Reading }
 import ./spans { Statistic, Timing }
-import ./state { Series, SeriesKey, State }
+import ./state { Series, SeriesId, SeriesKey, StaleAfter, State }
 
 pub fn add_routes(edit router: http.Router<Text>) { router.read("POST /query", post) }
 
@@ -49,7 +49,11 @@ data Query is Json {
   step_seconds: StepSeconds,
 }
 
-fn Query.step(self) -> Duration { Duration.from_seconds(@step_seconds) }
+fn Query.step(self) -> Duration {
+  claim result.micros() == @step_seconds * 1_000_000
+
+  Duration.from_seconds(@step_seconds)
+}
 
 data Answer<P> { groups: List<Group<P>> }
 Answer<P: Json> is Json
@@ -84,7 +88,8 @@ fn totals(state: State, query: Query, sample_limit: Int = max_samples) -> Answer
   // A query is refused just when its metric is unknown, or it's outside the limits.
   claim succeeds
     == (state.metrics.row(query.select.metric) is not none
-      and query.is_within_limits(select(state, query.select).size))
+      and query.is_within_limits(select(state, query.select).size)
+      and query.samples_of(state, query.select) <= sample_limit)
 
   times = step_times(query)
   step = query.step()
@@ -125,7 +130,8 @@ fn ratios(
   claim succeeds
     == (state.metrics.row(query.select.metric) is not none
       and state.metrics.row(divisor.metric) is not none
-      and query.is_within_limits(select(state, query.select).size + select(state, divisor).size))
+      and query.is_within_limits(select(state, query.select).size + select(state, divisor).size)
+      and query.samples_of(state, query.select) + query.samples_of(state, divisor) <= sample_limit)
 
   times = step_times(query)
   step = query.step()
@@ -405,7 +411,9 @@ fn sourced_at(tracks: [Track], sources: [Int], side: Side, step: Int) -> List<So
 // Returns `start`, and each later step up to and including `end`.
 fn step_times(query: Query) -> List<Moment> {
   claim if succeeds {
-    are_steps(result, query) and result.size == query.step_count()
+    are_steps(result, query)
+      and are_apart_by(result, query.step())
+      and result.size == query.step_count()
   }
 
   claim succeeds == (query.start <= query.end and query.step_count() <= 11_000)
@@ -482,6 +490,11 @@ fn samples_to_read(
   times: [Moment],
   step: Duration,
 ) -> Int {
+  proved require times.size > 0
+
+  claim result
+    == samples_between(state, selection, selected, times[0] - step, times[times.size - 1])
+
   if selection.within_step is :latest { return 0 }
   (start, end) = (times[0] - step, times[times.size - 1])
   var count = 0
@@ -506,9 +519,10 @@ fn read_tracks(
   times: [Moment],
   step: Duration,
 ) -> List<Track> {
-  claim if are_selected(selected, state, selection) {
-    are_tracks(result, state, selection, side, times)
-  }
+  proved require state.metrics.row(selection.metric) is not none
+  proved require are_selected(selected, state, selection) and are_apart_by(times, step)
+
+  claim are_tracks(result, state, selection, side, times, step)
 
   metric = state.metric(selection.metric)
   timing = Timing { step, stale_after: Duration.from_seconds(metric.stale_after_seconds) }

@@ -35,12 +35,44 @@ spec fn are_selected(found: [Series], state: State, selection: Selection) -> Boo
 }
 
 // What the series shows at each of `times`, under its own metric's limit on silence.
-spec fn Track.is_read_from(self, state: State, metric: Name, times: [Moment]) -> Bool {
-  state.metrics.row(metric) is some(settings)
+spec fn Track.is_read_from(
+  self,
+  state: State,
+  selection: Selection,
+  times: [Moment],
+  step: Duration,
+) -> Bool {
+  state.metrics.row(selection.metric) is some(settings)
     and @readings.size == times.size
-    and every step in 0..times.size {
-      readings.shows(state, @series.id, times[step], settings.stale_after_seconds, @readings[step])
+    and every i in 0..times.size {
+      selection.within_step.shows(
+        state,
+        @series.id,
+        times[i],
+        step,
+        settings.stale_after_seconds,
+        @readings[i],
+      )
     }
+}
+
+spec fn WithinStep.shows(
+  self,
+  state: State,
+  id: SeriesId,
+  at: Moment,
+  step: Duration,
+  stale_after_seconds: StaleAfter,
+  shown: Reading,
+) -> Bool {
+  timing = Timing { step, stale_after: Duration.from_seconds(stale_after_seconds) }
+  match self {
+    :latest => readings.shows(state, id, at, stale_after_seconds, shown)
+    :average => spans.shows(state, id, at, timing, :average, shown)
+    :max => spans.shows(state, id, at, timing, :max, shown)
+    :min => spans.shows(state, id, at, timing, :min, shown)
+    :increase => spans.shows(state, id, at, timing, :increase, shown)
+  }
 }
 
 // One track for each selected series.
@@ -50,9 +82,10 @@ spec fn are_tracks(
   selection: Selection,
   side: Side,
   times: [Moment],
+  step: Duration,
 ) -> Bool {
   are_selected(tracks.map(track => track.series), state, selection) and every track in tracks {
-    track.side == side and track.is_read_from(state, selection.metric, times)
+    track.side == side and track.is_read_from(state, selection, times, step)
   }
 }
 
@@ -135,7 +168,7 @@ spec fn is_total_of(
   groups: [Members],
 ) -> Bool {
   are_steps(times, query)
-    and are_tracks(tracks, state, query.select, :numerator, times)
+    and are_tracks(tracks, state, query.select, :numerator, times, query.step())
     and is_grouping(groups, tracks, query.by)
     and answer.groups.size == groups.size
     and every i, group in answer.groups {
@@ -153,6 +186,30 @@ spec fn Query.is_within_limits(self, series_count: Int) -> Bool {
   @start <= @end and @step_count() <= 11_000 and series_count * @step_count() <= 500_000
 }
 
+// How many samples a side's series have in the query's spans, or 0 if the side is `latest`.
+spec fn Query.samples_of(self, state: State, selection: Selection) -> Int {
+  last_step = @start + @step() * ((@end - @start) / @step())
+  samples_between(state, selection, select(state, selection), @start - @step(), last_step)
+}
+
+spec fn samples_between(
+  state: State,
+  selection: Selection,
+  selected: [Series],
+  start: Moment,
+  end: Moment,
+) -> Int {
+  if selection.within_step is :latest { return 0 }
+  selected.sum(series => spans.sample_count(state, series.id, start, end))
+}
+
+spec fn are_apart_by(times: [Moment], step: Duration) -> Bool {
+  times.size > 0
+    and step > 0s
+    and times.is_sorted()
+    and every i in 1..times.size { times[i] - times[i - 1] == step }
+}
+
 spec fn Track.has_reported(self, step: Int) -> Bool {
   any earlier, reading in @readings { earlier <= step and reading is not :pending }
 }
@@ -161,11 +218,14 @@ spec fn Track.has_reported(self, step: Int) -> Bool {
 pub proof fn reporting_goes_by_sample_times(
   track: Track,
   state: State,
-  metric: Name,
+  selection: Selection,
   times: [Moment],
+  step_length: Duration,
   step: Int,
 ) {
-  require track.is_read_from(state, metric, times), times.is_sorted(), 0 <= step < times.size
+  require track.is_read_from(state, selection, times, step_length),
+    times.is_sorted(),
+    0 <= step < times.size
   claim track.has_reported(step) == any time: Moment {
     time <= times[step] and state.samples.row((track.series.id, time)) is not none
   }
@@ -286,8 +346,8 @@ spec fn is_ratio_of(
   groups: [Members],
 ) -> Bool {
   are_steps(times, query)
-    and are_tracks(top, state, query.select, :numerator, times)
-    and are_tracks(bottom, state, divisor, :denominator, times)
+    and are_tracks(top, state, query.select, :numerator, times, query.step())
+    and are_tracks(bottom, state, divisor, :denominator, times, query.step())
     and is_grouping(groups, top + bottom, query.by)
     and answer.groups.size == groups.size
     and every i, group in answer.groups {

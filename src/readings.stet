@@ -13,7 +13,7 @@ pub type Reading =
   | stale    // It has reported, but has been silent for too long.
   | pending  // Its first sample is later than this.
 
-spec fn is_latest(state: State, id: SeriesId, at: Moment, last: Observation?) -> Bool {
+pub spec fn is_latest(state: State, id: SeriesId, at: Moment, last: Observation?) -> Bool {
   is_stored = if last is some(found) {
     found.time <= at and identical(state.samples.row((id, found.time)), some(found.value))
   }
