@@ -117,9 +117,10 @@ type Tally {
 }
   claim identical(@last, @seen.samples.last())
   claim match @extremes {
-    some(range) =>
-      are_extremes(range, @seen.samples, @span) and @last is some(last) and is_live_in(last, @span)
-    none => every sample in @seen.samples { not is_live_in(sample, @span) }
+    some(range) => are_extremes(range, @seen.samples, @span)
+      and @last is some(last)
+      and is_live_in(last.time, @span)
+    none => every sample in @seen.samples { not is_live_in(sample.time, @span) }
   }
   claim match @last {
     some(last) => @weighted.is_of(@seen.samples[..@seen.samples.size - 1], @span, last.time)

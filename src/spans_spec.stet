@@ -30,23 +30,25 @@ spec fn is_history(
 }
 
 // A sample of a span's history is live at some instant of it, unless it's stale from the start.
-spec fn is_live_in(sample: Observation, span: Span) -> Bool {
-  sample.time > span.start or sample.time.micros() + span.stale_after.micros() > span.start.micros()
+spec fn is_live_in(dated: Moment, span: Span) -> Bool {
+  dated > span.start or dated.micros() + span.stale_after.micros() > span.start.micros()
 }
 
 spec fn is_live_value(value: F64, samples: [Observation], span: Span) -> Bool {
-  any sample in samples { is_live_in(sample, span) and identical(sample.value, value) }
+  any sample in samples {
+    is_live_in(sample.time, span) and identical(sample.value, value)
+  }
 }
 
 spec fn is_max(value: F64, samples: [Observation], span: Span) -> Bool {
   is_live_value(value, samples, span) and every sample in samples {
-    if is_live_in(sample, span) { sample.value <= value }
+    if is_live_in(sample.time, span) { sample.value <= value }
   }
 }
 
 spec fn is_min(value: F64, samples: [Observation], span: Span) -> Bool {
   is_live_value(value, samples, span) and every sample in samples {
-    if is_live_in(sample, span) { sample.value >= value }
+    if is_live_in(sample.time, span) { sample.value >= value }
   }
 }
 
@@ -107,7 +109,7 @@ spec fn follows_from(
   span: Span,
   statistic: Statistic,
 ) -> Bool {
-  is_live = any sample in samples { is_live_in(sample, span) }
+  is_live = any sample in samples { is_live_in(sample.time, span) }
   match shown {
     :pending => samples.is_empty()
     :stale => not samples.is_empty() and not is_live
@@ -151,6 +153,104 @@ pub spec fn shows(
 ) -> Bool {
   span = Span { start: at - timing.step, end: at, stale_after: timing.stale_after }
   shows_in(state, id, span, statistic, shown)
+}
+
+// Each instant of `whole` is in one of the `parts`, and they cover nothing else.
+spec fn is_filled_by(whole: Span, parts: [Span]) -> Bool {
+  are_inside = every part in parts {
+    whole.start <= part.start < part.end <= whole.end and part.stale_after == whole.stale_after
+  }
+
+  are_inside and (any part in parts { part.start == whole.start }) and every time: Moment {
+    if whole.start < time <= whole.end {
+      any part in parts { part.start < time <= part.end }
+    }
+  }
+}
+
+// A span's `max` or `min` is the largest or smallest of those of any shorter spans that fill it.
+pub proof fn zooming_out_loses_nothing(
+  state: State,
+  id: SeriesId,
+  statistic: Statistic,
+  whole: Span,
+  whole_shows: Reading,
+  parts: [Span],
+  parts_show: [Reading],
+) {
+  require statistic is :max | :min, is_filled_by(whole, parts), parts_show.size == parts.size
+  require shows_in(state, id, whole, statistic, whole_shows)
+  require every i in 0..parts.size { shows_in(state, id, parts[i], statistic, parts_show[i]) }
+
+  claim every i in 0..parts.size {
+    if parts_show[i] is :live(short) {
+      whole_shows is :live(long) and reaches(statistic, long, short)
+    }
+  }
+
+  claim if whole_shows is :live(long) {
+    any i in 0..parts.size { parts_show[i] is :live(short) and short == long }
+  }
+
+  extreme_of_rows(state, id, whole, statistic, whole_shows)
+  prove every i in 0..parts.size { is_extreme(state, id, parts[i], statistic, parts_show[i]) } by {
+    extreme_of_rows(state, id, parts[i], statistic, parts_show[i])
+  }
+
+  // A sample is live in the whole just when it's live in one of the parts.
+  prove every time: Moment {
+    is_live_row(state, id, whole, time)
+      == any i in 0..parts.size { is_live_row(state, id, parts[i], time) }
+  } by {
+    live_in_some_part(state, id, whole, parts, time)
+  }
+}
+
+spec fn reaches(statistic: Statistic, extreme: F64, value: F64) -> Bool {
+  if statistic is :max { extreme >= value } else { extreme <= value }
+}
+
+spec fn is_live_row(state: State, id: SeriesId, span: Span, time: Moment) -> Bool {
+  bears_on(state, id, span.start, span.end, time) and is_live_in(time, span)
+}
+
+spec fn is_extreme(
+  state: State,
+  id: SeriesId,
+  span: Span,
+  statistic: Statistic,
+  shown: Reading,
+) -> Bool {
+  is_stored = if shown is :live(extreme) {
+    any time: Moment {
+      is_live_row(state, id, span, time)
+        and state.samples.row((id, time)) is some(value)
+        and identical(value, extreme)
+    }
+  }
+
+  is_stored and every time: Moment {
+    if is_live_row(state, id, span, time) and state.samples.row((id, time)) is some(value) {
+      shown is :live(extreme) and reaches(statistic, extreme, value)
+    }
+  }
+}
+
+proof fn extreme_of_rows(
+  state: State,
+  id: SeriesId,
+  span: Span,
+  statistic: Statistic,
+  shown: Reading,
+) {
+  require statistic is :max | :min, shows_in(state, id, span, statistic, shown)
+  claim is_extreme(state, id, span, statistic, shown)
+}
+
+proof fn live_in_some_part(state: State, id: SeriesId, whole: Span, parts: [Span], time: Moment) {
+  require is_filled_by(whole, parts)
+  claim is_live_row(state, id, whole, time)
+    == any i in 0..parts.size { is_live_row(state, id, parts[i], time) }
 }
 
 // The store counts no higher than 2^50.
