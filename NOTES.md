@@ -73,7 +73,8 @@
 - A request whose token is revoked while its body is arriving gets 401, or 503 if it's a query that
   took several seconds to arrive. A read that has already begun is finished, on the data as it was.
 - `too_many_samples` counts a sample once for each side that selects it and isn't `latest`. It leaves
-  out one that's carried into the first span, and any between the last step and `end`.
+  out one that's carried into the first span, and any between the last step and `end`. It comes
+  before a 507, since a query runs short of memory only once it's being answered.
 - A `within_step` of null gets 400. So does an unknown word, before the metric is looked up.
 - An `increase` may be over 1e100, though no sample is.
 - A query on a metric that has neither samples nor settings gets 404. One whose labels match nothing

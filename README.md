@@ -2,7 +2,8 @@
 
 An HTTP service that stores labeled measurements and answers grouped range queries. Agents post
 samples. Readers select series by label, and sum, average or divide them by group, with every series
-read at the same times. Silent series are marked stale, and each metric has a cap on its series.
+read at the same times. A step can also show a series' average, peak or increase since the step
+before. Silent series are marked stale, and each metric has a cap on its series.
 
 ## Running it
 
@@ -63,11 +64,44 @@ gets 200, so **check `refused`**, which has the `index` and `reason` of each sam
 - `conflict`: its series has another value at that time. The same value again is fine, so a batch
   can always be sent twice.
 
-**Queries.** The steps are `start` and every `step_seconds` after it, through `end`. At each step, a
-series shows its latest sample at or before that time, and is stale if that's more than
-`stale_after_seconds` old. `select` has a `metric`, an `aggregate` (`sum` or `average`), and any
-`labels` that the series must have. `by` names the labels to group by. A group with no live series
-has the value null. A query can have 11,000 steps, and 500,000 for its series times its steps.
+**Queries.** The steps are `start` and every `step_seconds` after it, through `end`. By default, a
+series shows its latest sample at or before each step, and is stale if that's more than
+`stale_after_seconds` old. `select` has a `metric`, an `aggregate` (`sum`, `average`, `max` or `min`)
+of each group's live series, and any `labels` that the series must have. `by` names the labels to
+group by. A group with no live series has the value null. A query can have 11,000 steps, and 500,000
+for its series times its steps.
+
+**Between the steps.** `select` may also have a `within_step`, whose default is `latest`. The other
+four look at the step's span, which is after its time minus `step_seconds`, up to and including its
+time. The first step has a whole span too. Under these, a series is live at a step if it's live at any
+instant of the span. Each series is worked out first, and `aggregate` then combines what they show.
+
+| `within_step` | What a live series shows |
+|-|-|
+| `max`, `min` | The largest or smallest value that it has while live in the span, including one carried in from an earlier sample |
+| `average` | The mean of those values, each weighted by how long it's live in the span. A series that's live only at the step's own time shows that sample |
+| `increase` | The sum of the rises of its samples dated in the span, or 0 if there are none |
+
+A sample's rise is its value minus that of the sample before it, however old. If it's lower, the
+counter has restarted, and the rise is its own value, or 0 if that's negative. A series' first sample
+has no rise.
+
+These ask for each host's hourly average, the busiest host's peak in each hour, and, once agents have
+posted the two counters, an hourly error rate:
+
+    hourly='"start": "2027-01-05T10:00:00Z", "end": "2027-01-05T18:00:00Z", "step_seconds": 3600'
+
+    api $READ /query --json '{"select": {"metric": "cpu", "within_step": "average", "aggregate": "average"},
+      "by": ["host"], '"$hourly}"
+
+    api $READ /query --json '{"select": {"metric": "cpu", "within_step": "max", "aggregate": "max"}, '"$hourly}"
+
+    api $READ /query --json '{"select": {"metric": "errors", "within_step": "increase", "aggregate": "sum"},
+      "divide_by": {"metric": "requests", "within_step": "increase", "aggregate": "sum"}, '"$hourly}"
+
+A query that's within the other limits gets 400 `too_many_samples` if its series have over 10,000,000
+samples dated in its spans, adding up each side that isn't `latest`. A week of 200 hosts that report
+every 15 seconds has about 8,000,000.
 
 **Dividing.** Add `divide_by`, which has the same form as `select`. This is host a's share:
 
@@ -82,7 +116,7 @@ A source, such as a host, that's stale on one side drops out of both. A group's 
 source if they agree on the labels that both sides use, leaving out only those that **both** sides
 select on. A label that just one side selects on still tells sources apart. So when a part of a
 metric is divided by a whole that contains it, or the reverse, each side has the value and the
-counts that a plain query of it gives. The rule has two limits:
+counts that a plain query of it gives, unless just one side is `latest`. The rule has two limits:
 
 - Dividing region eu by region us pairs hosts of the same name, so if eu's web1 is stale, us's web1
   drops out too.
@@ -101,6 +135,8 @@ steps of a query, and a new series doesn't change a ratio from before its first 
   disks goes stale in `used`, its whole `total` still counts. That side's `stale` count shows that
   something is missing.
 - Sums are in plain floating point, so a small value can be lost beside a far larger one.
+- A sum of peaks or averages adds series that may not have been live or busy together.
+- A rise across a silence all falls in the step where the series returns.
 
 ## What's proved, and what isn't
 
@@ -122,18 +158,22 @@ time.
   in order and with the true reason, and `recorded` counts the others. No other sample or series is
   stored, no metric's settings change, and the batch doesn't take the store past its limit on series.
 
-**Proved about queries** (src/query_spec.stet has the full statement)
+**Proved about queries** (src/query_spec.stet and src/spans_spec.stet have the full statement)
 
 - A query is refused exactly when a metric is unknown, `end` is before `start`, or it has over 11,000
-  steps or 500,000 readings, counting both sides of a ratio.
+  steps, 500,000 readings or the limit on samples in its spans, counting both sides of a ratio.
 - Every group has a point at `start` and at each step after it, through `end`.
 - Each series that a selection matches is counted once for it, in the group that its labels name. No
   other series is counted, and no group is empty or repeated.
-- At each step, a series shows its latest sample at or before that time, and is stale exactly when
+- Under `latest`, a series shows its latest sample at or before each step, and is stale exactly when
   that's older than its own metric allows. The disk isn't searched for it at each step of a silence.
-- A point's sum or average uses the live series alone, has no value if there are none, and is the
-  same with or without a stale one. `live` and `stale` count them. The proof leaves open the order in
-  which series are added, which can affect rounding.
+- Under the other four, a series is live, stale or yet to report, and has its value, just as Between
+  the steps says, by its samples up to the step. Time in which it isn't live has no weight in its
+  `average`, which is never outside its `min` and `max`.
+- A series' `max` or `min` for a span is the largest or smallest of those for shorter spans that fill it.
+- A point's sum, average, `max` or `min` uses the live series alone, has no value if there are none,
+  and is the same with or without a stale one. `live` and `stale` count them. The proof leaves open
+  the order in which series are added, which can affect rounding.
 - Each side of a ratio is such a point, once its live series whose source is stale on the other side
   are counted as stale. The value is the sides' quotient, and is null exactly when a side has no value
   or the quotient isn't a finite number. If each source's series are stale on both sides or on
@@ -160,6 +200,9 @@ read of metrics checks that last one too.
 - That a part and its whole show what plain queries do, down to their rounding.
 - That a step shows the same alone as in a range, and with or without the samples dated after it,
   down to its rounding. That a ratio isn't much slower if its hosts first report at many steps.
+- That a series' `increase` for a span is the sum of those for shorter spans that fill it.
+- That `too_many_samples` comes after a query's other 400s and its 404. slow/many_samples.py, which is run by
+  hand, tests that its limit is 10,000,000, and that a week of 200 hosts is answered in 64 MB.
 - That a batch's earlier samples get the last places under a cap, the default settings, and that
   `MAX_SERIES` is the limit that's applied to the store.
 - That new series are refused once half of the memory is in use, and existing ones keep recording,
