@@ -529,13 +529,20 @@ fn read_tracks(
   var tracks = List<Track>()
   for done, series in selected {
     invariant identical(tracks.map(track => track.series), selected[..done])
+    invariant every track in tracks {
+      track.side == side and track.is_read_from(state, selection, times, step)
+    }
 
     shown = match selection.within_step.statistic {
       none => readings.at_each(state, series.id, times, metric.stale_after_seconds)
       some(statistic) => spans.at_each(state, series.id, times, timing, statistic)
     }
 
-    tracks.push(Track { side, series, readings: shown })
+    track = Track { side, series, readings: shown }
+
+    // Whichever way it was read, it shows what its selection asked for.
+    prove track.is_read_from(state, selection, times, step) by { cases selection.within_step }
+    tracks.push(track)
   }
 
   tracks
