@@ -109,7 +109,6 @@ fn live_extremes(group: [Reading]) -> Extremes? {
 
   var found: Extremes? = none
   for done, reading in group {
-    invariant are_extremes(found, group[..done])
     invariant identical(found, first_extremes(group[..done]))
 
     if reading is :live(value) { found = extremes.including(found, value) }

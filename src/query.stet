@@ -167,6 +167,8 @@ fn ratio_points(
   var sources = Sources.all_alike(members.size), points = List<RatioPoint>()
   for step, new_labels in source_labels(members, dividend, divisor, times.size) {
     invariant are_sources(sources.numbers, members, dividend, divisor, step - 1)
+
+    // The points so far answer the steps so far.
     invariant are_ratios(points, members, dividend, divisor, times[..step])
 
     sources.split_by_each(members, new_labels)
@@ -181,6 +183,7 @@ fn ratio_points(
       denominator: ratio.denominator,
     })
 
+    // These are the sources that `are_ratios` says exist.
     prove points[step].is_of(sources.numbers, members, dividend, divisor, step)
   }
 
@@ -529,9 +532,6 @@ fn read_tracks(
   var tracks = List<Track>()
   for done, series in selected {
     invariant identical(tracks.map(track => track.series), selected[..done])
-    invariant every track in tracks {
-      track.side == side and track.is_read_from(state, selection, times, step)
-    }
 
     shown = match selection.within_step.statistic {
       none => readings.at_each(state, series.id, times, metric.stale_after_seconds)
@@ -541,7 +541,7 @@ fn read_tracks(
     track = Track { side, series, readings: shown }
 
     // Whichever way it was read, it shows what its selection asked for.
-    prove track.is_read_from(state, selection, times, step) by { cases selection.within_step }
+    prove track.is_read_from(state, selection, times, step)
     tracks.push(track)
   }
 

@@ -193,16 +193,12 @@ pub proof fn zooming_out_loses_nothing(
   }
 
   extreme_of_rows(state, id, whole, statistic, whole_shows)
-  prove every i in 0..parts.size { is_extreme(state, id, parts[i], statistic, parts_show[i]) } by {
-    extreme_of_rows(state, id, parts[i], statistic, parts_show[i])
-  }
+  prove every i in 0..parts.size { is_extreme(state, id, parts[i], statistic, parts_show[i]) }
 
   // A sample is live in the whole just when it's live in one of the parts.
   prove every time: Moment {
     is_live_row(state, id, whole, time)
       == any i in 0..parts.size { is_live_row(state, id, parts[i], time) }
-  } by {
-    live_in_some_part(state, id, whole, parts, time)
   }
 }
 
@@ -245,12 +241,6 @@ proof fn extreme_of_rows(
 ) {
   require statistic is :max | :min, shows_in(state, id, span, statistic, shown)
   claim is_extreme(state, id, span, statistic, shown)
-}
-
-proof fn live_in_some_part(state: State, id: SeriesId, whole: Span, parts: [Span], time: Moment) {
-  require is_filled_by(whole, parts)
-  claim is_live_row(state, id, whole, time)
-    == any i in 0..parts.size { is_live_row(state, id, parts[i], time) }
 }
 
 // The store counts no higher than 2^50.
