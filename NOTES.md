@@ -1,13 +1,15 @@
 # Notes
 
 ## Open questions about the spec
+- **Does a group that has gone stale have "no data"?** No. `if_no_data` is used only where a side has
+  0 live and 0 stale series. One with stale series and no live one stays null, whatever the number,
+  since a 0 there would count a silent host as zero, against rule 2. So a host whose agent stops
+  posting `errors` has a null error rate once that series is stale.
 - **Who may read?** The spec gives tokens only to agents. Here readers need a token too, and a
   write token can't read.
 - **How long is "silent"?** Five minutes, unless the administrator sets another time for the metric.
 - **How are series lined up?** Each step takes a series' latest sample at or before it, unless
   `within_step` asks about the step's span. Nothing is interpolated.
-- **Are there instants between two microseconds?** Yes. So a value that's replaced a microsecond
-  into a span counts toward its `max` and `min`, as it does for that microsecond in its `average`.
 - **What does "divide" divide?** A group's aggregate of one selection by that of another.
 - **Does a stale series hold its place under the cap?** Yes, so that it can always come back. The
   spec has no deletion or retention, so series and samples are kept for good.
@@ -43,6 +45,8 @@
     apart from rounding.
 13. Rounding never takes a series' `average` outside its `min` and `max`.
 14. A query's memory doesn't grow with the number of samples in its spans.
+15. `if_no_data` never changes a value that isn't null, any count, or which groups are listed.
+16. A query without `if_no_data` has the answer and the speed that it would if there were no such field.
 
 ## Other rules
 - Settled by the owner: a write token isn't limited to its own metrics or labels, since the agents
@@ -50,6 +54,9 @@
 - Settled by the owner: a source with both stale and live series on one side of a ratio stays in,
   since samples can't tell a retired disk from a broken one.
 - Settled by the owner: sums stay in plain floating point.
+- Settled by the owner: there are instants between two microseconds. So a value that's replaced a
+  microsecond into a span counts toward its `max` and `min`, as it does for that microsecond in its
+  `average`.
 - A source with a stale series and no live one on a side of a ratio is stale on that side. Its live
   series on the other side are then counted as `stale`.
 - A series that lacks a label which both sides of a ratio use agrees only with others that lack it.
@@ -76,6 +83,7 @@
   out one that's carried into the first span, and any between the last step and `end`. It comes
   before a 507, since a query runs short of memory only once it's being answered.
 - A `within_step` of null gets 400. So does an unknown word, before the metric is looked up.
+- A bad `if_no_data` gets its 400 before the metric is looked up.
 - An `increase` may be over 1e100, though no sample is.
 - A query on a metric that has neither samples nor settings gets 404. One whose labels match nothing
   gets no groups. One that needs over 256 MiB, as with very many long labels, gets 507.
