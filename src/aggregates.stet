@@ -2,10 +2,15 @@
 import json { Json }
 import ./extremes { Extremes }
 import ./readings { Reading }
+import ./state { Value }
 
 pub type Aggregate = sum | average | max | min
 
-// `value` comes from the `live` series alone, and is none if there aren't any.
+// How one side of a query gets a value from a group's readings.
+pub data Combiner { aggregate: Aggregate, if_no_data: Value? = none }
+
+// `value` comes from the `live` series alone. With none of those it's none, or `if_no_data` if
+// none is `stale` either.
 pub data Combined { value: F64?, live: Int, stale: Int }
 pub Combined is Json { writes_null = true }
 
@@ -49,28 +54,37 @@ spec fn has_live(group: [Reading], value: F64) -> Bool {
 }
 
 // All that `combine` claims, for the claims of the code that uses it.
-pub spec fn Combined.is_of(self, aggregate: Aggregate, group: [Reading]) -> Bool {
+pub spec fn Combined.is_of(self, by: Combiner, group: [Reading]) -> Bool {
   has_counts = @live == group.count(reading => reading is :live(_))
     and @stale == group.count(reading => reading is :stale)
-  has_counts and match @value {
-    none => @live == 0
-    some(value) => @live > 0 and is_aggregate(value, aggregate, group, @live)
-  }
+  has_counts
+    and if @live > 0 {
+      @value is some(value) and is_aggregate(value, by.aggregate, group, @live)
+    } else if @stale == 0 and by.if_no_data is some(number) {
+      @value is some(value) and identical(value, number)
+    } else {
+      @value is none
+    }
 }
 
-pub fn combine(aggregate: Aggregate, group: [Reading]) -> Combined {
+pub fn combine(by: Combiner, group: [Reading]) -> Combined {
   // A group that has gone quiet has no value, which isn't the same as zero.
-  claim (result.value is none) == not group.any(reading => reading is :live(_))
+  claim (result.value is not none)
+    == (group.any(reading => reading is :live(_))
+      or (by.if_no_data is not none and group.all(reading => reading is :pending)))
   claim result.live == group.count(reading => reading is :live(_))
   claim result.stale == group.count(reading => reading is :stale)
 
-  claim if result.value is some(value) { is_aggregate(value, aggregate, group, result.live) }
-  claim result.is_of(aggregate, group)
-  claim if aggregate is :max and result.value is some(value) {
+  claim if result.live > 0 and result.value is some(value) {
+    is_aggregate(value, by.aggregate, group, result.live)
+  }
+
+  claim result.is_of(by, group)
+  claim if by.aggregate is :max and result.live > 0 and result.value is some(value) {
     first_extremes(group) is some(range) and identical(value, range.max)
   }
 
-  claim if aggregate is :min and result.value is some(value) {
+  claim if by.aggregate is :min and result.live > 0 and result.value is some(value) {
     first_extremes(group) is some(range) and identical(value, range.min)
   }
 
@@ -88,8 +102,10 @@ pub fn combine(aggregate: Aggregate, group: [Reading]) -> Combined {
     }
   }
 
+  // A stale series is data. A number in its place could make a silent host pass for an idle one.
+  if live == 0 and stale == 0 { return Combined { value: by.if_no_data, live, stale } }
   if live == 0 { return Combined { value: none, live, stale } }
-  value: F64? = match aggregate {
+  value: F64? = match by.aggregate {
     :sum => total
     :average => total / F64(live)
     :max => live_extremes(group)?.max
@@ -117,13 +133,14 @@ fn live_extremes(group: [Reading]) -> Extremes? {
   found
 }
 
-// Wherever it stands in a group, a stale series makes no difference to the group's value.
-pub proof fn stale_series_drops_out(aggregate: Aggregate, first: [Reading], rest: [Reading]) {
+// Wherever a stale series stands in a group, the group's value is that of its other series alone.
+// No `if_no_data` takes its place.
+pub proof fn stale_series_drops_out(by: Combiner, first: [Reading], rest: [Reading]) {
   require first.size + rest.size < Size.max_items()
 
   claim identical(
-    combine(aggregate, first + [Reading.stale] + rest).value,
-    combine(aggregate, first + rest).value,
+    combine(by, first + [Reading.stale] + rest).value,
+    combine(Combiner { aggregate: by.aggregate }, first + rest).value,
   )
 
   total_skips_stale(first, rest)
@@ -149,7 +166,7 @@ pub data Ratio { value: F64?, numerator: Combined, denominator: Combined }
 
 // A source that has gone stale on one side drops out of both. If its other side stayed in, the
 // ratio would be just what it is when the stale side reports zero.
-pub fn divide(top_by: Aggregate, top: [Sourced], bottom_by: Aggregate, bottom: [Sourced]) -> Ratio {
+pub fn divide(top_by: Combiner, top: [Sourced], bottom_by: Combiner, bottom: [Sourced]) -> Ratio {
   // A series that isn't live never adds to an average's count.
   claim result.numerator.live <= top.count(it => it.reading is :live(_))
   claim result.denominator.live <= bottom.count(it => it.reading is :live(_))
@@ -163,10 +180,11 @@ pub fn divide(top_by: Aggregate, top: [Sourced], bottom_by: Aggregate, bottom: [
   // Each side's value and stale count come from those same series.
   claim result.is_of(top_by, top, bottom_by, bottom)
 
-  // A side with no live series never passes for zero, and a ratio is always a real number.
+  // A side with no live series passes for a number only if the query gave one and none of its
+  // series has reported. A ratio is always a real number.
   claim if result.value is some(value) {
-    result.numerator.live > 0
-      and result.denominator.live > 0
+    (result.numerator.live > 0 or takes_if_no_data(top_by, top))
+      and (result.denominator.live > 0 or takes_if_no_data(bottom_by, bottom))
       and result.denominator.value != 0.0
       and value.is_finite()
   }
@@ -182,12 +200,16 @@ pub fn divide(top_by: Aggregate, top: [Sourced], bottom_by: Aggregate, bottom: [
   Ratio { value: quotient(numerator.value, denominator.value), numerator, denominator }
 }
 
+spec fn takes_if_no_data(by: Combiner, side: [Sourced]) -> Bool {
+  by.if_no_data is not none and side.all(it => it.reading is :pending)
+}
+
 // Each side combines the readings that count, and the value is their quotient, if that's a number.
 pub spec fn Ratio.is_of(
   self,
-  top_by: Aggregate,
+  top_by: Combiner,
   top: [Sourced],
-  bottom_by: Aggregate,
+  bottom_by: Combiner,
   bottom: [Sourced],
 ) -> Bool {
   has_sides = @numerator.is_of(top_by, counted(top, bottom))
@@ -209,9 +231,9 @@ spec fn counted(side: [Sourced], other_side: [Sourced]) -> [Reading] {
 
 // If each source's series are stale on both sides or on neither, dividing changes neither side.
 pub proof fn sides_that_agree_are_left_alone(
-  top_by: Aggregate,
+  top_by: Combiner,
   top: [Sourced],
-  bottom_by: Aggregate,
+  bottom_by: Combiner,
   bottom: [Sourced],
 ) {
   require every a in top {

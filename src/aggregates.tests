@@ -1,11 +1,16 @@
-expect combine(:average, [:live(10.0), :stale, :live(20.0), :pending])
+expect combine(Combiner { aggregate: :average }, [:live(10.0), :stale, :live(20.0), :pending])
   == Combined { value: 15.0, live: 2, stale: 1 }
 
-expect combine(:average, [:live(10.0), :live(0.0)]).value == 5.0
-expect combine(:sum, [:live(10.0), :stale, :live(-2.5)]).value == 7.5
-expect combine(:max, [:live(-10.0), :stale, :live(-2.5), :pending]).value == -2.5
-expect combine(:min, [:pending, :live(10.0), :stale, :live(2.5)]).value == 2.5
-expect combine(each(Aggregate.all), [:stale, :pending]).value is none
+expect combine(Combiner { aggregate: :average }, [:live(10.0), :live(0.0)]).value == 5.0
+expect combine(Combiner { aggregate: :sum }, [:live(10.0), :stale, :live(-2.5)]).value == 7.5
+
+expect combine(Combiner { aggregate: :max }, [:live(-10.0), :stale, :live(-2.5), :pending]).value
+  == -2.5
+
+expect combine(Combiner { aggregate: :min }, [:pending, :live(10.0), :stale, :live(2.5)]).value
+  == 2.5
+
+expect combine(Combiner { aggregate: each(Aggregate.all) }, [:stale, :pending]).value is none
 
 // What one source shows on each side of a ratio.
 data Sides { numerator: List<Reading>, denominator: List<Reading> }
@@ -17,7 +22,8 @@ fn ratio_of_sums(sources: [Sides]) -> F64? {
     bottom += sides.denominator.map(reading => Sourced { source, reading })
   }
 
-  divide(:sum, top, :sum, bottom).value
+  sum = Combiner { aggregate: :sum }
+  divide(sum, top, sum, bottom).value
 }
 
 test "a source that's stale on either side drops out of a ratio" {

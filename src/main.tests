@@ -462,7 +462,10 @@ fn stale(metric: Str, labels: Str) -> Text { sample(metric, labels, "00:00:00", 
 
 // Returns each group's ratio, and the two sides that it came from.
 fn fractions(numerator: Str, denominator: Str, by: Str = "[]") -> List<Text> {
-  reply = ask(admin(), ratio(numerator, denominator, by), "00:10:00", "00:10:00")
+  first_fractions(ask(admin(), ratio(numerator, denominator, by), "00:10:00", "00:10:00"))
+}
+
+fn first_fractions(reply: Reply) -> List<Text> {
   List.filled_by(
     reply.int_at("groups.size"),
     group => fraction_at(reply, "groups.{group}.points.0"),
@@ -1222,5 +1225,139 @@ test "the longest span can end at the earliest or the latest time that can be wr
     range = "\"start\":\"{time}\",\"end\":\"{time}\",\"step_seconds\":{366 * 86_400}"
     expect values(admin().post("/query", "\{\"select\":{selection("cpu", "average")},{range}}"))
       == "7"
+  })
+}
+
+// The scenes below say what to use when there's no data. `select` and `number` are JSON.
+fn if_no_data(select: Str, number: Str) -> Text {
+  "{select.trim_suffix("}")},\"if_no_data\":{number}}"
+}
+
+fn post_errors_for_one_of_two_hosts() {
+  post_history("errors", "host=a", [("00:00:00", 0.0), ("00:01:00", 6.0)])
+  post_history("requests", "host=a", [("00:00:00", 0.0), ("00:01:00", 200.0)])
+  post_history("requests", "host=b", [("00:00:00", 0.0), ("00:01:00", 400.0)])
+}
+
+fn error_rates(errors: Str, by: Str, clock: Str = "00:01:00") -> List<Text> {
+  fields = "\"select\":{errors},\"divide_by\":{selection("requests", "increase")},\"by\":{by}"
+  first_fractions(ask(admin(), fields, clock, clock))
+}
+
+test "a host that has never had an error has a rate of zero, if the query says so" {
+  with_server(() => {
+    post_errors_for_one_of_two_hosts()
+    errors = selection("errors", "increase")
+    host_a = "0.03 = 6 (1 live, 0 stale) / 200 (1 live, 0 stale)"
+    expect error_rates(if_no_data(errors, "0"), `["host"]`)
+      == [host_a, "0 = 0 (0 live, 0 stale) / 400 (1 live, 0 stale)"]
+    expect error_rates(errors, `["host"]`)
+      == [host_a, "null = null (0 live, 0 stale) / 400 (1 live, 0 stale)"]
+  })
+}
+
+test "if_no_data isn't averaged in with a group's series" {
+  with_server(() => {
+    post_errors_for_one_of_two_hosts()
+    expect error_rates(if_no_data(selection("errors", "increase", "average"), "100"), "[]")
+      == ["0.01 = 6 (1 live, 0 stale) / 600 (2 live, 0 stale)"]
+  })
+}
+
+test "each side of a ratio uses only its own if_no_data, and divides as usual" {
+  (for_used, for_quota, host_b) = each(
+    ("", `,"if_no_data":80`, "0.25 = 20 (1 live, 0 stale) / 80 (0 live, 0 stale)"),
+    ("", `,"if_no_data":0`, "null = 20 (1 live, 0 stale) / 0 (0 live, 0 stale)"),
+    (`,"if_no_data":80`, "", "null = 20 (1 live, 0 stale) / null (0 live, 0 stale)"),
+  )
+
+  with_server(() => {
+    post_history("used", "host=a", [("00:00:00", 30.0)])
+    post_history("used", "host=b", [("00:00:00", 20.0)])
+    post_history("quota", "host=a", [("00:00:00", 60.0)])
+    fields = ratio(`"metric":"used"` + for_used, `"metric":"quota"` + for_quota, `["host"]`)
+    expect first_fractions(ask(admin(), fields, "00:00:00", "00:00:00"))
+      == ["0.5 = 30 (1 live, 0 stale) / 60 (1 live, 0 stale)", host_b]
+  })
+}
+
+test "a plain query shows if_no_data until a group's first sample" {
+  (within_step, shown) =
+    each(("latest", 7), ("average", 7), ("max", 7), ("min", 7), ("increase", 0))
+  with_server(() => {
+    post_history("cpu", "", [("00:02:00", 7.0)])
+    for aggregate in ["sum", "average", "max", "min"] {
+      select = if_no_data(selection("cpu", within_step, aggregate), "-1")
+      expect points_with_counts(chart(select, "00:00:00", "00:03:00", 60)) == [
+        "-1 (0 live, 0 stale)",
+        "-1 (0 live, 0 stale)",
+        "{shown} (1 live, 0 stale)",
+        "{shown} (1 live, 0 stale)",
+      ]
+    }
+  })
+}
+
+test "if_no_data doesn't stand in for a host that has gone stale" {
+  within_step = each("latest", "average", "max", "min", "increase")
+  with_server(() => {
+    post_errors_for_one_of_two_hosts()
+    post_history("requests", "host=a", [("00:10:00", 900.0)])
+    errors = if_no_data(selection("errors", within_step), "0")
+    expect points_with_counts(chart(errors, "00:10:00", "00:10:00", 60))
+      == ["null (0 live, 1 stale)"]
+    expect error_rates(errors, `["host"]`, "00:10:00") == [
+      "null = null (0 live, 1 stale) / null (0 live, 1 stale)",
+      "null = 0 (0 live, 0 stale) / null (0 live, 1 stale)",
+    ]
+  })
+}
+
+test "if_no_data doesn't bring back a source that's stale on the other side" {
+  with_server(() => {
+    _ = post(admin(), [live("used", "host=a", 30.0), stale("quota", "host=a")])
+    (used, quota) = (`"metric":"used","if_no_data":1`, `"metric":"quota","if_no_data":80`)
+    dropped = "null = null (0 live, 1 stale) / null (0 live, 1 stale)"
+    expect fractions(used, quota) == [dropped] and fractions(quota, used) == [dropped]
+  })
+}
+
+test "if_no_data makes no group, and no metric" {
+  with_server(() => {
+    post_errors_for_one_of_two_hosts()
+    host_b = sum_of(`"metric":"errors","labels":{"host":"b"},"if_no_data":0`)
+    expect ask(admin(), host_b, "00:01:00", "00:01:00").body == `{"groups":[]}`
+    misspelled = sum_of(`"metric":"erors","if_no_data":0`)
+    expect ask(admin(), misspelled, "00:01:00", "00:01:00").status() == 404
+  })
+}
+
+test "if_no_data has to be a number within a sample's range, on either side" {
+  with_server(() => {
+    post_busy_host()
+    for (number, status) in [
+      (`"0"`, 400),
+      ("null", 400),
+      ("false", 400),
+      ("[0]", 400),
+      (`"NaN"`, 400),
+      ("1e101", 400),
+      ("-1e101", 400),
+      ("1e999", 400),
+      ("-1e100", 200),
+      ("1e100", 200),
+    ] {
+      side = if_no_data(selection("cpu", "latest"), number)
+      expect chart(side, "00:00:03", "00:00:03", 3).status() == status
+      expect ask(admin(), "{sum_of_cpu},\"divide_by\":{side}", "00:00:03", "00:00:03").status()
+        == status
+    }
+  })
+}
+
+test "a divide_by of null is a plain query" {
+  with_server(() => {
+    post_busy_host()
+    expect values(ask(admin(), "{sum_of_cpu},\"divide_by\":null", "00:00:03", "00:00:03")) == "90"
   })
 }

@@ -6,11 +6,11 @@ import json { Json }
 import server/http { Request, Response }
 import server/verbs { Verbs }
 import ./access { Reader }
-import ./aggregates { Aggregate, Combined, Ratio, Sourced }
+import ./aggregates { Aggregate, Combined, Combiner, Ratio, Sourced }
 import ./labels { LabelValue, Labels, Name }
 import ./readings { Reading }
 import ./spans { Statistic, Timing }
-import ./state { Series, SeriesId, SeriesKey, StaleAfter, State }
+import ./state { Series, SeriesId, SeriesKey, StaleAfter, State, Value }
 
 pub fn add_routes(edit router: http.Router<Text>) { router.read("POST /query", post) }
 
@@ -38,6 +38,15 @@ data Selection {
   labels: Labels = Map(),
   aggregate: Aggregate,
   within_step: WithinStep = :latest,
+  if_no_data: Value? = none,
+}
+
+Selection is Json { null_is_none = false }
+
+fn Selection.combiner(self) -> Combiner {
+  claim result.aggregate == @aggregate and identical(result.if_no_data, @if_no_data)
+
+  Combiner { aggregate: @aggregate, if_no_data: @if_no_data }
 }
 
 data Query is Json {
@@ -101,7 +110,7 @@ fn totals(state: State, query: Query, sample_limit: Int = max_samples) -> Answer
   answer = Answer {
     groups: groups.map(members => Group {
       labels: members.labels,
-      points: total_points(members.tracks, query.select.aggregate, times),
+      points: total_points(members.tracks, query.select.combiner(), times),
     }),
   }
 
@@ -109,11 +118,11 @@ fn totals(state: State, query: Query, sample_limit: Int = max_samples) -> Answer
   answer
 }
 
-fn total_points(members: [Track], aggregate: Aggregate, times: [Moment]) -> List<Point> {
-  claim are_totals(result, members, aggregate, times)
+fn total_points(members: [Track], combiner: Combiner, times: [Moment]) -> List<Point> {
+  claim are_totals(result, members, combiner, times)
 
   List.filled_by(times.size, step => {
-    combined = aggregates.combine(aggregate, members.map(track => track.readings[step]))
+    combined = aggregates.combine(combiner, members.map(track => track.readings[step]))
     Point { time: times[step], value: combined.value, live: combined.live, stale: combined.stale }
   })
 }
@@ -175,7 +184,7 @@ fn ratio_points(
     prove are_sources(sources.numbers, members, dividend, divisor, step)
     top = sourced_at(members, sources.numbers, :numerator, step)
     bottom = sourced_at(members, sources.numbers, :denominator, step)
-    ratio = aggregates.divide(dividend.aggregate, top, divisor.aggregate, bottom)
+    ratio = aggregates.divide(dividend.combiner(), top, divisor.combiner(), bottom)
     points.push(RatioPoint {
       time: times[step],
       value: ratio.value,

@@ -132,21 +132,16 @@ spec fn Track.at(self, step: Int) -> Reading {
   if 0 <= step < @readings.size { @readings[step] } else { :pending }
 }
 
-spec fn Point.is_of(self, members: [Track], aggregate: Aggregate, step: Int) -> Bool {
+spec fn Point.is_of(self, members: [Track], combiner: Combiner, step: Int) -> Bool {
   Combined { value: @value, live: @live, stale: @stale }.is_of(
-    aggregate,
+    combiner,
     members.map(track => track.at(step)),
   )
 }
 
-spec fn are_totals(
-  points: [Point],
-  members: [Track],
-  aggregate: Aggregate,
-  times: [Moment],
-) -> Bool {
+spec fn are_totals(points: [Point], members: [Track], combiner: Combiner, times: [Moment]) -> Bool {
   points.size == times.size and every step, point in points {
-    point.time == times[step] and point.is_of(members, aggregate, step)
+    point.time == times[step] and point.is_of(members, combiner, step)
   }
 }
 
@@ -173,7 +168,7 @@ spec fn is_total_of(
     and answer.groups.size == groups.size
     and every i, group in answer.groups {
       group.labels == groups[i].labels
-        and are_totals(group.points, groups[i].tracks, query.select.aggregate, times)
+        and are_totals(group.points, groups[i].tracks, query.select.combiner(), times)
     }
 }
 
@@ -298,9 +293,9 @@ spec fn RatioPoint.is_of(
 ) -> Bool {
   are_sources(sources, members, dividend, divisor, step)
     and Ratio { value: @value, numerator: @numerator, denominator: @denominator }.is_of(
-      dividend.aggregate,
+      dividend.combiner(),
       side_at(members, sources, :numerator, step),
-      divisor.aggregate,
+      divisor.combiner(),
       side_at(members, sources, :denominator, step),
     )
 }
