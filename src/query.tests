@@ -64,10 +64,13 @@ fn region_by_model(
   kept: [Posted],
   kind: Kind,
   needed: [Kind],
-  aggregate: Aggregate,
+  by: Combiner,
   region: Str,
   at: Int,
 ) -> Combined {
+  has_data = kept.any(it => it.kind == kind and region_of(it.host) == region and it.second <= at)
+  if not has_data { return no_data(by.if_no_data) }
+
   var values = List<Int>(), stale = 0
   for host in 0..4 {
     if region_of(host) != region { continue }
@@ -79,7 +82,18 @@ fn region_by_model(
     if is_stale { stale += 1 } else { values.push(shown.value) }
   }
 
-  combined_by_model(aggregate, values, stale)
+  combined_by_model(by.aggregate, values, stale)
+}
+
+fn no_data(if_no_data: Value?) -> Combined { Combined { value: if_no_data, live: 0, stale: 0 } }
+
+fn ratio_by_model(time: Moment, numerator: Combined, denominator: Combined) -> RatioPoint {
+  value: F64? = match (numerator.value, denominator.value) {
+    (some(used), some(total)) if total != 0.0 and (used / total).is_finite() => used / total
+    else => none
+  }
+
+  RatioPoint { time, value, numerator, denominator }
 }
 
 fn stored(posts: [Posted]) -> State {
@@ -95,9 +109,13 @@ fn stored(posts: [Posted]) -> State {
   state
 }
 
-fn by_region(aggregate: Aggregate) -> Query {
+fn all_of(metric: Name, by: Combiner) -> Selection {
+  Selection { metric, aggregate: by.aggregate, if_no_data: by.if_no_data }
+}
+
+fn by_region(by: Combiner) -> Query {
   Query {
-    select: Selection { metric: "used", aggregate },
+    select: all_of("used", by),
     divide_by: none,
     by: ["region"],
     start: Moment.from_seconds(1),
@@ -114,32 +132,26 @@ fn regions(kept: [Posted]) -> List<Text> {
 
 fn Point.combined(self) -> Combined { Combined { value: @value, live: @live, stale: @stale } }
 
-test "every aggregate agrees with the model" (posts: List<Posted>, aggregate: Aggregate) {
+test "every aggregate agrees with the model" (posts: List<Posted>, by: Combiner) {
   kept = kept_by_model(posts).filter(it => it.kind is :used)
-  groups = totals(stored(posts), by_region(aggregate)).groups
+  groups = totals(stored(posts), by_region(by)).groups
   expect groups.map(group => group.labels["region"]) == regions(kept)
   for i, region in regions(kept) {
     expect groups[i].points.map(point => point.time.seconds()) == steps
     expect groups[i].points.map(point => point.combined())
-      == steps.map(at => region_by_model(kept, :used, [:used], aggregate, region, at))
+      == steps.map(at => region_by_model(kept, :used, [:used], by, region, at))
   }
 }
 
-test "ratios agree with the model" (posts: List<Posted>, top: Aggregate, bottom: Aggregate) {
+test "ratios agree with the model" (posts: List<Posted>, top: Combiner, bottom: Combiner) {
   kept = kept_by_model(posts)
-  groups =
-    ratios(stored(posts), by_region(top), Selection { metric: "total", aggregate: bottom }).groups
+  groups = ratios(stored(posts), by_region(top), all_of("total", bottom)).groups
   expect groups.map(group => group.labels["region"]) == regions(kept)
   for i, region in regions(kept) {
     expected = steps.map(at => {
       numerator = region_by_model(kept, :used, Kind.all, top, region, at)
       denominator = region_by_model(kept, :total, Kind.all, bottom, region, at)
-      value: F64? = match (numerator.value, denominator.value) {
-        (some(used), some(total)) if total != 0.0 => used / total
-        else => none
-      }
-
-      RatioPoint { time: Moment.from_seconds(at), value, numerator, denominator }
+      ratio_by_model(Moment.from_seconds(at), numerator, denominator)
     })
 
     expect groups[i].points == expected
@@ -414,10 +426,16 @@ test "at each step of a range, a ratio drops just the sources that the model doe
 
 // The tests below ask about those histories with every `within_step`, and steps of several seconds.
 type ShortStep = Int where 1 <= it <= 7
-data Asked { aggregate: Aggregate, within_step: WithinStep }
+data Asked { aggregate: Aggregate, within_step: WithinStep, if_no_data: Value? = none }
 
 fn Asked.about(self, metric: Name, selector: Labels = Map()) -> Selection {
-  Selection { metric, labels: selector, aggregate: @aggregate, within_step: @within_step }
+  Selection {
+    metric,
+    labels: selector,
+    aggregate: @aggregate,
+    within_step: @within_step,
+    if_no_data: @if_no_data,
+  }
 }
 
 test "neither later samples nor a query's other steps change what a span shows" (
@@ -432,9 +450,8 @@ test "neither later samples nor a query's other steps change what a span shows" 
   range = Query { ..each_second(used, each(groupings), first, last_second + 7), step_seconds }
   (all_totals, all_ratios) = (totals(state, range), ratios(state, range, total))
   for step, time in step_times(range) {
-    nothing = Combined { value: none, live: 0, stale: 0 }
-    no_total = Point { time, value: none, live: 0, stale: 0 }
-    no_ratio = RatioPoint { time, value: none, numerator: nothing, denominator: nothing }
+    no_total = Point { time, value: top.if_no_data, live: 0, stale: 0 }
+    no_ratio = ratio_by_model(time, no_data(top.if_no_data), no_data(bottom.if_no_data))
     alone = Query { ..range, start: time, end: time }
     for known in [
       copy state,
@@ -450,17 +467,16 @@ test "a part and its whole show what plain queries do, unless just one is latest
   history: List<Dated>,
   choices: Choices,
   step_seconds: ShortStep,
-  part_by: Aggregate,
-  whole_by: Aggregate,
+  part_by: Combiner,
+  whole_by: Combiner,
 ) {
   state = state_after(history, fraction)
+  host = choices.labels([:host])
   for part_within in WithinStep.all {
     for whole_within in WithinStep.all {
       if (part_within is :latest) != (whole_within is :latest) { continue }
-      part = Asked { aggregate: part_by, within_step: part_within }.about("used", choices.labels([
-        :host,
-      ]))
-      whole = Asked { aggregate: whole_by, within_step: whole_within }.about("used")
+      part = Selection { ..all_of("used", part_by), labels: host, within_step: part_within }
+      whole = Selection { ..all_of("used", whole_by), within_step: whole_within }
       expect_plain_range(state, part, whole, step_seconds)
       expect_plain_range(state, whole, part, step_seconds)
     }
@@ -477,6 +493,40 @@ fn expect_plain_range(state: State, top: Selection, bottom: Selection, step_seco
   for group in totals(state, Query { ..range, select: bottom }).groups {
     expect divided.map(point => point.denominator) == group.points.map(point => point.combined())
   }
+}
+
+test "if_no_data changes nothing but the nulls of sides that have no live or stale series" (
+  history: List<Dated>,
+  step_seconds: ShortStep,
+  top: Asked,
+  bottom: Asked,
+) {
+  state = state_after(history, fraction)
+  query = Query {
+    ..each_second(top.about("used"), each(groupings), 0, last_second + 7),
+    step_seconds,
+  }
+
+  divisor = bottom.about("total")
+  bare_query = Query { ..query, select: Selection { ..query.select, if_no_data: none } }
+  bare_divisor = Selection { ..divisor, if_no_data: none }
+
+  expect totals(state, query).groups == totals(state, bare_query).groups.map(group => Group {
+    labels: group.labels,
+    points: group.points.map(it => Point { ..it, value: top.fill(it.combined()).value }),
+  })
+
+  expect ratios(state, query, divisor).groups
+    == ratios(state, bare_query, bare_divisor).groups.map(group => Group {
+      labels: group.labels,
+      points: group.points.map(
+        it => ratio_by_model(it.time, top.fill(it.numerator), bottom.fill(it.denominator))
+      ),
+    })
+}
+
+fn Asked.fill(self, bare: Combined) -> Combined {
+  if bare == no_data(none) { no_data(@if_no_data) } else { bare }
 }
 
 test "the limit counts the samples in the spans of each side that isn't latest" (

@@ -129,6 +129,22 @@ def ask_largest_spans():
     assert ask(5, 61, select=labeled, by=["host", *OTHER_LABELS]) == [[1] * 5] * LARGEST_CAP
 
 
+def ask_largest_without_data():
+    # These steps come before any sample, and few numbers take more digits to write than this one.
+    number = -1.2345678901234567e-100
+    before = {"start": at(-MINUTES * 60), "end": at(-60)}
+    cpu = {"metric": "cpu", "aggregate": "sum", "if_no_data": number}
+    assert ask(MINUTES, select=cpu, by=["host"], **before) == [[number] * MINUTES] * HOSTS
+
+    no_host = {**cpu, "labels": {"host": "none"}}
+    rates = ask(MINUTES, select=no_host, divide_by=cpu, by=["host"], **before)
+    assert rates == [[1] * MINUTES] * HOSTS
+
+    labeled = {**cpu, "metric": "labeled"}
+    most_groups = ask(5, select=labeled, by=["host", *OTHER_LABELS], start=at(-300), end=at(-60))
+    assert most_groups == [[number] * 5] * LARGEST_CAP
+
+
 def run(*phases):
     for phase in phases:
         server = start_server()
@@ -142,4 +158,4 @@ def run(*phases):
 
 
 if __name__ == "__main__":
-    run(post_largest, ask_largest, ask_largest_spans)
+    run(post_largest, ask_largest, ask_largest_spans, ask_largest_without_data)
