@@ -140,7 +140,7 @@ pub proof fn stale_series_drops_out(by: Combiner, first: [Reading], rest: [Readi
 
   claim identical(
     combine(by, first + [Reading.stale] + rest).value,
-    combine(Combiner { aggregate: by.aggregate }, first + rest).value,
+    combine(by.bare(), first + rest).value,
   )
 
   total_skips_stale(first, rest)
@@ -157,6 +157,20 @@ proof fn extremes_skip_stale(first: [Reading], rest: [Reading]) {
   claim identical(first_extremes(first + [Reading.stale] + rest), first_extremes(first + rest))
 
   if not rest.is_empty() { extremes_skip_stale(first, rest[..rest.size - 1]) }
+}
+
+// It has the counts of `bare`, and its value too, unless that's none.
+spec fn Combined.keeps(self, bare: Combined) -> Bool {
+  @live == bare.live
+    and @stale == bare.stale
+    and (bare.value is none or identical(@value, bare.value))
+}
+
+spec fn Combiner.bare(self) -> Combiner { Combiner { ..self, if_no_data: none } }
+
+// `if_no_data` changes no count, and no value that there would be without it.
+pub proof fn if_no_data_hides_nothing(by: Combiner, group: [Reading]) {
+  claim combine(by, group).keeps(combine(by.bare(), group))
 }
 
 // What a series shows on one side of a ratio, and the number of its source, such as a host.
@@ -249,6 +263,19 @@ pub proof fn sides_that_agree_are_left_alone(
   // Neither side has a reading dropped.
   prove identical(counted(top, bottom), top.map(it => it.reading))
   prove identical(counted(bottom, top), bottom.map(it => it.reading))
+}
+
+// `if_no_data` changes no count in a ratio, and no side or quotient that there would be without it.
+pub proof fn if_no_data_hides_nothing_in_a_ratio(
+  top_by: Combiner,
+  top: [Sourced],
+  bottom_by: Combiner,
+  bottom: [Sourced],
+) {
+  spec given = divide(top_by, top, bottom_by, bottom)
+  spec bare = divide(top_by.bare(), top, bottom_by.bare(), bottom)
+  claim given.numerator.keeps(bare.numerator) and given.denominator.keeps(bare.denominator)
+  claim bare.value is none or identical(given.value, bare.value)
 }
 
 spec fn is_stale_on(side: [Sourced], source: Int) -> Bool {
