@@ -68,13 +68,14 @@ gets 200, so **check `refused`**, which has the `index` and `reason` of each sam
 series shows its latest sample at or before each step, and is stale if that's more than
 `stale_after_seconds` old. `select` has a `metric`, an `aggregate` (`sum`, `average`, `max` or `min`)
 of each group's live series, and any `labels` that the series must have. `by` names the labels to
-group by. A group with no live series has the value null. A query can have 11,000 steps, and 500,000
-for its series times its steps.
+group by. A group with no live series has the value null, but see When there's no data. A query can
+have 11,000 steps, and 500,000 for its series times its steps.
 
 **Between the steps.** `select` may also have a `within_step`, whose default is `latest`. The other
 four look at the step's span, which is after its time minus `step_seconds`, up to and including its
 time. The first step has a whole span too. Under these, a series is live at a step if it's live at any
-instant of the span. Each series is worked out first, and `aggregate` then combines what they show.
+instant of the span, even one between two microseconds. Each series is worked out first, and
+`aggregate` then combines what they show.
 
 | `within_step` | What a live series shows |
 |-|-|
@@ -127,6 +128,27 @@ At each step, a side uses a label if one of its series in the group has that lab
 at or before the step, even a stale one. So the labels that tell sources apart may differ between the
 steps of a query, and a new series doesn't change a ratio from before its first sample.
 
+**When there's no data.** `select` and `divide_by` may each have an `if_no_data`, a number within
+±1e100. Anything else, including null, gets 400. At a step where a group has no data on that side, the
+side's value is that number in place of null, with any `aggregate` and `within_step`.
+
+A side has no data if it has no series in the group, or they've all yet to report, so that it shows 0
+`live` and 0 `stale`. **A side that has gone stale stays null,** so a silent host never passes for a
+healthy one.
+
+This is the hourly error rate by host, in which a host that has never posted `errors` has a rate of 0:
+
+    api $READ /query --json '{
+      "select": {"metric": "errors", "within_step": "increase", "aggregate": "sum", "if_no_data": 0},
+      "divide_by": {"metric": "requests", "within_step": "increase", "aggregate": "sum"},
+      "by": ["host"], '"$hourly}"
+
+The number stands for its own side's whole value. It isn't added or averaged in with series, isn't
+counted in `live` or `stale`, and has no part in pairing. A ratio shows it as that side's value and
+divides as usual, so a denominator of zero still gives null. It makes no groups: labels that match
+nothing still get none, and an unknown metric still gets 404. To ask about `errors` before any host
+has posted one, have the administrator give it a setting with `PATCH /metrics/errors`.
+
 ## Limits
 
 - A write token isn't limited to its own metrics or labels, and refusals give their reasons. So it can
@@ -137,6 +159,8 @@ steps of a query, and a new series doesn't change a ratio from before its first 
 - Sums are in plain floating point, so a small value can be lost beside a far larger one.
 - A sum of peaks or averages adds series that may not have been live or busy together.
 - A rise across a silence all falls in the step where the series returns.
+- A series' first sample has no rise. So if an agent first posts `errors` as 3, no `increase` has those
+  three, unless it also posts a 0 that's dated earlier.
 
 ## What's proved, and what isn't
 
@@ -171,9 +195,12 @@ time.
   the steps says, by its samples up to the step. Time in which it isn't live has no weight in its
   `average`, which is never outside its `min` and `max`.
 - A series' `max` or `min` for a span is the largest or smallest of those for shorter spans that fill it.
-- A point's sum, average, `max` or `min` uses the live series alone, has no value if there are none,
-  and is the same with or without a stale one. `live` and `stale` count them. The proof leaves open
-  the order in which series are added, which can affect rounding.
+- A point's sum, average, `max` or `min` uses the live series alone, and is the same with or
+  without a stale one. `live` and `stale` count them. The proof leaves open the order in which series
+  are added, which can affect rounding.
+- A point with no live series shows its own side's `if_no_data`, if there is one and no series is
+  stale. Otherwise it has no value. `if_no_data` changes no count, and no value that isn't null, in a
+  plain point or a ratio.
 - Each side of a ratio is such a point, once its live series whose source is stale on the other side
   are counted as stale. The value is the sides' quotient, and is null exactly when a side has no value
   or the quotient isn't a finite number. If each source's series are stale on both sides or on
@@ -200,6 +227,8 @@ read of metrics checks that last one too.
 - That a part and its whole show what plain queries do, down to their rounding.
 - That a step shows the same alone as in a range, and with or without the samples dated after it,
   down to its rounding. That a ratio isn't much slower if its hosts first report at many steps.
+- That a whole answer is the same with or without `if_no_data`, apart from the nulls that it fills,
+  down to its rounding and the order of its groups.
 - That a series' `increase` for a span is the sum of those for shorter spans that fill it.
 - That `too_many_samples` comes after a query's other 400s and its 404. slow/many_samples.py, which is run by
   hand, tests that its limit is 10,000,000, and that a week of 200 hosts is answered in 64 MB.
