@@ -164,55 +164,56 @@ has posted one, have the administrator give it a setting with `PATCH /metrics/er
 
 ## What's proved, and what isn't
 
-The proofs take the store library's word for what its tables do. They cover a request from its parsed
-body to the value that's written as its JSON reply, and not one that panics or runs out of memory or
-time.
+The proofs cover the code that records a batch or works out an answer. Reading a request, handing it
+to that code and writing the reply are only tested. The proofs trust the store library, and say nothing
+of a request that panics, runs out of memory or time, or is turned away by a busy server.
 
 **Proved about recording**
 
-- The same labels in any order give the same series key, and different labels never do.
+- The same labels in any order name the same series, and different labels never do.
 - No route creates a series beyond its metric's cap, or changes or removes a series or a sample.
-- A store that starts empty never gives two series the number that their samples are stored under,
-  or a new series a number that has samples. The proofs below rest on that. Data that an earlier
-  version saved was numbered in the same way, and isn't checked again.
-- A sample is refused exactly when its series has another value at that time, or would be one too
-  many for its metric or for the store. A refused sample changes nothing. One that's already stored
-  is accepted, and changes nothing.
+- In a store that starts empty, no two series share their samples, and a new series begins with none.
+  The proofs below rest on that. It isn't checked again for data that an earlier version saved.
+- A sample is refused exactly when its series has another value at that time, or is new and there's no
+  room for it under its metric's cap or in the store. How much room the store has is only tested.
+- A refused sample changes nothing. One that's already stored is accepted, and changes nothing.
 - A batch's `refused` lists just those of its samples that aren't in the store afterward, once each,
   in order and with the true reason, and `recorded` counts the others. No other sample or series is
   stored, no metric's settings change, and the batch doesn't take the store past its limit on series.
 
 **Proved about queries** (src/query_spec.stet and src/spans_spec.stet have the full statement)
 
-- A query is refused exactly when a metric is unknown, `end` is before `start`, or it has over 11,000
-  steps, 500,000 readings or the limit on samples in its spans, counting both sides of a ratio.
+- A well-formed query is refused exactly when a metric is unknown, `end` is before `start`, or it's over
+  a limit: 11,000 steps, 500,000 for its series times its steps, or the limit on samples in its spans.
+  Both sides of a ratio count toward the last two.
 - Every group has a point at `start` and at each step after it, through `end`.
 - Each series that a selection matches is counted once for it, in the group that its labels name. No
   other series is counted, and no group is empty or repeated.
 - Under `latest`, a series shows its latest sample at or before each step, and is stale exactly when
   that's older than its own metric allows. The disk isn't searched for it at each step of a silence.
-- Under the other four, a series is live, stale or yet to report, and has its value, just as Between
-  the steps says, by its samples up to the step. Time in which it isn't live has no weight in its
+- Under any other `within_step`, a series' value, and whether it's live, follow "Between the steps"
+  above, and use no sample from after the step. Time in which it isn't live has no weight in its
   `average`, which is never outside its `min` and `max`.
 - A series' `max` or `min` for a span is the largest or smallest of those for shorter spans that fill it.
-- A point's sum, average, `max` or `min` uses the live series alone, and is the same with or
-  without a stale one. `live` and `stale` count them. The proof leaves open the order in which series
-  are added, which can affect rounding.
-- A point with no live series shows its own side's `if_no_data`, if there is one and no series is
-  stale. Otherwise it has no value. `if_no_data` changes no count, and no value that isn't null, in a
+- A point's sum, average, `max` or `min` uses its live series alone, and its `live` and `stale` counts
+  are right. The proof leaves open the order in which series are added, which can affect rounding.
+- A point with no live series is null if even one series is stale. If none is, it shows its own side's
+  `if_no_data`, or null without one. `if_no_data` changes no count, and no value that isn't null, in a
   plain point or a ratio.
-- Each side of a ratio is such a point, once its live series whose source is stale on the other side
-  are counted as stale. The value is the sides' quotient, and is null exactly when a side has no value
-  or the quotient isn't a finite number. If each source's series are stale on both sides or on
-  neither, none is dropped.
-- At each step, sources follow the rule under Dividing, by the series that have reported by then.
+- Each side of a ratio is worked out in the same way, except that a live series counts as stale if its
+  source is stale on the other side. If each source's series are stale on both sides or on neither,
+  none is dropped.
+- A ratio's value is its numerator divided by its denominator. It's null exactly when a side is null
+  or the result isn't a finite number.
+- At each step, sources are paired as "Dividing" says, going by the series that have reported by then.
 
 **Proved about access**
 
-- A token's hash is accepted exactly when it's stored, and then gets the role of that token's scope,
-  which is never the administrator's.
-- A route for readers admits just the read role and the administrator's, and one for writers just the
-  write role and the administrator's. Each route for tokens asks for the server library's staff role.
+- Looking up an issued token by its hash finds it exactly when it's stored. It then gets its own scope,
+  and never the administrator's rights.
+- A route that's marked for readers admits just read tokens and the administrator. One that's marked
+  for writers admits just write tokens and the administrator.
+- Every route for tokens is marked for the administrator. That this mark keeps others out is only tested.
 
 **Checked on every write,** and not proved: only the administrator changes tokens or settings, only a
 write token or the administrator adds a series or a sample, and the token hasn't been revoked. Every
@@ -220,8 +221,8 @@ read of metrics checks that last one too.
 
 **Only tested**
 
-- Which callers each route asks for, and the rest of signing in. Every route is tried with every kind
-  of token, including revoked ones, before and after a crash or a power loss.
+- That the other routes are marked for the right callers, and the rest of signing in. Every route is
+  tried with every kind of token, including revoked ones, before and after a crash or a power loss.
 - That no token's secret reaches the disk or the log, and that a caller learns nothing of samples or
   tokens that it may not see. The refusals of `POST /samples` are left out of that (see Limits).
 - That a part and its whole show what plain queries do, down to their rounding.
@@ -236,7 +237,6 @@ read of metrics checks that last one too.
   `MAX_SERIES` is the limit that's applied to the store.
 - That new series are refused once half of the memory is in use, and existing ones keep recording,
   also when many agents add series at once.
-- Reading requests, choosing whether to divide, writing replies and error codes, the order of groups,
-  changing settings, and the lists of metrics, series and tokens.
+- Error codes, the order of groups, changing settings, and the lists of metrics, series and tokens.
 - That acknowledged samples and revocations outlast crashes, power losses and disk faults, and that
   of several agents who race for a place or a time, just one gets it.
