@@ -1361,3 +1361,38 @@ test "a divide_by of null is a plain query" {
     expect values(ask(admin(), "{sum_of_cpu},\"divide_by\":null", "00:00:03", "00:00:03")) == "90"
   })
 }
+
+// The scenes below send an idempotency key.
+fn with_key(client: TestClient, key: Str) -> TestClient {
+  client.with_header("idempotency-key", key)
+}
+
+test "two different batches with the same idempotency key are both recorded" {
+  key = each("same", "a key, with \"odd\" characters: é", "k".repeat(5000))
+  with_server(() => {
+    agent = with_key(client_with("write"), key)
+    expect post(agent, [live("cpu", "host=a", 1.0)]).body == `{"recorded":1,"refused":[]}`
+    expect post(agent, [live("cpu", "host=b", 2.0)]).body == `{"recorded":1,"refused":[]}`
+    expect values(ask(admin(), sum_of_cpu, "00:10:00", "00:10:00")) == "3"
+  })
+}
+
+test "a refused batch is recorded when it's sent with the same key after the cap is raised" {
+  with_server(() => {
+    agent = with_key(client_with("write"), "same")
+    batch = [live("cpu", "host=a", 1.0)]
+    _ = set_cap("cpu", 0)
+    expect post(agent, batch).text_at("refused.0.reason") == "cap_reached"
+    _ = set_cap("cpu", 1)
+    expect post(agent, batch).body == `{"recorded":1,"refused":[]}`
+  })
+}
+
+test "a request for a token that's sent twice with one key issues just one" {
+  with_server(() => {
+    client = with_key(admin(), "same")
+    expect Route.issue_token.send(client, "").status() == 201
+    _ = Route.issue_token.send(client, "")
+    expect admin().get("/tokens").int_at("items.size") == 1
+  })
+}

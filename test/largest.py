@@ -22,12 +22,12 @@ class Refused(Exception):
         self.status = status
 
 
-def call(method, path, body=None):
+def call(method, path, body=None, headers={}):
     request = urllib.request.Request(
         os.environ["URL"] + path,
         method=method,
         data=None if body is None else json.dumps(body).encode(),
-        headers={"authorization": f"Bearer {ADMIN_TOKEN}", "content-type": "application/json"},
+        headers={"authorization": f"Bearer {ADMIN_TOKEN}", "content-type": "application/json", **headers},
     )
     try:
         with opener.open(request, timeout=60) as reply:
