@@ -73,8 +73,8 @@
   503 or 507, and should be sent again.
 - Batches that add series are saved one at a time. One that waits 30 s for its turn gets 503, and
   should be sent again.
-- A write that repeats an `idempotency-key` header within a day isn't run again. So a sample that
-  was refused needs a new key, or none, to be tried again.
+- `POST /samples` ignores an `idempotency-key` header. Any other write that repeats one within a day
+  isn't run again.
 - A cap may be set before a metric's first sample, or below its number of series. None is removed.
 - Changing `stale_after_seconds` changes the answers about the past too.
 - A request whose token is revoked while its body is arriving gets 401, or 503 if it's a query that

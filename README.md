@@ -62,7 +62,7 @@ gets 200, so **check `refused`**, which has the `index` and `reason` of each sam
 - `cap_reached`: its series would be one too many for its metric.
 - `store_full`: its series is new, and the store is at `MAX_SERIES` or has used half of its memory.
 - `conflict`: its series has another value at that time. The same value again is fine, so a batch
-  can always be sent twice.
+  can always be sent twice. It needs no `idempotency-key` header, and this route ignores one.
 
 **Queries.** The steps are `start` and every `step_seconds` after it, through `end`. By default, a
 series shows its latest sample at or before each step, and is stale if that's more than

@@ -6,6 +6,7 @@ import semaphore
 import settings
 import tasks
 import server/http { Request, Response }
+import server/rules
 import server/verbs { Verbs }
 import ./access { Writer }
 import ./labels { Labels, Name }
@@ -73,7 +74,8 @@ fn needs_turn(writer: Writer, batch: Batch, quota: Quota) -> Bool {
 }
 
 fn save(writer: Writer, request: Request, batch: Batch, quota: Quota) -> Response {
-  database.write(request, writer.caller, (state, _) => {
+  // A batch is safe to send twice as it is, and the store keeps only so many keys for a caller.
+  database.write(request, rules.caller(writer.caller).ignore_idempotency_key(), (state, _) => {
     // The reply is made from the receipt for the batch that was sent.
     claim before record_batch(_, samples, _) { identical(samples, batch.samples) }
     claim before http.json_of<Receipt>(_, sent) {
