@@ -1396,3 +1396,42 @@ test "a request for a token that's sent twice with one key issues just one" {
     expect admin().get("/tokens").int_at("items.size") == 1
   })
 }
+
+// The scenes below give a list a parameter that it doesn't take.
+fn post_three_hosts() {
+  _ = post(admin(), List.filled_by(3, i => live("cpu", "host=w{i}", 1.0)))
+}
+
+test "a misspelt filter is refused, and doesn't list everything" {
+  with_server(() => {
+    post_three_hosts()
+    expect admin().get("/metrics/cpu/series?label=host:w1&limit=5").int_at("items.size") == 1
+    for (path, name) in [
+      ("/metrics/cpu/series?labels=host:w1", "labels"),
+      ("/metrics/cpu/series?host=w1", "host"),
+      ("/metrics/cpu/series?label=host:w1&limt=5", "limt"),
+      ("/metrics?label=host:w1", "label"),
+      ("/tokens?limt=1", "limt"),
+    ] {
+      reply = admin().get(path)
+      expect reply.status() == 400 and reply.text_at("message").contains(name)
+      expect anonymous().get(path).status() == 401
+      expect client_with("write").get(path).status() == 403
+    }
+  })
+}
+
+test "a list's next cursor can be followed a series at a time, and a bad one gives the first page" {
+  with_server(() => {
+    post_three_hosts()
+    var cursor = ""
+    for host in ["w0", "w1", "w2"] {
+      page = admin().get("/metrics/cpu/series?limit=1&cursor={cursor}")
+      expect page.int_at("items.size") == 1 and page.text_at("items.0.labels.host") == host
+      cursor = page.json_at("next").replace("\"", "")
+    }
+
+    expect cursor == "null"
+    expect admin().get("/metrics/cpu/series?cursor=zz").text_at("items.0.labels.host") == "w0"
+  })
+}
