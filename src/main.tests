@@ -1435,3 +1435,30 @@ test "a list's next cursor can be followed a series at a time, and a bad one giv
     expect admin().get("/metrics/cpu/series?cursor=zz").text_at("items.0.labels.host") == "w0"
   })
 }
+
+// README.md gives these. A new list is held to them too, since it has to be in the Route table.
+fn Route.takes(self, parameter: Str) -> Bool {
+  parameter is "limit" | "cursor" or (self is :list_series and parameter == "label")
+}
+
+type Slip = Text where it.size <= 12
+
+test "a list answers only if it takes the parameter it's given" (before: Slip, after: Slip) {
+  with_server(() => {
+    post_three_hosts()
+    for route in Route.all {
+      path = (route.pattern.strip_prefix("GET ") else continue).replace(":name", "cpu")
+      if not admin().get(path).contains(`"items":`) { continue }
+      for (word, value) in [("limit", "1"), ("cursor", ""), ("label", "host:w1"), ("", "1")] {
+        for name in ["{word}", "{before}{word}", "{word}{after}"] {
+          reply = admin().get("{path}?{name.percent_encode()}={value}")
+          if not route.takes(name) {
+            expect reply.status() == 400 and reply.text_at("message").contains(name)
+          } else if name == word {
+            expect reply.status() == 200
+          }
+        }
+      }
+    }
+  })
+}
