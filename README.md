@@ -51,7 +51,8 @@ Host a goes stale and drops out, and then b does too:
 | `GET /healthz` | none | Says that the server is up |
 
 The administrator's token works on every route. A list takes `limit` and `cursor`, and replies with
-`items` and the `next` cursor. An error has an `error` code and a `message`.
+`items` and the `next` cursor. Any other parameter, apart from `label` on the list of series, gets a
+400 that names it. A bad cursor may give the first page. An error has an `error` code and a `message`.
 
 **Samples.** A batch has up to 5,000 samples and 4 MiB. A metric's or a label's name is a letter and
 then up to 63 letters, digits, `_`, `.` or `-`. A sample has up to 16 labels, whose values have 1 to

@@ -31,6 +31,7 @@ fn view(state: State, name: Str, metric: Metric) -> MetricView {
 }
 
 fn list(reader: Reader, request: Request, wanted: paging.Wanted) -> Page<MetricView> {
+  paging.refuse_unknown(request, wanted)
   reader.read(request, state => {
     page = state.metrics.all()
       .page(wanted.cursor, wanted.limit, (name, metric) => some(view(state, name, metric)))

@@ -19,6 +19,7 @@ data SeriesView { labels: Labels, status: Status, latest: Observation? }
 SeriesView is Json { writes_null = true }
 
 fn list(reader: Reader, request: Request, name: Name, wanted: Wanted) -> Page<SeriesView> {
+  paging.refuse_unknown(request, wanted)
   selector = error.check_field(
     "label",
     labels.from_pairs(wanted.label),

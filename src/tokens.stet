@@ -36,6 +36,7 @@ fn issue(admin: Admin, request: Request, new: NewToken) -> Response {
 }
 
 fn list(_: Admin, request: Request, wanted: paging.Wanted) -> Page<TokenView> {
+  paging.refuse_unknown(request, wanted)
   database.read(request, state => {
     page =
       state.tokens.all().page(wanted.cursor, wanted.limit, (id, token) => some(view(id, token)))
