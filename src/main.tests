@@ -115,7 +115,7 @@ test "a second value for one series and time is refused, in whatever order its l
   })
 }
 
-test "a batch with a malformed sample saves nothing" {
+test "a malformed sample is refused, and the one beside it is saved" {
   with_server(() => {
     malformed = each(
       sample("cpu load", "", "08:00:00", 1.0),
@@ -126,9 +126,21 @@ test "a batch with a malformed sample saves nothing" {
       `{"metric":"cpu","time":"2027-03-01T08:00:00Z"}`,
     )
 
-    expect post(admin(), [sample("cpu", "", "08:00:00", 1.0), malformed]).status() == 400
-    expect post(admin(), [sample("cpu", "", "08:00:00", 2.0)]).int_at("recorded") == 1
+    reply = post(admin(), [sample("cpu", "", "08:00:00", 1.0), malformed])
+    expect outline(reply) == "1 recorded, 1 invalid"
+    expect values(ask(admin(), sum_of_cpu, "08:00:00", "08:00:00")) == "1"
   })
+}
+
+// Returns a receipt without its messages, such as "2 recorded, 0 invalid, 3 conflict".
+fn outline(receipt: Reply) -> Text {
+  expect receipt.status() == 200
+  var text = "{receipt.int_at("recorded")} recorded"
+  for i in 0..receipt.int_at("refused.size") {
+    text.add(", {receipt.int_at("refused.{i}.index")} {receipt.text_at("refused.{i}.reason")}")
+  }
+
+  text
 }
 
 fn set_cap(metric: Str, cap: Int) -> Reply {
@@ -1460,5 +1472,80 @@ test "a list answers only if it takes the parameter it's given" (before: Slip, a
         }
       }
     }
+  })
+}
+
+// The scenes below post samples that are invalid.
+test "an invalid sample takes no place under a cap, and costs no other sample its own" {
+  with_server(() => {
+    _ = set_cap("cpu", 2)
+    _ = post(admin(), [sample("cpu", "host=a", "00:00:00", 10.0)])
+    batch = [
+      sample("cpu", "host=b region=", "00:00:15", 1.0),
+      sample("cpu", "host=a", "00:00:15", 20.0),
+      sample("cpu", "host=c", "00:00:15", 1.0).replace(`"value":1`, `"value":null`),
+      sample("cpu", "host=d", "00:00:15", 60.0),
+      sample("cpu", "host=e", "00:00:15", 1.0),
+    ]
+
+    reply = post(admin(), batch)
+    expect outline(reply) == "2 recorded, 0 invalid, 2 invalid, 4 cap_reached"
+    expect reply.text_at("refused.0.message").contains("region")
+    expect reply.text_at("refused.1.message").contains("value")
+    expect points_with_counts(ask(admin(), sum_of_cpu, "00:00:15", "00:00:15"))
+      == ["80 (2 live, 0 stale)"]
+    expect post(admin(), batch).body == reply.body
+  })
+}
+
+test "each invalid sample is told its fault, and creates no metric" {
+  good = sample("disk", "host=a", "00:00:00", 1.0)
+  seventeen = List.filled_by(17, i => "label{i}=a").join(" ")
+  faulty: List<(Text, Text)> = [
+    (good.replace(at("00:00:00"), "yesterday"), "time"),
+    (sample("disk", "host=a", "00:00:00", 1e101), "value"),
+    (good.replace(`"value":1,`, ""), "value"),
+    (sample("disk", "host={"a".repeat(201)}", "00:00:00", 1.0), "labels.host"),
+    (good.replace(`"a"`, "3"), "labels.host"),
+    (sample("disk", seventeen, "00:00:00", 1.0), "labels"),
+    (good.replace(`"value"`, `"unit":"GB","value"`), "unit"),
+    (sample("disk%", "host=a", "00:00:00", 1.0), "metric"),
+    ("3", "object"),
+  ]
+
+  with_server(() => {
+    reply = post(admin(), faulty.map(it => it.0))
+    expect outline(reply) == "0 recorded" + List.filled_by(9, i => ", {i} invalid").join("")
+    for i, (_, word) in faulty { expect reply.text_at("refused.{i}.message").contains(word) }
+    expect admin().get("/metrics").int_at("items.size") == 0
+  })
+}
+
+test "a batch that's wrong outside its samples saves nothing" {
+  good = live("cpu", "", 1.0)
+  with_server(() => {
+    for body in [
+      "\{\"samples\":[{good},{good.first_bytes(20)}",
+      "\{\"samples\":[{good},nul]}",
+      "\{\"samples\":[{good}],\"agent\":1}",
+      "\{\"samples\":{good}}",
+      "[{good}]",
+      `{"samples":null}`,
+      `{"samples":"[]"}`,
+      `{}`,
+    ] {
+      expect admin().post("/samples", body).status() == 400
+    }
+
+    expect admin().get("/metrics").int_at("items.size") == 0
+  })
+}
+
+test "invalid samples count toward a batch's 5,000" {
+  with_server(() => {
+    good = List.filled_by(5000, i => sample("cpu", "", "00:00:00.{i.zero_pad(4)}", 1.0))
+    expect post(admin(), good + ["3"]).status() == 400
+    expect admin().get("/metrics").int_at("items.size") == 0
+    expect outline(post(admin(), good[1..] + ["3"])) == "4999 recorded, 4999 invalid"
   })
 }
