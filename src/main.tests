@@ -1549,3 +1549,103 @@ test "invalid samples count toward a batch's 5,000" {
     expect outline(post(admin(), good[1..] + ["3"])) == "4999 recorded, 4999 invalid"
   })
 }
+
+// A way to spoil a sample, by giving a field this JSON, or leaving it out.
+table Flaw          | field: Str      | written: Str? {
+  no_metric         | "metric"        | none
+  odd_metric        | "metric"        | `"9 lives"`
+  no_time           | "time"          | none
+  numeric_time      | "time"          | "1800000000"
+  impossible_time   | "time"          | `"2027-02-30T00:00:00Z"`
+  no_value          | "value"         | none
+  null_value        | "value"         | "null"
+  quoted_value      | "value"         | `"1"`
+  infinite_value    | "value"         | `"Infinity"`
+  huge_value        | "value"         | "1e999"
+  nested_value      | "value"         | `[{"a":["]}"]}]`
+  null_labels       | "labels"        | "null"
+  listed_labels     | "labels"        | `["host"]`
+  empty_label       | "labels.region" | `""`
+  numeric_label     | "labels.rack"   | "3"
+  half_a_character  | "labels.zone"   | `"\ud83d"`
+  control_character | "labels.tier"   | `"\u0000"`
+  odd_label_name    | "labels.a b"    | `"c"`
+  extra_field       | "unit"          | `"GB"`
+}
+
+type Flaws = List<Flaw> where it.size <= 3
+type Posting = sound(Report) | flawed(Report, Flaw, Flaws) | number(Int) | text(Slip)
+type Postings = List<Posting> where it.size <= 8
+
+fn object_of(fields: Map<Text, Text>) -> Text {
+  "\{{fields.map((name, value) => "{json.quote(name)}:{value}").join(",")}}"
+}
+
+fn Report.written_with(self, flaws: [Flaw]) -> Text {
+  var fields = Map<Text, Text>(), pairs = Map<Text, Text>()
+  fields["metric"] = json.quote(@gauge.name)
+  fields["time"] = json.quote(at(@clock()))
+  fields["value"] = "{@value}"
+  pairs["host"] = "\"{@host}\""
+  for flaw in flaws {
+    match (flaw.field.strip_prefix("labels."), flaw.written) {
+      (some(name), some(written)) => pairs[name] = written
+      (none, some(written)) => fields[flaw.field] = written
+      (_, none) => _ = fields.swap_remove(flaw.field)
+    }
+  }
+
+  if not fields.has("labels") { fields["labels"] = object_of(pairs) }
+  object_of(fields)
+}
+
+fn Posting.written(self) -> Text {
+  match self {
+    :sound(report) => report.written_with([])
+    :flawed(report, first, others) => report.written_with([first] + others)
+    :number(number) => "{number}"
+    :text(text) => json.quote(text)
+  }
+}
+
+fn Posting.fields_at_fault(self) -> List<Text> {
+  :flawed(_, first, others) = self else return []
+  fields: List<Text> = ([first] + others).map(flaw => "{flaw.field}")
+
+  // If `labels` isn't an object, there are no labels in it to be at fault.
+  fields.filter(field => not (field.starts_with("labels.") and fields.has("labels")))
+}
+
+test "sound samples fare as if a batch's other entries weren't there" (postings: Postings) {
+  scenarios.run(main, settings: ["ADMIN_TOKEN={admin_token}", "MAX_SERIES={model_quota}"], () => {
+    var ledger = Ledger { caps: Map.of_pairs([(Gauge.cpu, 2)]) }
+    _ = set_cap("cpu", 2)
+    reply = post(admin(), postings.map(it => it.written()))
+    expect reply.status() == 200
+
+    var refusals = 0
+    for index, posting in postings {
+      due: Text? = if posting is :sound(report) { ledger.enter(report) } else { "invalid" }
+      reason = due else continue
+      expect reply.int_at("refused.{refusals}.index") == index
+      expect reply.text_at("refused.{refusals}.reason") == reason
+      for field in posting.fields_at_fault() {
+        expect reply.text_at("refused.{refusals}.message").contains(field)
+      }
+
+      refusals += 1
+    }
+
+    expect reply.int_at("refused.size") == refusals
+    expect reply.int_at("recorded") == postings.size - refusals
+    for report in ledger.kept { expect report.value_on_server() == "{report.value}" }
+
+    metrics = admin().get("/metrics")
+    expect metrics.int_at("items.size")
+      == if ledger.kept.any(it => it.gauge is :load) { 2 } else { 1 }
+    expect List
+        .filled_by(metrics.int_at("items.size"), i => metrics.int_at("items.{i}.series"))
+        .sum()
+      == Set.of(ledger.kept.map(it => (it.gauge, it.host))).size
+  })
+}
