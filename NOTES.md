@@ -47,6 +47,8 @@
 14. A query's memory doesn't grow with the number of samples in its spans.
 15. `if_no_data` never changes a value that isn't null, any count, or which groups are listed.
 16. A query without `if_no_data` has the answer and the speed that it would if there were no such field.
+17. A sample never costs another its place in the store by being invalid, and `refused` lists exactly
+    those that weren't stored.
 
 ## Other rules
 - Settled by the owner: a write token isn't limited to its own metrics or labels, since the agents
@@ -68,6 +70,7 @@
 - Series that lack a `by` label are grouped together, and the group's `labels` leave it out.
 - Samples may arrive late, out of order or dated in the future. Each counts from its own time, which
   is kept to the microsecond.
+- A body that's nested over 10,000 levels deep isn't read as JSON, so its whole batch gets 400.
 - A batch's samples are taken in order, so the earlier ones get the last places under a cap.
 - Many large batches at once can run the server short of memory while they last. Some then get 500,
   503 or 507, and should be sent again.

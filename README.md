@@ -56,10 +56,14 @@ The administrator's token works on every route. A list takes `limit` and `cursor
 
 **Samples.** A batch has up to 5,000 samples and 4 MiB. A metric's or a label's name is a letter and
 then up to 63 letters, digits, `_`, `.` or `-`. A sample has up to 16 labels, whose values have 1 to
-200 bytes and no ASCII control characters. Its time is RFC 3339, and its value is within ±1e100. A
-malformed batch gets 400 and saves nothing, and one that gets a 5xx should be sent again. Any other
-gets 200, so **check `refused`**, which has the `index` and `reason` of each sample that wasn't stored:
+200 bytes and no ASCII control characters. Its time is RFC 3339, and its value is within ±1e100.
 
+A batch gets 400 and saves nothing if it isn't JSON, repeats a field, is wrong outside its samples, or
+has over 5,000, counting invalid ones. One that gets a 5xx should be sent again. Any other gets 200,
+so **check `refused`**, which has the `index` and `reason` of each sample that wasn't stored:
+
+- `invalid`: it breaks one of those rules for a sample, lacks a field or has an unknown one. Its
+  `message` names the fields at fault, up to ten. It creates no metric or series.
 - `cap_reached`: its series would be one too many for its metric.
 - `store_full`: its series is new, and the store is at `MAX_SERIES` or has used half of its memory.
 - `conflict`: its series has another value at that time. The same value again is fine, so a batch

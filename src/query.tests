@@ -1,5 +1,6 @@
 // Compares queries with a plain model, which only has the list of what was posted.
-import ./samples { Quota, Sample }
+import ./batches { Sample }
+import ./samples { Quota }
 import ./state { Metric, StaleAfter }
 
 // The two metrics go stale after different times, so that a ratio has to use each side's own.

@@ -1,6 +1,6 @@
 // Recording the samples that agents post.
 import error
-import json { Json }
+import json { Json, RawJson }
 import runtime
 import semaphore
 import settings
@@ -9,8 +9,9 @@ import server/http { Request, Response }
 import server/rules
 import server/verbs { Verbs }
 import ./access { Writer }
-import ./labels { Labels, Name }
-import ./state { database, Metric, Series, SeriesId, SeriesKey, State, Value }
+import ./batches { Batch, Entry, Sample }
+import ./labels { Labels }
+import ./state { database, Metric, Series, SeriesId, SeriesKey, State }
 
 pub fn add_routes(edit router: http.Router<Text>) {
   router.with(http.Options { max_body: 4 << 20, cpu: 1s }, group => {
@@ -33,29 +34,30 @@ fn current_quota() -> Quota {
 // Batches that add series take turns, or many could be given the same room.
 pub locked port Growth = semaphore.Semaphore
 
-pub data Sample is Json { metric: Name, time: Moment, value: Value, labels: Labels = Map() }
-
-// Other writers wait while a batch is saved, so its size is limited.
-type Samples = List<Sample> where it.size <= 5000, "can have at most 5000 samples"
-data Batch is Json { samples: Samples }
-
 pub type Refusal =
+  | invalid      // It can't be read as a sample.
   | conflict     // The series already has another value at that time.
   | cap_reached  // The series would be new, and its metric has as many as it may.
   | store_full   // The series would be new, and the whole store has no room for another.
 
-data Refused { index: Int, reason: Refusal }
+data Refused { index: Int, reason: Refusal, message: Text? = none }
 data Receipt is Json { recorded: Int, refused: List<Refused> }
 
-fn post(writer: Writer, request: Request, batch: Batch) -> Response {
+fn post(
+  writer: Writer,
+  request: Request,
+  whole: http.Later<Batch<Sample>>,
+  in_parts: http.Later<Batch<RawJson>>,
+) -> Response {
+  entries = batches.entries(whole, in_parts)
   var quota = current_quota()
-  if needs_turn(writer, batch, quota) {
+  if needs_turn(writer, entries, quota) {
     // The batches ahead may have taken the room. This one then gives up its turn before it's saved,
     // or those behind it would wait for a sync each, and could run out of time.
     saved: Response? = semaphore.with_permit(Growth, () => {
       quota = current_quota()
-      if needs_turn(writer, batch, quota) {
-        some(save(writer, request, batch, quota))
+      if needs_turn(writer, entries, quota) {
+        some(save(writer, request, entries, quota))
       } else {
         none
       }
@@ -66,57 +68,68 @@ fn post(writer: Writer, request: Request, batch: Batch) -> Response {
     if saved is some(response) { return response }
   }
 
-  save(writer, request, batch, quota)
+  save(writer, request, entries, quota)
 }
 
-fn needs_turn(writer: Writer, batch: Batch, quota: Quota) -> Bool {
-  writer.finds(state => batch.samples.any(sample => would_add_series(state, sample, quota)))
+fn needs_turn(writer: Writer, entries: [Entry], quota: Quota) -> Bool {
+  writer.finds(
+    state => entries.any(
+      entry => entry is :valid(sample) and would_add_series(state, sample, quota)
+    )
+  )
 }
 
-fn save(writer: Writer, request: Request, batch: Batch, quota: Quota) -> Response {
+fn save(writer: Writer, request: Request, entries: [Entry], quota: Quota) -> Response {
   // A batch is safe to send twice as it is, and the store keeps only so many keys for a caller.
   database.write(request, rules.caller(writer.caller).ignore_idempotency_key(), (state, _) => {
     // The reply is made from the receipt for the batch that was sent.
-    claim before record_batch(_, samples, _) { identical(samples, batch.samples) }
+    claim before record_batch(_, recorded, _) { identical(recorded, entries) }
     claim before http.json_of<Receipt>(_, sent) {
       last record_batch returned receipt and sent == receipt
     }
 
-    http.json_of(200, record_batch(edit state, batch.samples, quota))
+    http.json_of(200, record_batch(edit state, entries, quota))
   })
 }
 
 // Each sample stands or falls alone, so one that's refused doesn't cost the agent the others.
-fn record_batch(edit state: State, samples: [Sample], quota: Quota) -> Receipt {
+fn record_batch(edit state: State, entries: [Entry], quota: Quota) -> Receipt {
   claim only_adds(old state, state, quota)
   claim if (old state).is_valid() { state.is_valid() }
 
   // The receipt lists just the samples that aren't in the store, once each and in order, with a
   // reason that's true. It counts the others.
-  claim if (old state).is_valid() { is_true_list(result.refused, state, samples, quota) }
-  claim is_in_order(result.refused) and result.recorded + result.refused.size == samples.size
+  claim if (old state).is_valid() { is_true_list(result.refused, state, entries, quota) }
+  claim is_in_order(result.refused) and result.recorded + result.refused.size == entries.size
 
   // A batch that begins under the quota doesn't end over it.
   claim state.series.count_in(:all) <= max((old state).series.count_in(:all), quota.max_series)
 
   // Nothing is stored that wasn't in the batch.
-  claim if (old state).is_valid() { adds_only_from(samples, old state, state) }
+  claim if (old state).is_valid() { adds_only_from(entries, old state, state) }
 
   var refused = List<Refused>()
-  for index, sample in samples {
+  for index, entry in entries {
     invariant if (old state).is_valid() { state.is_valid() }
-    invariant is_in_order(refused) and every entry in refused { 0 <= entry.index < index }
-    invariant if (old state).is_valid() { is_true_list(refused, state, samples[..index], quota) }
-    invariant if (old state).is_valid() { adds_only_from(samples[..index], old state, state) }
+    invariant is_in_order(refused) and every each in refused { 0 <= each.index < index }
+    invariant if (old state).is_valid() { is_true_list(refused, state, entries[..index], quota) }
+    invariant if (old state).is_valid() { adds_only_from(entries[..index], old state, state) }
 
     spec before = state
-    if record(edit state, sample, quota) is some(reason) { refused.push(Refused { index, reason }) }
+    match entry {
+      :invalid(message) => refused.push(Refused { index, reason: :invalid, message })
+      :valid(sample) => if record(edit state, sample, quota) is some(reason) {
+        refused.push(Refused { index, reason })
+      }
+    }
 
     // This sample doesn't change what the receipt has to say about an earlier one.
-    prove every i in 0..index { has_same_outcome(before, state, samples[i], quota) }
+    prove every i in 0..index {
+      if entries[i] is :valid(earlier) { has_same_outcome(before, state, earlier, quota) }
+    }
   }
 
-  Receipt { recorded: samples.size - refused.size, refused }
+  Receipt { recorded: entries.size - refused.size, refused }
 }
 
 // Stores the sample, or returns why it can't. Storing one again changes nothing, so an agent can
@@ -131,20 +144,20 @@ pub fn record(edit state: State, sample: Sample, quota: Quota) -> Refusal? {
 
   // A sample that isn't refused is stored in its series, and nothing else is.
   claim if result is none { is_stored(state, sample) }
-  claim if (old state).is_valid() { adds_only_from([sample], old state, state) }
+  claim if (old state).is_valid() { adds_only_from([Entry.valid(sample)], old state, state) }
 
   // A sample that's already stored is accepted again, and changes nothing. Nor does a refused one.
   claim if is_stored(old state, sample) { result is none and identical(state, old state) }
   claim if (old state).is_valid() and result is not none { identical(state, old state) }
 
   // An existing series is only ever refused for a time at which it already has a sample.
-  claim if (old state).series.row(sample.series_key()) is some(series) {
+  claim if (old state).series.row(series_key(sample)) is some(series) {
     result is none or (old state).samples.row((series.id, sample.time)) is not none
   }
 
   // The cap refuses a sample exactly when its series would be one too many.
   claim (result is some(:cap_reached))
-    == ((old state).series.row(sample.series_key()) is none
+    == ((old state).series.row(series_key(sample)) is none
       and (old state).series.count_in(:under(sample.metric))
         >= ((old state).metrics.row(sample.metric) else Metric {}).max_series)
 
@@ -182,16 +195,16 @@ fn add_series(edit state: State, key: SeriesKey, series_labels: Labels) {
 
 // The rest of this file is only for proofs.
 
-spec fn Sample.series_key(self) -> SeriesKey { (@metric, labels.key(@labels)) }
+spec fn series_key(sample: Sample) -> SeriesKey { (sample.metric, labels.key(sample.labels)) }
 
 spec fn is_stored(state: State, sample: Sample) -> Bool {
-  state.series.row(sample.series_key()) is some(series)
+  state.series.row(series_key(sample)) is some(series)
     and state.samples.row((series.id, sample.time)) == sample.value
 }
 
 // The only grounds for refusing a sample. Neither limit applies to a series that exists.
 spec fn due_refusal(state: State, sample: Sample, quota: Quota) -> Refusal? {
-  if state.series.row(sample.series_key()) is some(series) {
+  if state.series.row(series_key(sample)) is some(series) {
     stored = state.samples.row((series.id, sample.time)) else return none
     return if stored == sample.value { none } else { :conflict }
   }
@@ -205,39 +218,44 @@ spec fn is_in_order(refused: [Refused]) -> Bool {
   every i in 1..refused.size { refused[i - 1].index < refused[i].index }
 }
 
-spec fn is_true_list(refused: [Refused], state: State, samples: [Sample], quota: Quota) -> Bool {
-  has_true_reasons = every entry in refused {
-    0 <= entry.index < samples.size
-      and not is_stored(state, samples[entry.index])
-      and due_refusal(state, samples[entry.index], quota) == entry.reason
+spec fn is_true_list(refused: [Refused], state: State, entries: [Entry], quota: Quota) -> Bool {
+  has_true_reasons = every each in refused {
+    0 <= each.index < entries.size and match entries[each.index] {
+      :invalid(message) => each.reason is :invalid and each.message == message
+      :valid(sample) =>
+        not is_stored(state, sample) and due_refusal(state, sample, quota) == each.reason
+    }
   }
 
-  has_true_reasons and every i in 0..samples.size {
-    is_stored(state, samples[i]) or refused.any(entry => entry.index == i)
+  has_true_reasons and every i in 0..entries.size {
+    (entries[i] is :valid(sample) and is_stored(state, sample))
+      or refused.any(each => each.index == i)
   }
 }
 
-// Each new series, and each new sample, comes from one of `samples`.
-spec fn adds_only_from(samples: [Sample], before: State, after: State) -> Bool {
+// Each new series, and each new sample, comes from one of the valid `entries`.
+spec fn adds_only_from(entries: [Entry], before: State, after: State) -> Bool {
   has_own_series = every key: SeriesKey {
     if before.series.row(key) is none and after.series.row(key) is some(series) {
-      any sample in samples { is_series_of(sample, key, series) }
+      any entry in entries {
+        entry is :valid(sample) and is_series_of(sample, key, series)
+      }
     }
   }
 
   has_own_series and every key: (SeriesId, Moment) {
     if before.samples.row(key) is none and after.samples.row(key) is not none {
-      any sample in samples { is_stored_at(after, sample, key) }
+      any entry in entries { entry is :valid(sample) and is_stored_at(after, sample, key) }
     }
   }
 }
 
 spec fn is_series_of(sample: Sample, key: SeriesKey, series: Series) -> Bool {
-  sample.series_key() == key and sample.labels == series.labels
+  series_key(sample) == key and sample.labels == series.labels
 }
 
 spec fn is_stored_at(state: State, sample: Sample, key: (SeriesId, Moment)) -> Bool {
-  state.series.row(sample.series_key())?.id == key.0
+  state.series.row(series_key(sample))?.id == key.0
     and sample.time == key.1
     and state.samples.row(key) == sample.value
 }

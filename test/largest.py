@@ -94,6 +94,18 @@ def post_largest():
         ])
 
 
+def post_most_faults():
+    def with_bad_labels(count):
+        return {"labels": {f"{i:x}": 0 for i in range(count)}}
+
+    good = {"metric": "sound", "time": at(0), "value": 1}
+    for invalid in [[with_bad_labels(80)] * 4999, [with_bad_labels(300_000)], [with_bad_labels(300_000)["labels"]]]:
+        reply = call("POST", "/samples", {"samples": invalid + [good]})
+        receipt = json.loads(reply)
+        assert receipt["recorded"] == 1 and len(receipt["refused"]) == len(invalid)
+        assert len(reply) < 1000 * len(invalid)
+
+
 def ask_largest():
     cpu = {"metric": "cpu", "aggregate": "average"}
     minutes = list(range(MINUTES))
@@ -158,4 +170,4 @@ def run(*phases):
 
 
 if __name__ == "__main__":
-    run(post_largest, ask_largest, ask_largest_spans, ask_largest_without_data)
+    run(post_largest, post_most_faults, ask_largest, ask_largest_spans, ask_largest_without_data)
