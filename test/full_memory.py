@@ -3,20 +3,23 @@
 import concurrent.futures
 import json
 import os
+import pathlib
 import sys
 import tempfile
 import time
 
 sys.dont_write_bytecode = True
-from largest import Refused, ask, at, call, post, run
+from largest import Refused, ask, at, call, post, run, start_server
 
 HOSTS = 1000
+MEMORY_MIB = 256
 
 # Each series' other labels, and how many such series go in a batch.
 SHAPES = {
     "no other labels": ({}, 4000),
     "ordinary labels": ({f"label_{i}": "an-ordinary-value" for i in range(8)}, 4000),
     "the most labels": ({chr(97 + i): "v" for i in range(15)}, 4000),
+    "a few long labels": ({chr(97 + i): "v" * 130 for i in range(4)}, 2000),
     "the longest labels": ({chr(97 + i) * 64: '"' * 200 for i in range(15)}, 250),
 }
 
@@ -73,6 +76,19 @@ def record_and_ask(first):
     assert ask(100, 1, select={"metric": "cpu", "aggregate": "sum"}, by=["host"]) == [[1] * 100] * HOSTS
 
 
+def check_room_for_samples():
+    """Samples come to need about two fifths of the memory, and queries stop once 70% is in use."""
+    server = start_server()
+    try:
+        status = pathlib.Path(f"/proc/{server.pid}/status").read_text()
+    finally:
+        server.kill()
+        server.wait()
+    used_mib = int(status.split("RssAnon:")[1].split()[0]) // 1024
+    print(f"{used_mib} MiB are in use at the start")
+    assert used_mib <= MEMORY_MIB * 0.3, "the series leave too little memory for their samples"
+
+
 for shape, (labels, count) in SHAPES.items():
     for agents in [1, 16]:
         def fill_up():
@@ -80,9 +96,11 @@ for shape, (labels, count) in SHAPES.items():
             record_and_ask(1)
 
         def after_restart():
+            invent_series(post_alone, agents + 1, labels, count)  # A restart mustn't make too much room.
             record_and_ask(21)
 
         print(f"{shape}, {agents} at a time")
         with tempfile.TemporaryDirectory() as data:
-            os.environ.update(DATA=data, STET_MEMORY="256M")
+            os.environ.update(DATA=data, STET_MEMORY=f"{MEMORY_MIB}M")
             run(fill_up, after_restart)
+            check_room_for_samples()
