@@ -23,7 +23,8 @@
    if it was at any instant of that. A step never uses a sample from later.
 4. No series is created beyond its metric's cap.
 5. A series that exists keeps recording, whatever the cap is and whatever else is in the batch. It
-   does so when new ones are refused, however many agents add series at once.
+   does so when new ones are refused, however many agents add series at once, and can still be
+   queried then.
 6. A sample that was acknowledged is never lost, changed or counted twice.
 7. Only a write token posts, only a read token reads, and only the administrator, who may do both,
    sets caps and issues tokens. A revoked token does nothing.

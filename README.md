@@ -13,8 +13,7 @@ before. Silent series are marked stale, and each metric has a cap on its series.
 
 `ADMIN_TOKEN` is required. The other settings are `HOST` (127.0.0.1), `PORT` (8080), `DATA` (the
 folder `data`), `MAX_SERIES` (500,000 series in the whole store) and `STET_MEMORY` (the machine's or
-the container's memory). The store also takes no new series while half of that memory is in use. A
-series needs about 0.3 KB with one short label, 2.5 KB with 16, and 25 KB with 16 of the longest.
+the container's memory, see Memory).
 
     api() { curl -s -H "authorization: Bearer $1" "127.0.0.1:8080$2" "${@:3}"; }
     token() { api $ADMIN_TOKEN /tokens --json "$1" | sed 's/.*"token":"\([^"]*\)".*/\1/'; }
@@ -65,7 +64,7 @@ so **check `refused`**, which has the `index` and `reason` of each sample that w
 - `invalid`: it breaks one of those rules for a sample, lacks a field or has an unknown one. Its
   `message` names the fields at fault, up to ten. It creates no metric or series.
 - `cap_reached`: its series would be one too many for its metric.
-- `store_full`: its series is new, and the store is at `MAX_SERIES` or has used half of its memory.
+- `store_full`: its series is new, and the store is at `MAX_SERIES` or has no memory for more series.
 - `conflict`: its series has another value at that time. The same value again is fine, so a batch
   can always be sent twice. It needs no `idempotency-key` header, and this route ignores one.
 
@@ -154,6 +153,18 @@ divides as usual, so a denominator of zero still gives null. It makes no groups:
 nothing still get none, and an unknown metric still gets 404. To ask about `errors` before any host
 has posted one, have the administrator give it a setting with `PATCH /metrics/errors`.
 
+## Memory
+
+Series are kept in memory, and may take a fifth of `STET_MEMORY`. Each counts as about 0.4 KB with one
+short label, 2.5 KB with 16, and 35 KB with 16 of the longest. So 256M holds about 120,000 series that
+have one label, or 20,000 that have nine. New ones then get `store_full`, as they also do while two
+thirds of the memory is in use. To make room, restart with a larger `STET_MEMORY`.
+
+Samples are kept on disk, and the rest of the memory is for their caches and for requests.
+
+A folder whose series take more than that fifth, because an earlier version filled it or `STET_MEMORY`
+was lowered, can get 500, 503 or 507 as its samples grow. Restart it with five times what they take.
+
 ## Limits
 
 - A write token isn't limited to its own metrics or labels, and refusals give their reasons. So it can
@@ -240,8 +251,9 @@ read of metrics checks that last one too.
   hand, tests that its limit is 10,000,000, and that a week of 200 hosts is answered in 64 MB.
 - That a batch's earlier samples get the last places under a cap, the default settings, and that
   `MAX_SERIES` is the limit that's applied to the store.
-- That new series are refused once half of the memory is in use, and existing ones keep recording,
-  also when many agents add series at once.
+- That series take about the memory that they're counted as, and are refused in time. That existing
+  ones then keep recording and can be queried, also when many agents add series at once.
+  slow/five_days.py tests that through 28,800,000 samples in 256M.
 - Error codes, the order of groups, changing settings, and the lists of metrics, series and tokens.
 - That acknowledged samples and revocations outlast crashes, power losses and disk faults, and that
   of several agents who race for a place or a time, just one gets it.

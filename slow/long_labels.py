@@ -34,4 +34,5 @@ def ask_for_share():
 with tempfile.TemporaryDirectory() as data:
     port = os.environ.setdefault("PORT", "8091")
     os.environ.update(PROGRAM=str(PROJECT / "tmp/main"), URL=f"http://127.0.0.1:{port}", DATA=data)
+    os.environ.update(STET_MEMORY="20G")  # Series may take only a fifth of this.
     run(post_long_labels, ask_for_share)

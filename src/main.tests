@@ -212,7 +212,7 @@ test "when memory is short, new series are refused and existing ones keep record
   })
 }
 
-test "when many agents add series at once, those after the store is half full are refused" {
+test "when many agents add series at once, those after memory runs short are refused" {
   (agents, batches_that_fit) = each((16, 1), (16, 5), (600, 5))
   with_server(() => {
     agent = client_with("write")

@@ -20,15 +20,23 @@ pub fn add_routes(edit router: http.Router<Text>) {
 }
 
 // A cap doesn't stop an agent from inventing metrics. This does.
-pub data Quota { max_series: Int }
+pub data Quota { max_series: Int, max_memory: Int = Int.max_value() }
 
-// Series stay in memory for good, and a store that runs short of it refuses whole batches. So that
-// existing series keep recording, there's no room for new ones once half of it is in use.
+// Series stay in memory for good, and get a fifth of it. The caches for their samples grow to about
+// half at times, and the runtime stops long queries once 70% is in use. What's in use now says
+// little about that, since the caches start out empty.
+//
+// A store that runs short of memory for any other reason refuses whole batches that add series. So
+// that existing series keep recording, there's no room for new ones once two thirds is in use.
 fn current_quota() -> Quota {
-  is_half_full = runtime.read(:memory_limit) is some(limit)
-    and runtime.read(:memory_long_lived) is some(used)
-    and used >= limit / 2
-  Quota { max_series: if is_half_full { 0 } else { settings.Given<Quota>.get().max_series } }
+  given = settings.Given<Quota>.get()
+  limit = runtime.read(:memory_limit) else return given
+  is_short = runtime.read(:memory_long_lived) is some(used) and used >= limit / 3 * 2
+  Quota { ..given, max_memory: if is_short { 0 } else { limit / 5 } }
+}
+
+fn has_room(state: State, quota: Quota) -> Bool {
+  state.series.size() < quota.max_series and state.series_memory() < quota.max_memory
 }
 
 // Batches that add series take turns, or many could be given the same room.
@@ -164,7 +172,7 @@ pub fn record(edit state: State, sample: Sample, quota: Quota) -> Refusal? {
   key = (sample.metric, labels.key(sample.labels))
   if not state.series.has(key) {
     if is_at_cap(state, sample.metric) { return :cap_reached }
-    if state.series.size() >= quota.max_series { return :store_full }
+    if not has_room(state, quota) { return :store_full }
     add_series(edit state, key, sample.labels)
   }
 
@@ -178,7 +186,7 @@ pub fn record(edit state: State, sample: Sample, quota: Quota) -> Refusal? {
 }
 
 fn would_add_series(state: State, sample: Sample, quota: Quota) -> Bool {
-  state.series.size() < quota.max_series
+  has_room(state, quota)
     and not state.series.has((sample.metric, labels.key(sample.labels)))
     and not is_at_cap(state, sample.metric)
 }
@@ -211,7 +219,11 @@ spec fn due_refusal(state: State, sample: Sample, quota: Quota) -> Refusal? {
 
   cap = (state.metrics.row(sample.metric) else Metric {}).max_series
   if state.series.count_in(:under(sample.metric)) >= cap { return :cap_reached }
-  if state.series.count_in(:all) >= quota.max_series { :store_full } else { none }
+  if is_full(state, quota) { :store_full } else { none }
+}
+
+spec fn is_full(state: State, quota: Quota) -> Bool {
+  state.series.count_in(:all) >= quota.max_series or state.series_memory() >= quota.max_memory
 }
 
 spec fn is_in_order(refused: [Refused]) -> Bool {
@@ -291,7 +303,7 @@ spec fn keeps_limits(before: State, after: State, quota: Quota) -> Bool {
     if series_count(after, name) != series_count(before, name) {
       series_count(after, name) > series_count(before, name)
         and is_within_cap(after, name)
-        and before.series.count_in(:all) < quota.max_series
+        and not is_full(before, quota)
     }
   }
 
@@ -308,6 +320,7 @@ spec fn only_adds(before: State, after: State, quota: Quota) -> Bool {
     and keeps_settings(before, after)
     and keeps_limits(before, after, quota)
     and before.series.count_in(:all) <= after.series.count_in(:all)
+    and (is_full(after, quota) or not is_full(before, quota))
 }
 
 spec fn has_same_outcome(before: State, after: State, sample: Sample, quota: Quota) -> Bool {

@@ -45,10 +45,24 @@ pub data Series { id: SeriesId, labels: Frozen<Labels> }
 // A metric's name, and `labels.key` of the series' labels.
 pub type SeriesKey = (Text, Text)
 
-pub data SeriesIndexes { pub id: store.Index<SeriesId> }
+pub data SeriesIndexes {
+  pub id: store.Index<SeriesId>,
+  pub memory: store.Index<Int>,  // Every series has the key 0, so that there's one total.
+}
 
 SeriesIndexes is store.Indexes<SeriesKey, Series> {
-  fn add_keys(edit self, _key: SeriesKey, series: Series) { @id.add_unique(series.id) }
+  fn add_keys(edit self, key: SeriesKey, series: Series) {
+    @id.add_unique(series.id)
+    @memory.add_amount(0, memory_of(key, series))
+  }
+}
+
+// About how many bytes a series takes, with its index entries. The numbers were measured, and
+// test/full_memory.py checks them.
+fn memory_of(key: SeriesKey, series: Series) -> Size {
+  var bytes = 250 + 3 * (key.0.size + key.1.size)
+  for name, value in series.labels { bytes += 100 + 3 * (name.size + value.size) }
+  bytes
 }
 
 pub type State {
@@ -62,6 +76,9 @@ pub State is store.Tables
 
 // Returns the metric's settings, or those that it would start with.
 pub fn State.metric(self, name: Str) -> Metric { @metrics.get(name) else Metric {} }
+
+// About how many bytes all of the series take.
+pub fn State.series_memory(self) -> Size { @series.sum_by(it => it.memory, 0) }
 
 // Each series has a number of its own, and the number that the next one will get has no samples. So
 // no series ever shows another's samples, or is refused because of them.
