@@ -9,7 +9,9 @@ before. Silent series are marked stale, and each metric has a cap on its series.
 
     stet build
     export ADMIN_TOKEN=$(openssl rand -hex 16)
-    tmp/main &
+    start() { tmp/main & SERVER=$!; curl -s --retry 60 --retry-delay 1 --retry-connrefused 127.0.0.1:8080/healthz; }
+    stop() { kill $SERVER && wait $SERVER || true; }
+    start
 
 `ADMIN_TOKEN` is required. The other settings are `HOST` (127.0.0.1), `PORT` (8080), `DATA` (the
 folder `data`), `MAX_SERIES` (500,000 series in the whole store) and `STET_MEMORY` (the machine's or
@@ -165,6 +167,36 @@ Samples are kept on disk, and the rest of the memory is for their caches and for
 A folder whose series take more than that fifth, because an earlier version filled it or `STET_MEMORY`
 was lowered, can get 500, 503 or 507 as its samples grow. Restart it with five times what they take.
 
+## Backups
+
+**Damage may go unnoticed at the start.** A server with a damaged file can start, and then give 500
+`damaged` to a query that reads it. One whose journal was cut short can start with some of its series
+and samples missing. The way back is a backup. A backup copies any damage too, so keep several, on
+another machine.
+
+These steps use `start` and `stop` from "Running it". If a service manager runs the server, use its own.
+
+**To take a backup,** stop the server, since a copy of a running one's folder may not be whole. Agents
+have to send again what they couldn't post meanwhile.
+
+    BACKUP=backup-$(date -u +%Y%m%dT%H%M%SZ).tar.gz
+    stop
+    (umask 077 && tar -czhf "$BACKUP" -C "${DATA:-data}" .)
+    start
+
+**To restore one,** set `BACKUP` to its file. This unpacks it first, and moves any old folder aside:
+
+    FOLDER=$(realpath -m "${DATA:-data}")
+    stop
+    UNPACKED=$(mktemp -d "$FOLDER.new.XXXX") &&
+      tar -xzf "$BACKUP" -C "$UNPACKED" &&
+      if [ -e "$FOLDER" ]; then mv "$FOLDER" "$FOLDER.old.$(date +%s)"; fi &&
+      mv "$UNPACKED" "$FOLDER" &&
+      start
+
+The samples, settings and tokens are then as they were at the backup. So **revoke again any token that
+was revoked since.** `ADMIN_TOKEN` isn't in a backup.
+
 ## Limits
 
 - A write token isn't limited to its own metrics or labels, and refusals give their reasons. So it can
@@ -254,6 +286,7 @@ read of metrics checks that last one too.
 - That series take about the memory that they're counted as, and are refused in time. That existing
   ones then keep recording and can be queried, also when many agents add series at once.
   slow/five_days.py tests that through 28,800,000 samples in 256M.
+- That the steps under Backups run as shown, and bring back the samples and the tokens.
 - Error codes, the order of groups, changing settings, and the lists of metrics, series and tokens.
 - That acknowledged samples and revocations outlast crashes, power losses and disk faults, and that
   of several agents who race for a place or a time, just one gets it.
