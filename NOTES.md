@@ -1,18 +1,13 @@
 # Notes
 
 ## Open questions about the spec
-- **Does a group that has gone stale have "no data"?** No. `if_no_data` is used only where a side has
-  0 live and 0 stale series. One with stale series and no live one stays null, whatever the number,
-  since a 0 there would count a silent host as zero, against rule 2. So a host whose agent stops
-  posting `errors` has a null error rate once that series is stale.
 - **Who may read?** The spec gives tokens only to agents. Here readers need a token too, and a
   write token can't read.
 - **How long is "silent"?** Five minutes, unless the administrator sets another time for the metric.
 - **How are series lined up?** Each step takes a series' latest sample at or before it, unless
   `within_step` asks about the step's span. Nothing is interpolated.
 - **What does "divide" divide?** A group's aggregate of one selection by that of another.
-- **Does a stale series hold its place under the cap?** Yes, so that it can always come back. The
-  spec has no deletion or retention, so series and samples are kept for good.
+- **How long is data kept?** For good, since the spec has no deletion or retention.
 
 ## Rules that must always hold
 1. The same labels in any order name the same series, and different labels never do.

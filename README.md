@@ -207,8 +207,14 @@ was revoked since.** `ADMIN_TOKEN` isn't in a backup.
 - Sums are in plain floating point, so a small value can be lost beside a far larger one.
 - A sum of peaks or averages adds series that may not have been live or busy together.
 - A rise across a silence all falls in the step where the series returns.
-- A series' first sample has no rise. So if an agent first posts `errors` as 3, no `increase` has those
-  three, unless it also posts a 0 that's dated earlier.
+- A series' first sample has no rise. If an agent first posts `errors` as 3, no `increase` has those
+  three. So **agents should post each counter from 0, and keep posting it.**
+- A side that has gone stale isn't "no data". So one host's stale `errors` can leave its group's rate
+  null, even with `if_no_data`.
+- A counter that dips counts as restarted, however small the dip.
+- A series never gives up its place under a cap, even once it's stale.
+- A leap second is taken as the second after it, so samples at the two can conflict.
+- A query that gets 503 or 504 from a busy server should be sent again.
 
 ## What's proved, and what isn't
 
@@ -222,12 +228,15 @@ of a request that panics, runs out of memory or time, or is turned away by a bus
 - No route creates a series beyond its metric's cap, or changes or removes a series or a sample.
 - In a store that starts empty, no two series share their samples, and a new series begins with none.
   The proofs below rest on that. It isn't checked again for data that an earlier version saved.
-- A sample is refused exactly when its series has another value at that time, or is new and there's no
+- A valid sample is refused exactly when its series has another value at that time, or is new and there's no
   room for it under its metric's cap or in the store. How much room the store has is only tested.
 - A refused sample changes nothing. One that's already stored is accepted, and changes nothing.
 - A batch's `refused` lists just those of its samples that aren't in the store afterward, once each,
   in order and with the true reason, and `recorded` counts the others. No other sample or series is
-  stored, no metric's settings change, and the batch doesn't take the store past its limit on series.
+  stored, no metric's settings change, and the batch doesn't take the store past its limit on the
+  number of series.
+- An entry that was read as invalid is always listed, adds no series or sample, and is never the reason
+  that another is refused. Which entries are invalid, and what their messages say, is only tested.
 
 **Proved about queries** (src/query_spec.stet and src/spans_spec.stet have the full statement)
 
@@ -287,6 +296,7 @@ read of metrics checks that last one too.
   ones then keep recording and can be queried, also when many agents add series at once.
   slow/five_days.py tests that through 28,800,000 samples in 256M.
 - That the steps under Backups run as shown, and bring back the samples and the tokens.
+- That a batch is recorded whatever its `idempotency-key`. slow/many_keys.py sends 100,100 of them.
 - Error codes, the order of groups, changing settings, and the lists of metrics, series and tokens.
 - That acknowledged samples and revocations outlast crashes, power losses and disk faults, and that
   of several agents who race for a place or a time, just one gets it.
