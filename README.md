@@ -162,10 +162,13 @@ short label, 2.5 KB with 16, and 35 KB with 16 of the longest. So 256M holds abo
 have one label, or 20,000 that have nine. New ones then get `store_full`, as they also do while two
 thirds of the memory is in use. To make room, restart with a larger `STET_MEMORY`.
 
-Samples are kept on disk, and the rest of the memory is for their caches and for requests.
+Samples are kept on disk, but their caches grow slowly with their number. In a store that's full of
+series, **plan on 300,000 samples for each MB,** so about 75,000,000 in 256M. Nothing refuses more, but
+past that, some queries and batches may get 500, 503 or 507. Restart with a larger `STET_MEMORY` then.
 
 A folder whose series take more than that fifth, because an earlier version filled it or `STET_MEMORY`
-was lowered, can get 500, 503 or 507 as its samples grow. Restart it with five times what they take.
+was lowered, can fail in that way much sooner. Restart it with five times what its series take. For one
+that an earlier version filled, that's about three times the memory that it had.
 
 ## Backups
 
