@@ -165,6 +165,8 @@ thirds of the memory is in use. To make room, restart with a larger `STET_MEMORY
 Samples are kept on disk, but their caches grow slowly with their number. In a store that's full of
 series, **plan on 300,000 samples for each MB,** so about 75,000,000 in 256M. Nothing refuses more, but
 past that, some queries and batches may get 500, 503 or 507. Restart with a larger `STET_MEMORY` then.
+Even before that, heavy posting to a full store can take its memory past 70% for a moment. A long query
+that meets such a peak may get 500 or 503, and should be sent again.
 
 A folder whose series take more than that fifth, because an earlier version filled it or `STET_MEMORY`
 was lowered, can fail in that way much sooner. Restart it with five times what its series take. For one

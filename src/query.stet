@@ -12,11 +12,7 @@ import ./readings { Reading }
 import ./spans { Statistic, Timing }
 import ./state { Series, SeriesId, SeriesKey, StaleAfter, State, Value }
 
-pub fn add_routes(edit router: http.Router<Text>) {
-  // Without `slow`, a long query gets 500 whenever 70% of the memory is in use. A full store
-  // touches that for a moment now and then.
-  router.with(http.Options { slow: :cut }, group => group.read("POST /query", post))
-}
+pub fn add_routes(edit router: http.Router<Text>) { router.read("POST /query", post) }
 
 // A query's work and the size of its reply both grow with its series times its steps.
 const max_steps = 11_000

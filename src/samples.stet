@@ -23,8 +23,8 @@ pub fn add_routes(edit router: http.Router<Text>) {
 pub data Quota { max_series: Int, max_memory: Int = Int.max_value() }
 
 // Series stay in memory for good, and get a fifth of it. The caches for their samples grow to about
-// half at times, and long queries fail once nearly three quarters is in use. What's in use now
-// says little about that, since the caches start out empty.
+// half at times, and the runtime stops long queries once 70% is in use. What's in use now says
+// little about that, since the caches start out empty.
 //
 // A store that runs short of memory for any other reason refuses whole batches that add series. So
 // that existing series keep recording, there's no room for new ones once two thirds is in use.

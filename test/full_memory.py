@@ -77,7 +77,7 @@ def record_and_ask(first):
 
 
 def check_room_for_samples():
-    """Samples come to need about two fifths of the memory, and queries fail soon after 70% is in use."""
+    """Samples come to need about two fifths of the memory, and queries stop once 70% is in use."""
     server = start_server()
     try:
         status = pathlib.Path(f"/proc/{server.pid}/status").read_text()
