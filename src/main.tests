@@ -11,8 +11,10 @@ with scenarios
 
 const admin_token = "the-administrators-token"
 
-fn with_server(scene: fn()) {
-  scenarios.run(main, settings: ["ADMIN_TOKEN={admin_token}"], scene)
+// Each of `settings` is an environment variable, such as "MAX_SERIES=1".
+fn with_server(settings: [Str] = [], scene: fn()) {
+  admin_setting = "ADMIN_TOKEN={admin_token}"
+  scenarios.run(main, settings: [admin_setting[..]] + settings, scene)
 }
 
 fn bearer(name: Str, token: Str) -> TestClient {
@@ -65,22 +67,29 @@ test "a revoked token no longer signs in" {
   })
 }
 
-// Scenes start at 09:00 on the first of this month. A `clock` such as "08:00:30" is a time of day.
-fn at(clock: Str, day: Int = 1) -> Text { "2027-03-{day.zero_pad(2)}T{clock}Z" }
+// Scenes start at 09:00 on 2027-03-01. A time without a date, such as "08:00:30", is on that day.
+fn dated(time: Str) -> Text {
+  if time.contains("T") { time } else { "2027-03-01T{time}Z" }
+}
 
-// Returns a sample as JSON. `labels` is written as "host=a region=eu".
-fn sample(metric: Str, labels: Str, clock: Str, value: F64, day: Int = 1) -> Text {
+// `labels` is written as "host=a region=eu".
+fn labels_object(labels: Str) -> json.Writer {
   var pairs = json.object()
   for word in labels.words() {
     (name, text) = word.cut('=')
     pairs = pairs.put(name, text else panic("a label has a value"))
   }
 
+  pairs
+}
+
+// Returns a sample as JSON.
+fn sample(metric: Str, labels: Str, time: Str, value: F64) -> Text {
   json.object()
     .put("metric", metric)
-    .put("time", at(clock, day))
+    .put("time", dated(time))
     .put("value", value)
-    .object("labels", pairs)
+    .object("labels", labels_object(labels))
     .finish()
 }
 
@@ -128,7 +137,7 @@ test "a malformed sample is refused, and the one beside it is saved" {
 
     reply = post(admin(), [sample("cpu", "", "08:00:00", 1.0), malformed])
     expect outline(reply) == "1 recorded, 1 invalid"
-    expect values(ask(admin(), sum_of_cpu, "08:00:00", "08:00:00")) == "1"
+    expect values(ask(side("cpu"), "08:00:00")) == "1"
   })
 }
 
@@ -183,9 +192,7 @@ test "at the cap, new series are refused and existing ones keep recording" {
 }
 
 test "a full store refuses new metrics, and existing series keep recording" {
-  with_server(() => {
-    kill()
-    start(["MAX_SERIES=1"])
+  with_server(["MAX_SERIES=1"], () => {
     reply = post(admin(), [
       sample("cpu", "", "08:00:00", 1.0),
       sample("load", "", "08:00:00", 1.0),
@@ -207,7 +214,7 @@ test "when memory is short, new series are refused and existing ones keep record
     expect post(agent, batch).body == `{"recorded":1,"refused":[{"index":0,"reason":"store_full"}]}`
 
     runtime.simulate_memory_shortage(false)
-    expect values(ask(admin(), sum_of_cpu, "08:01:00", "08:01:00")) == "4"
+    expect values(ask(side("cpu"), "08:01:00")) == "4"
     expect post(agent, batch).int_at("recorded") == 2
   })
 }
@@ -251,7 +258,7 @@ fn minute_of_day(minute: Int) -> Text {
 }
 
 fn expect_cpu_to_count_minutes(count: Int) {
-  expect values(ask(admin(), sum_of_cpu, minute_of_day(0), minute_of_day(count - 1)))
+  expect values(ask(side("cpu"), minute_of_day(0), minute_of_day(count - 1)))
     == List.filled_by(count, i => "{i}").join(" ")
 }
 
@@ -261,7 +268,7 @@ test "batches that turn out to add no series don't wait for each other's syncs" 
   obstacle = each(Obstacle.all)
   agents = each(20, 100)
   quota = if obstacle is :quota { 2 } else { 1000 }
-  scenarios.run(main, settings: ["ADMIN_TOKEN={admin_token}", "MAX_SERIES={quota}"], () => {
+  with_server(["MAX_SERIES={quota}"], () => {
     _ = post(admin(), [sample("cpu", "", "23:00:00", 0.0)])
     if obstacle is :cap { _ = set_cap("load", 1) }
 
@@ -328,12 +335,40 @@ test "the administrator sets how long a series may be silent, without disturbing
   })
 }
 
-// Asks for each step from `from` to `to`. `fields` is the JSON of the query's other fields.
-fn ask(reader: TestClient, fields: Str, from: Str, to: Str, step_seconds: Int = 60) -> Reply {
-  reader.post(
-    "/query",
-    "\{{fields},\"start\":\"{at(from)}\",\"end\":\"{at(to)}\",\"step_seconds\":{step_seconds}}",
-  )
+// Returns one side of a query as JSON. `if_no_data` is JSON too, so that it can have the wrong
+// type.
+fn side(
+  metric: Str,
+  labels: Str = "",
+  aggregate: Str = "sum",
+  within_step: Str? = none,
+  if_no_data: Str? = none,
+) -> Text {
+  var fields = json.object().put("metric", metric).put("aggregate", aggregate)
+  if not labels.is_empty() { fields = fields.object("labels", labels_object(labels)) }
+  if within_step is some(word) { fields = fields.put("within_step", word) }
+  if if_no_data is some(number) { fields = fields.raw("if_no_data", number) }
+  fields.finish()
+}
+
+// Sends a query whose sides come from `side`. Without `to`, it has just the step at `from`.
+fn ask(
+  select: Str,
+  from: Str = usual_step,
+  to: Str? = none,
+  step_seconds: Int = 60,
+  divide_by: Str? = none,
+  by: List<Text>? = none,
+  reader: TestClient = admin(),
+) -> Reply {
+  var query = json.object()
+    .raw("select", select)
+    .put("start", dated(from))
+    .put("end", dated(to else from))
+    .put("step_seconds", step_seconds)
+  if divide_by is some(divisor) { query = query.raw("divide_by", divisor) }
+  if by is some(names) { query = query.put("by", names) }
+  reader.post("/query", query.finish())
 }
 
 // Returns a group's values as text, such as "1 2 null".
@@ -341,9 +376,6 @@ fn values(reply: Reply, group: Int = 0) -> Text {
   points = "groups.{group}.points"
   List.filled_by(reply.int_at("{points}.size"), i => reply.json_at("{points}.{i}.value")).join(" ")
 }
-
-const sum_of_cpu = `"select":{"metric":"cpu","aggregate":"sum"}`
-const average_of_cpu = `"select":{"metric":"cpu","aggregate":"average"}`
 
 test "series that report at different times are lined up before they're combined" {
   with_server(() => {
@@ -357,8 +389,8 @@ test "series that report at different times are lined up before they're combined
     ])
 
     reader = client_with("read")
-    expect values(ask(reader, sum_of_cpu, "08:00:00", "08:03:59")) == "null 11 23 33"
-    expect ask(client_with("write"), sum_of_cpu, "08:00:00", "08:03:00").status() == 403
+    expect values(ask(side("cpu"), "08:00:00", "08:03:59", reader: reader)) == "null 11 23 33"
+    expect ask(side("cpu"), "08:00:00", "08:03:00", reader: client_with("write")).status() == 403
   })
 }
 
@@ -369,7 +401,7 @@ test "a stale series drops out of an average, and a stale group has no value" {
       sample("cpu", "host=b", "08:02:00", 30.0),
     ])
 
-    reply = ask(admin(), average_of_cpu, "08:05:00", "08:08:00")
+    reply = ask(side("cpu", aggregate: "average"), "08:05:00", "08:08:00")
     expect values(reply) == "20 30 30 null"
     expect reply.json_at("groups.0.points.1")
       == `{"time":"2027-03-01T08:06:00.000Z","value":30,"live":1,"stale":1}`
@@ -386,8 +418,7 @@ test "series are selected and grouped by label" {
       sample("cpu", "host=e tier=web", "08:00:00", 16.0),
     ])
 
-    fields = `"select":{"metric":"cpu","labels":{"tier":"web"},"aggregate":"sum"},"by":["region"]`
-    reply = ask(admin(), fields, "08:00:00", "08:00:00")
+    reply = ask(side("cpu", "tier=web"), "08:00:00", by: ["region"])
     shown = List.filled_by(reply.int_at("groups.size"), i => {
       "{reply.json_at("groups.{i}.labels")} {values(reply, i)}"
     })
@@ -398,12 +429,12 @@ test "series are selected and grouped by label" {
 
 test "a query that can't be answered says why" {
   with_server(() => {
-    expect ask(admin(), sum_of_cpu, "08:00:00", "08:01:00").text_at("error") == "unknown_metric"
+    expect ask(side("cpu"), "08:00:00", "08:01:00").text_at("error") == "unknown_metric"
     _ = post(admin(), List.filled_by(350, i => sample("cpu", "host={i}", "08:00:00", 1.0)))
-    expect ask(admin(), sum_of_cpu, "08:01:00", "08:00:00").text_at("error") == "bad_range"
-    expect ask(admin(), sum_of_cpu, "00:00:00", "23:59:00").text_at("error") == "too_many_readings"
-    ages = `,"start":"0000-01-01T00:00:00Z","end":"9999-12-31T23:59:59Z","step_seconds":1}`
-    expect admin().post("/query", "\{{sum_of_cpu}{ages}").text_at("error") == "too_many_steps"
+    expect ask(side("cpu"), "08:01:00", "08:00:00").text_at("error") == "bad_range"
+    expect ask(side("cpu"), "00:00:00", "23:59:00").text_at("error") == "too_many_readings"
+    ages = ask(side("cpu"), "0000-01-01T00:00:00Z", "9999-12-31T23:59:59Z", step_seconds: 1)
+    expect ages.text_at("error") == "too_many_steps"
   })
 }
 
@@ -414,23 +445,11 @@ test "whatever fails, an acknowledged batch is kept, and sending it again counts
     reply = simulate(() => post(admin(), batch))
     power_loss()
     start([])
-    if reply.end is :status(200) {
-      expect values(ask(admin(), sum_of_cpu, "08:00:00", "08:00:00")) == "3"
-    }
+    if reply.end is :status(200) { expect values(ask(side("cpu"), "08:00:00")) == "3" }
 
     expect post(admin(), batch).int_at("recorded") == 2
-    expect values(ask(admin(), sum_of_cpu, "08:00:00", "08:00:00")) == "3"
+    expect values(ask(side("cpu"), "08:00:00")) == "3"
   })
-}
-
-// Returns the fields of a query for one sum divided by another. Each argument is JSON.
-fn ratio(numerator: Str, denominator: Str, by: Str = "[]") -> Text {
-  `"select":{"aggregate":"sum",`
-    + numerator
-    + `},"divide_by":{"aggregate":"sum",`
-    + denominator
-    + `},"by":`
-    + by
 }
 
 test "each group's sum is divided by another, and a group that lacks a side has no value" {
@@ -443,8 +462,7 @@ test "each group's sum is divided by another, and a group that lacks a side has 
       sample("total", "host=c region=us", "08:00:50", 4.0),
     ])
 
-    fields = ratio(`"metric":"used"`, `"metric":"total"`, `["region"]`)
-    reply = ask(admin(), fields, "08:00:00", "08:01:00")
+    reply = ask(side("used"), "08:00:00", "08:01:00", divide_by: side("total"), by: ["region"])
     expect values(reply, 0) == "null 0.75" and values(reply, 1) == "null null"
     expect reply.json_at("groups.1.points.1.numerator") == `{"value":null,"live":0,"stale":0}`
     expect reply.json_at("groups.1.points.1.denominator") == `{"value":4,"live":1,"stale":0}`
@@ -460,24 +478,22 @@ test "a host that goes stale on one side of a ratio isn't counted as zero" {
       sample("memory", "host=b kind=total", "08:05:00", 6.0),
     ])
 
-    used = `"metric":"memory","labels":{"kind":"used"}`
-    total = `"metric":"memory","labels":{"kind":"total"}`
-    expect values(ask(admin(), ratio(used, total), "08:05:00", "08:06:00")) == "0.75 0.5"
-    expect values(ask(admin(), ratio(total, used), "08:06:00", "08:06:00")) == "2"
+    used = side("memory", "kind=used")
+    total = side("memory", "kind=total")
+    expect values(ask(used, "08:05:00", "08:06:00", divide_by: total)) == "0.75 0.5"
+    expect values(ask(total, "08:06:00", divide_by: used)) == "2"
   })
 }
 
-// The scenes below ask about 00:10:00, when a series that last reported at 00:00:00 is stale.
-fn live(metric: Str, labels: Str, value: F64) -> Text { sample(metric, labels, "00:10:00", value) }
+// The time that `ask` is about by default. A series that last reported at 00:00:00 is stale then.
+const usual_step = "00:10:00"
+
+fn live(metric: Str, labels: Str, value: F64) -> Text { sample(metric, labels, usual_step, value) }
 
 fn stale(metric: Str, labels: Str) -> Text { sample(metric, labels, "00:00:00", 7.0) }
 
-// Returns each group's ratio, and the two sides that it came from.
-fn fractions(numerator: Str, denominator: Str, by: Str = "[]") -> List<Text> {
-  first_fractions(ask(admin(), ratio(numerator, denominator, by), "00:10:00", "00:10:00"))
-}
-
-fn first_fractions(reply: Reply) -> List<Text> {
+// Returns each group's first ratio, and the two sides that it came from.
+fn fractions(reply: Reply) -> List<Text> {
   List.filled_by(
     reply.int_at("groups.size"),
     group => fraction_at(reply, "groups.{group}.points.0"),
@@ -504,11 +520,13 @@ test "a region's stale host doesn't take another region's host of that name out 
       live("req", "region=us host=web2", 10.0),
     ])
 
-    europe = `"metric":"req","labels":{"region":"eu"}`
-    all = `"metric":"req"`
-    expect fractions(europe, all) == ["0.2 = 10 (1 live, 1 stale) / 50 (3 live, 1 stale)"]
-    expect fractions(all, europe) == ["5 = 50 (3 live, 1 stale) / 10 (1 live, 1 stale)"]
-    expect fractions(europe, all, `["host"]`) == [
+    europe = side("req", "region=eu")
+    all = side("req")
+    expect fractions(ask(europe, divide_by: all))
+      == ["0.2 = 10 (1 live, 1 stale) / 50 (3 live, 1 stale)"]
+    expect fractions(ask(all, divide_by: europe))
+      == ["5 = 50 (3 live, 1 stale) / 10 (1 live, 1 stale)"]
+    expect fractions(ask(europe, divide_by: all, by: ["host"])) == [
       "null = null (0 live, 1 stale) / 30 (1 live, 1 stale)",
       "0.5 = 10 (1 live, 0 stale) / 20 (2 live, 0 stale)",
     ]
@@ -524,7 +542,7 @@ test "a host whose errors fall silent keeps its other requests in an error rate"
       live("http", "host=b code=200", 5.0),
     ])
 
-    expect fractions(`"metric":"http","labels":{"code":"500"}`, `"metric":"http"`)
+    expect fractions(ask(side("http", "code=500"), divide_by: side("http")))
       == ["{5.0 / 1010.0} = 5 (1 live, 1 stale) / 1010 (3 live, 1 stale)"]
   })
 }
@@ -538,9 +556,10 @@ test "a label that both sides select on doesn't tell sources apart" {
       live("mem", "host=b kind=total", 10.0),
     ])
 
-    used = `"metric":"mem","labels":{"kind":"used"}`
-    total = `"metric":"mem","labels":{"kind":"total"}`
-    expect fractions(used, total) == ["0.5 = 5 (1 live, 1 stale) / 10 (1 live, 1 stale)"]
+    used = side("mem", "kind=used")
+    total = side("mem", "kind=total")
+    expect fractions(ask(used, divide_by: total))
+      == ["0.5 = 5 (1 live, 1 stale) / 10 (1 live, 1 stale)"]
   })
 }
 
@@ -554,7 +573,7 @@ test "a label that one side selects on tells sources apart, even across metrics"
       live("calls", "region=us host=web1", 30.0),
     ])
 
-    expect fractions(`"metric":"errors","labels":{"region":"eu"}`, `"metric":"calls"`)
+    expect fractions(ask(side("errors", "region=eu"), divide_by: side("calls")))
       == ["0.05 = 2 (1 live, 1 stale) / 40 (2 live, 1 stale)"]
   })
 }
@@ -568,9 +587,10 @@ test "dividing one region by another pairs hosts of the same name" {
       live("req", "region=us host=web2", 10.0),
     ])
 
-    europe = `"metric":"req","labels":{"region":"eu"}`
-    us = `"metric":"req","labels":{"region":"us"}`
-    expect fractions(europe, us) == ["1 = 10 (1 live, 1 stale) / 10 (1 live, 1 stale)"]
+    europe = side("req", "region=eu")
+    us = side("req", "region=us")
+    expect fractions(ask(europe, divide_by: us))
+      == ["1 = 10 (1 live, 1 stale) / 10 (1 live, 1 stale)"]
   })
 }
 
@@ -583,11 +603,12 @@ test "series from different agents are paired only if both sides select on the a
       live("total", "agent=y host=b", 10.0),
     ])
 
-    used_of_x = `"metric":"used","labels":{"agent":"x"}`
-    total_of_y = `"metric":"total","labels":{"agent":"y"}`
-    expect fractions(used_of_x, total_of_y) == ["0.5 = 5 (1 live, 1 stale) / 10 (1 live, 1 stale)"]
-    for used in [`"metric":"used"`, used_of_x] {
-      expect fractions(used, `"metric":"total"`)
+    used_of_x = side("used", "agent=x")
+    total_of_y = side("total", "agent=y")
+    expect fractions(ask(used_of_x, divide_by: total_of_y))
+      == ["0.5 = 5 (1 live, 1 stale) / 10 (1 live, 1 stale)"]
+    for used in [side("used"), used_of_x] {
+      expect fractions(ask(used, divide_by: side("total")))
         == ["0.25 = 5 (1 live, 1 stale) / 20 (2 live, 0 stale)"]
     }
   })
@@ -602,9 +623,8 @@ test "a share's total is rounded just as a plain query's is" {
       live("growth", "host=a", 1.0),
     ])
 
-    plain = `"select":{"metric":"growth","aggregate":"sum"}`
-    expect values(ask(admin(), plain, "00:10:00", "00:10:00")) == "2"
-    expect fractions(`"metric":"growth","labels":{"host":"a"}`, `"metric":"growth"`)
+    expect values(ask(side("growth"))) == "2"
+    expect fractions(ask(side("growth", "host=a"), divide_by: side("growth")))
       == ["0.5 = 1 (1 live, 0 stale) / 2 (4 live, 0 stale)"]
   })
 }
@@ -623,13 +643,15 @@ fn with_two_hosts(scene: fn()) {
   })
 }
 
-fn post_total_with_disk(clock: Str, day: Int = 1) {
-  expect post(admin(), [sample("total", "host=c disk=x", clock, 10.0, day)]).int_at("recorded") == 1
+const tomorrow = "2027-03-02T00:10:00Z"
+
+fn post_total_with_disk(time: Str) {
+  expect post(admin(), [sample("total", "host=c disk=x", time, 10.0)]).int_at("recorded") == 1
 }
 
 // Returns the ratio and its two sides for each minute.
 fn used_of_total(from: Str, to: Str) -> List<Text> {
-  reply = ask(admin(), ratio(`"metric":"used"`, `"metric":"total"`), from, to)
+  reply = ask(side("used"), from, to, divide_by: side("total"))
   points = "groups.0.points"
   List.filled_by(reply.int_at("{points}.size"), step => fraction_at(reply, "{points}.{step}"))
 }
@@ -639,13 +661,13 @@ const without_host_a = "0.5 = 5 (1 live, 1 stale) / 10 (1 live, 1 stale)"
 test "a new host with another label doesn't change yesterday's ratio" {
   with_two_hosts(() => {
     expect used_of_total("00:10:00", "00:10:00") == [without_host_a]
-    post_total_with_disk("00:10:00", day: 2)
+    post_total_with_disk(tomorrow)
     expect used_of_total("00:10:00", "00:10:00") == [without_host_a]
-    expect fractions(`"metric":"total"`, `"metric":"used"`)
+    expect fractions(ask(side("total"), divide_by: side("used")))
       == ["2 = 10 (1 live, 1 stale) / 5 (1 live, 1 stale)"]
 
     // Its own group is listed all the same.
-    expect fractions(`"metric":"used"`, `"metric":"total"`, `["host"]`)[2]
+    expect fractions(ask(side("used"), divide_by: side("total"), by: ["host"]))[2]
       == "null = null (0 live, 0 stale) / null (0 live, 0 stale)"
   })
 }
@@ -666,7 +688,7 @@ test "a series' labels count from its first sample, to the microsecond" {
 
 test "a late sample makes its series' labels count from its own time, even once it's stale" {
   with_two_hosts(() => {
-    post_total_with_disk("00:10:00", day: 2)
+    post_total_with_disk(tomorrow)
     post_total_with_disk("00:00:00")
     expect used_of_total("00:10:00", "00:10:00")
       == ["0.25 = 5 (1 live, 1 stale) / 20 (2 live, 1 stale)"]
@@ -682,11 +704,10 @@ test "a host with a stale disk and a live one stays in a ratio" {
 }
 
 // Asks for this many steps, a second apart. Returns how many came back, or the refusal.
-fn outcome_of(fields: Str, steps: Int) -> Text {
+fn outcome_of(steps: Int, select: Str, divide_by: Str? = none) -> Text {
   last = steps - 1
-  end = at("{(last / 3600).zero_pad(2)}:{(last / 60 % 60).zero_pad(2)}:{(last % 60).zero_pad(2)}")
-  range = "\"start\":\"{at("00:00:00")}\",\"end\":\"{end}\",\"step_seconds\":1"
-  reply = admin().post("/query", "\{{fields},{range}}")
+  end = "{(last / 3600).zero_pad(2)}:{(last / 60 % 60).zero_pad(2)}:{(last % 60).zero_pad(2)}"
+  reply = ask(select, "00:00:00", end, step_seconds: 1, divide_by)
   if reply.status() != 200 { return "{reply.status()} {reply.text_at("error")}" }
   "{reply.int_at("groups.0.points.size")} points"
 }
@@ -694,40 +715,38 @@ fn outcome_of(fields: Str, steps: Int) -> Text {
 test "a query can have 11,000 steps, and not one more" {
   with_server(() => {
     _ = post(admin(), [live("cpu", "", 1.0)])
-    fields = each(sum_of_cpu, ratio(`"metric":"cpu"`, `"metric":"cpu"`))
-    expect outcome_of(fields, 11_000) == "11000 points"
-    expect outcome_of(fields, 11_001) == "400 too_many_steps"
+    divide_by: Text? = each(none, some(side("cpu")))
+    expect outcome_of(11_000, side("cpu"), divide_by) == "11000 points"
+    expect outcome_of(11_001, side("cpu"), divide_by) == "400 too_many_steps"
   })
 }
 
-// Posts a rack with this many series of cpu, and returns the fields that select them.
+// Posts a rack with this many series of cpu, and returns the side that selects them.
 fn rack_of(size: Int) -> Text {
   _ = post(admin(), List.filled_by(size, i => live("cpu", "rack={size} host={i}", 1.0)))
-  "\"metric\":\"cpu\",\"labels\":\{\"rack\":\"{size}\"}"
+  side("cpu", "rack={size}")
 }
-
-fn sum_of(series: Str) -> Text { `"select":{"aggregate":"sum",` + series + "}" }
 
 // 53 series times 9,434 steps is 500,002. To make 500,001 would take 166,667 series.
 test "a query can have 500,000 readings, counting only the series that it selects" {
   with_server(() => {
-    (fifty, fifty_three) = (sum_of(rack_of(50)), sum_of(rack_of(53)))
-    expect outcome_of(fifty, 10_000) == "10000 points"
-    expect outcome_of(fifty, 10_001) == "400 too_many_readings"
-    expect outcome_of(fifty_three, 9434) == "400 too_many_readings"
+    (fifty, fifty_three) = (rack_of(50), rack_of(53))
+    expect outcome_of(10_000, fifty) == "10000 points"
+    expect outcome_of(10_001, fifty) == "400 too_many_readings"
+    expect outcome_of(9434, fifty_three) == "400 too_many_readings"
   })
 }
 
 test "a ratio's two sides share the 500,000 readings" {
   with_server(() => {
     (three, forty_seven, fifty) = (rack_of(3), rack_of(47), rack_of(50))
-    expect outcome_of(ratio(three, forty_seven), 10_000) == "10000 points"
-    expect outcome_of(ratio(three, forty_seven), 10_001) == "400 too_many_readings"
-    expect outcome_of(ratio(three, fifty), 9434) == "400 too_many_readings"
-    expect outcome_of(ratio(fifty, three), 9434) == "400 too_many_readings"
+    expect outcome_of(10_000, three, divide_by: forty_seven) == "10000 points"
+    expect outcome_of(10_001, three, divide_by: forty_seven) == "400 too_many_readings"
+    expect outcome_of(9434, three, divide_by: fifty) == "400 too_many_readings"
+    expect outcome_of(9434, fifty, divide_by: three) == "400 too_many_readings"
 
     // A series that's on both sides counts twice.
-    expect outcome_of(ratio(fifty, fifty), 5001) == "400 too_many_readings"
+    expect outcome_of(5001, fifty, divide_by: fifty) == "400 too_many_readings"
   })
 }
 
@@ -751,7 +770,7 @@ fn Route.send(self, client: TestClient, token_id: Str) -> Reply {
   match self {
     :health => client.get("/healthz")
     :post_samples => post(client, [live("cpu", "host=new", 2.0)])
-    :query => ask(client, sum_of_cpu, "00:10:00", "00:10:00")
+    :query => ask(side("cpu"), reader: client)
     :list_metrics => client.get("/metrics")
     :show_metric => client.get("/metrics/cpu")
     :list_series => client.get("/metrics/cpu/series")
@@ -958,13 +977,10 @@ fn Ledger.receipt(edit self, reports: [Report]) -> Text {
 
 fn Report.clock(self) -> Text { "08:0{@minute}:00" }
 
-fn Report.value_on_server(self) -> Text {
-  series = "\"metric\":\"{@gauge.name}\",\"labels\":\{\"host\":\"{@host}\"}"
-  values(ask(admin(), sum_of(series), @clock(), @clock()))
-}
+fn Report.value_on_server(self) -> Text { values(ask(side(@gauge.name, "host={@host}"), @clock())) }
 
 test "receipts agree with a plain list, and what they accept can be read" (actions: Actions) {
-  scenarios.run(main, settings: ["ADMIN_TOKEN={admin_token}", "MAX_SERIES={model_quota}"], () => {
+  with_server(["MAX_SERIES={model_quota}"], () => {
     var ledger = Ledger {}
     for action in actions {
       match action {
@@ -996,7 +1012,7 @@ test "when several agents send different values for one time, the one that's acc
     }))
 
     expect recorded.sum() == 1
-    expect values(ask(admin(), sum_of_cpu, "00:10:00", "00:10:00")).to_int() == recorded.find(1)
+    expect values(ask(side("cpu"))).to_int() == recorded.find(1)
   })
 }
 
@@ -1025,8 +1041,7 @@ test "a microsecond decides whether a sample is too new, or too old" {
 
     power_loss()
     start([])
-    expect side_at(ask(admin(), sum_of_cpu, "00:10:00", "00:10:00"), "groups.0.points.0")
-      == "6 (2 live, 1 stale)"
+    expect side_at(ask(side("cpu")), "groups.0.points.0") == "6 (2 live, 1 stale)"
   })
 }
 
@@ -1037,7 +1052,7 @@ test "on a disk that takes no writes, readers are served, and writes resume once
     _ = post(agent, [live("cpu", "host=a", 1.0)])
     scenarios.set_disk_fault(:full)
     expect post(agent, [live("cpu", "host=b", 2.0)]).status() == 507
-    expect values(ask(admin(), sum_of_cpu, "00:10:00", "00:10:00")) == "1"
+    expect values(ask(side("cpu"))) == "1"
     expect revoke(issued).status() == 507
 
     scenarios.set_disk_fault(:ok)
@@ -1065,28 +1080,12 @@ test "a filtered list of series has each one on exactly one page" {
   })
 }
 
-// The scenes below ask what happened between the steps.
-fn selection(metric: Str, within_step: Str, aggregate: Str = "sum") -> Text {
-  json.object()
-    .put("metric", metric)
-    .put("within_step", within_step)
-    .put("aggregate", aggregate)
-    .finish()
-}
-
 fn post_history(metric: Str, labels: Str, history: [(Str, F64)]) {
   samples = history.map(((clock, value)) => sample(metric, labels, clock, value))
   expect post(admin(), samples).int_at("recorded") == history.size
 }
 
-fn post_last_night(metric: Str, labels: Str, value: F64) {
-  dated = sample(metric, labels, "23:00:00", value).replace("-03-01T", "-02-28T")
-  expect post(admin(), [dated]).int_at("recorded") == 1
-}
-
-fn chart(select: Str, from: Str, to: Str, step_seconds: Int) -> Reply {
-  ask(admin(), "\"select\":{select}", from, to, step_seconds)
-}
+const last_night = "2027-02-28T23:00:00Z"
 
 fn points_with_counts(reply: Reply) -> List<Text> {
   List.filled_by(reply.int_at("groups.0.points.size"), i => side_at(reply, "groups.0.points.{i}"))
@@ -1106,8 +1105,9 @@ test "a step shows its span's average and extremes, whatever comes a microsecond
       ("max", "90", "90 90 90 50"),
       ("min", "10", "90 90 10 10"),
     ] {
-      expect values(chart(selection("cpu", within_step), "00:04:00", "00:04:00", 240)) == whole
-      expect values(chart(selection("cpu", within_step), "00:01:00", "00:04:00", 60)) == minutes
+      cpu = side("cpu", within_step: within_step)
+      expect values(ask(cpu, "00:04:00", step_seconds: 240)) == whole
+      expect values(ask(cpu, "00:01:00", "00:04:00")) == minutes
     }
   })
 }
@@ -1115,7 +1115,8 @@ test "a step shows its span's average and extremes, whatever comes a microsecond
 test "an average leaves out the time for which a series is stale or has yet to report" {
   with_server(() => {
     post_history("cpu", "", [("00:10:00", 80.0), ("00:58:20", 20.0)])
-    expect points_with_counts(chart(selection("cpu", "average"), "00:00:00", "03:00:00", 3600)) == [
+    reply = ask(side("cpu", within_step: "average"), "00:00:00", "03:00:00", step_seconds: 3600)
+    expect points_with_counts(reply) == [
       "null (0 live, 0 stale)",
       "65 (1 live, 0 stale)",
       "20 (1 live, 0 stale)",
@@ -1133,9 +1134,8 @@ test "a microsecond decides which spans a sample is live in" {
 
   with_server(() => {
     post_history("cpu", "", [(clock, 7.0)])
-    expect points_with_counts(chart(selection("cpu", "average"), "00:05:00", "00:15:00", 300))
-        .join("; ")
-      == expected.join("; ")
+    reply = ask(side("cpu", within_step: "average"), "00:05:00", "00:15:00", step_seconds: 300)
+    expect points_with_counts(reply).join("; ") == expected.join("; ")
   })
 }
 
@@ -1143,7 +1143,7 @@ test "a value is carried into a span unless it's replaced by the span's start" {
   (replaced_at, peak) = each(("00:01:00", "10"), ("00:01:00.000001", "90"))
   with_server(() => {
     post_history("cpu", "", [("00:00:00", 90.0), (replaced_at, 10.0)])
-    expect values(chart(selection("cpu", "max"), "00:02:00", "00:02:00", 60)) == peak
+    expect values(ask(side("cpu", within_step: "max"), "00:02:00")) == peak
   })
 }
 
@@ -1161,11 +1161,11 @@ test "an increase adds up a counter's rises, across restarts and silences" {
 
     if each(false, true) { history.reverse() }
     post_history("requests", "", history)
-    counted = selection("requests", "increase")
-    expect values(chart(counted, "00:01:00", "00:04:00", 60)) == "30 35 20 0"
-    expect points_with_counts(chart(counted, "00:19:00", "00:21:00", 60))
+    counted = side("requests", within_step: "increase")
+    expect values(ask(counted, "00:01:00", "00:04:00")) == "30 35 20 0"
+    expect points_with_counts(ask(counted, "00:19:00", "00:21:00"))
       == ["null (0 live, 1 stale)", "100 (1 live, 0 stale)", "0 (1 live, 0 stale)"]
-    expect values(chart(counted, "01:00:00", "01:00:00", 3600)) == "185"
+    expect values(ask(counted, "01:00:00", step_seconds: 3600)) == "185"
   })
 }
 
@@ -1173,17 +1173,17 @@ test "each series is worked out before its group's largest, smallest or sum" {
   with_server(() => {
     post_busy_host()
     post_history("cpu", "host=b", [("00:00:00", 20.0), ("00:03:30", 95.0)])
-    post_last_night("cpu", "host=c", 1.0)
+    post_history("cpu", "host=c", [(last_night, 1.0)])
     cases: List<(Text, Int)> = [
-      (selection("cpu", "max", aggregate: "max"), 95),
-      (selection("cpu", "max", aggregate: "min"), 90),
-      (selection("cpu", "max", aggregate: "sum"), 185),
-      (selection("cpu", "min", aggregate: "min"), 10),
-      (`{"metric":"cpu","aggregate":"min"}`, 50),
+      (side("cpu", aggregate: "max", within_step: "max"), 95),
+      (side("cpu", aggregate: "min", within_step: "max"), 90),
+      (side("cpu", aggregate: "sum", within_step: "max"), 185),
+      (side("cpu", aggregate: "min", within_step: "min"), 10),
+      (side("cpu", aggregate: "min"), 50),
     ]
 
     for (select, value) in cases {
-      expect points_with_counts(chart(select, "00:04:00", "00:04:00", 240))
+      expect points_with_counts(ask(select, "00:04:00", step_seconds: 240))
         == ["{value} (2 live, 1 stale)"]
     }
   })
@@ -1198,11 +1198,11 @@ test "a ratio pairs its sources by what each side's own within_step shows" {
   with_server(() => {
     post_history("errors", "host=a", [("00:00:00", 0.0), ("00:30:00", 6.0)])
     post_history("requests", "host=a", [("00:00:00", 0.0), ("01:00:00", 200.0)])
-    post_last_night("errors", "host=b", 2.0)
+    post_history("errors", "host=b", [(last_night, 2.0)])
     post_history("requests", "host=b", [("00:00:00", 0.0), ("01:00:00", 500.0)])
-    (errors, requests) = (selection("errors", errors_within), selection("requests", "increase"))
-    reply =
-      ask(admin(), "\"select\":{errors},\"divide_by\":{requests}", "01:00:00", "01:00:00", 3600)
+    errors = side("errors", within_step: errors_within)
+    requests = side("requests", within_step: "increase")
+    reply = ask(errors, "01:00:00", step_seconds: 3600, divide_by: requests)
     expect fraction_at(reply, "groups.0.points.0") == expected
   })
 }
@@ -1210,7 +1210,7 @@ test "a ratio pairs its sources by what each side's own within_step shows" {
 test "rounding doesn't take an average outside its series' values" {
   with_server(() => {
     post_history("cpu", "", [("00:00:00", 0.1), ("00:00:01", 0.1)])
-    expect values(chart(selection("cpu", "average"), "00:00:03", "00:00:03", 3)) == "0.1"
+    expect values(ask(side("cpu", within_step: "average"), "00:00:03", step_seconds: 3)) == "0.1"
   })
 }
 
@@ -1218,14 +1218,13 @@ test "any other word for within_step or aggregate is refused, on either side" {
   with_server(() => {
     post_busy_host()
     for wrong in [
-      selection("cpu", "peak"),
-      selection("cpu", "sum"),
-      selection("cpu", "max", aggregate: "increase"),
-      selection("cpu", "max").replace(`"max"`, "null"),
+      side("cpu", within_step: "peak"),
+      side("cpu", within_step: "sum"),
+      side("cpu", aggregate: "increase", within_step: "max"),
+      side("cpu", within_step: "max").replace(`"max"`, "null"),
     ] {
-      expect chart(wrong, "00:00:03", "00:00:03", 3).status() == 400
-      expect ask(admin(), "{sum_of_cpu},\"divide_by\":{wrong}", "00:00:03", "00:00:03").status()
-        == 400
+      expect ask(wrong, "00:00:03", step_seconds: 3).status() == 400
+      expect ask(side("cpu"), "00:00:03", divide_by: wrong).status() == 400
     }
   })
 }
@@ -1233,16 +1232,9 @@ test "any other word for within_step or aggregate is refused, on either side" {
 test "the longest span can end at the earliest or the latest time that can be written" {
   time = each("0000-01-01T00:00:00Z", "9999-12-31T23:59:59.999999Z")
   with_server(() => {
-    _ = post(admin(), [sample("cpu", "", "00:00:00", 7.0).replace(at("00:00:00"), time)])
-    range = "\"start\":\"{time}\",\"end\":\"{time}\",\"step_seconds\":{366 * 86_400}"
-    expect values(admin().post("/query", "\{\"select\":{selection("cpu", "average")},{range}}"))
-      == "7"
+    _ = post(admin(), [sample("cpu", "", time, 7.0)])
+    expect values(ask(side("cpu", within_step: "average"), time, step_seconds: 366 * 86_400)) == "7"
   })
-}
-
-// The scenes below say what to use when there's no data. `select` and `number` are JSON.
-fn if_no_data(select: Str, number: Str) -> Text {
-  "{select.trim_suffix("}")},\"if_no_data\":{number}}"
 }
 
 fn post_errors_for_one_of_two_hosts() {
@@ -1251,19 +1243,17 @@ fn post_errors_for_one_of_two_hosts() {
   post_history("requests", "host=b", [("00:00:00", 0.0), ("00:01:00", 400.0)])
 }
 
-fn error_rates(errors: Str, by: Str, clock: Str = "00:01:00") -> List<Text> {
-  fields = "\"select\":{errors},\"divide_by\":{selection("requests", "increase")},\"by\":{by}"
-  first_fractions(ask(admin(), fields, clock, clock))
+fn error_rates(errors: Str, by: List<Text>, time: Str = "00:01:00") -> List<Text> {
+  fractions(ask(errors, time, divide_by: side("requests", within_step: "increase"), by: by))
 }
 
 test "a host that has never had an error has a rate of zero, if the query says so" {
   with_server(() => {
     post_errors_for_one_of_two_hosts()
-    errors = selection("errors", "increase")
     host_a = "0.03 = 6 (1 live, 0 stale) / 200 (1 live, 0 stale)"
-    expect error_rates(if_no_data(errors, "0"), `["host"]`)
+    expect error_rates(side("errors", within_step: "increase", if_no_data: "0"), ["host"])
       == [host_a, "0 = 0 (0 live, 0 stale) / 400 (1 live, 0 stale)"]
-    expect error_rates(errors, `["host"]`)
+    expect error_rates(side("errors", within_step: "increase"), ["host"])
       == [host_a, "null = null (0 live, 0 stale) / 400 (1 live, 0 stale)"]
   })
 }
@@ -1271,24 +1261,24 @@ test "a host that has never had an error has a rate of zero, if the query says s
 test "if_no_data isn't averaged in with a group's series" {
   with_server(() => {
     post_errors_for_one_of_two_hosts()
-    expect error_rates(if_no_data(selection("errors", "increase", "average"), "100"), "[]")
-      == ["0.01 = 6 (1 live, 0 stale) / 600 (2 live, 0 stale)"]
+    errors = side("errors", aggregate: "average", within_step: "increase", if_no_data: "100")
+    expect error_rates(errors, []) == ["0.01 = 6 (1 live, 0 stale) / 600 (2 live, 0 stale)"]
   })
 }
 
 test "each side of a ratio uses only its own if_no_data, and divides as usual" {
-  (for_used, for_quota, host_b) = each(
-    ("", `,"if_no_data":80`, "0.25 = 20 (1 live, 0 stale) / 80 (0 live, 0 stale)"),
-    ("", `,"if_no_data":0`, "null = 20 (1 live, 0 stale) / 0 (0 live, 0 stale)"),
-    (`,"if_no_data":80`, "", "null = 20 (1 live, 0 stale) / null (0 live, 0 stale)"),
+  (for_used, for_quota, host_b): (Str?, Str?, Str) = each(
+    (none, "80", "0.25 = 20 (1 live, 0 stale) / 80 (0 live, 0 stale)"),
+    (none, "0", "null = 20 (1 live, 0 stale) / 0 (0 live, 0 stale)"),
+    ("80", none, "null = 20 (1 live, 0 stale) / null (0 live, 0 stale)"),
   )
 
   with_server(() => {
     post_history("used", "host=a", [("00:00:00", 30.0)])
     post_history("used", "host=b", [("00:00:00", 20.0)])
     post_history("quota", "host=a", [("00:00:00", 60.0)])
-    fields = ratio(`"metric":"used"` + for_used, `"metric":"quota"` + for_quota, `["host"]`)
-    expect first_fractions(ask(admin(), fields, "00:00:00", "00:00:00"))
+    (used, quota) = (side("used", if_no_data: for_used), side("quota", if_no_data: for_quota))
+    expect fractions(ask(used, "00:00:00", divide_by: quota, by: ["host"]))
       == ["0.5 = 30 (1 live, 0 stale) / 60 (1 live, 0 stale)", host_b]
   })
 }
@@ -1299,8 +1289,8 @@ test "a plain query shows if_no_data until a group's first sample" {
   with_server(() => {
     post_history("cpu", "", [("00:02:00", 7.0)])
     for aggregate in ["sum", "average", "max", "min"] {
-      select = if_no_data(selection("cpu", within_step, aggregate), "-1")
-      expect points_with_counts(chart(select, "00:00:00", "00:03:00", 60)) == [
+      select = side("cpu", aggregate: aggregate, within_step: within_step, if_no_data: "-1")
+      expect points_with_counts(ask(select, "00:00:00", "00:03:00")) == [
         "-1 (0 live, 0 stale)",
         "-1 (0 live, 0 stale)",
         "{shown} (1 live, 0 stale)",
@@ -1315,10 +1305,9 @@ test "if_no_data doesn't stand in for a host that has gone stale" {
   with_server(() => {
     post_errors_for_one_of_two_hosts()
     post_history("requests", "host=a", [("00:10:00", 900.0)])
-    errors = if_no_data(selection("errors", within_step), "0")
-    expect points_with_counts(chart(errors, "00:10:00", "00:10:00", 60))
-      == ["null (0 live, 1 stale)"]
-    expect error_rates(errors, `["host"]`, "00:10:00") == [
+    errors = side("errors", within_step: within_step, if_no_data: "0")
+    expect points_with_counts(ask(errors)) == ["null (0 live, 1 stale)"]
+    expect error_rates(errors, ["host"], usual_step) == [
       "null = null (0 live, 1 stale) / null (0 live, 1 stale)",
       "null = 0 (0 live, 0 stale) / null (0 live, 1 stale)",
     ]
@@ -1328,19 +1317,19 @@ test "if_no_data doesn't stand in for a host that has gone stale" {
 test "if_no_data doesn't bring back a source that's stale on the other side" {
   with_server(() => {
     _ = post(admin(), [live("used", "host=a", 30.0), stale("quota", "host=a")])
-    (used, quota) = (`"metric":"used","if_no_data":1`, `"metric":"quota","if_no_data":80`)
+    (used, quota) = (side("used", if_no_data: "1"), side("quota", if_no_data: "80"))
     dropped = "null = null (0 live, 1 stale) / null (0 live, 1 stale)"
-    expect fractions(used, quota) == [dropped] and fractions(quota, used) == [dropped]
+    expect fractions(ask(used, divide_by: quota)) == [dropped]
+    expect fractions(ask(quota, divide_by: used)) == [dropped]
   })
 }
 
 test "if_no_data makes no group, and no metric" {
   with_server(() => {
     post_errors_for_one_of_two_hosts()
-    host_b = sum_of(`"metric":"errors","labels":{"host":"b"},"if_no_data":0`)
-    expect ask(admin(), host_b, "00:01:00", "00:01:00").body == `{"groups":[]}`
-    misspelled = sum_of(`"metric":"erors","if_no_data":0`)
-    expect ask(admin(), misspelled, "00:01:00", "00:01:00").status() == 404
+    expect ask(side("errors", "host=b", if_no_data: "0"), "00:01:00").body == `{"groups":[]}`
+    misspelled = side("erors", if_no_data: "0")
+    expect ask(misspelled, "00:01:00").status() == 404
   })
 }
 
@@ -1359,10 +1348,9 @@ test "if_no_data has to be a number within a sample's range, on either side" {
       ("-1e100", 200),
       ("1e100", 200),
     ] {
-      side = if_no_data(selection("cpu", "latest"), number)
-      expect chart(side, "00:00:03", "00:00:03", 3).status() == status
-      expect ask(admin(), "{sum_of_cpu},\"divide_by\":{side}", "00:00:03", "00:00:03").status()
-        == status
+      given = side("cpu", within_step: "latest", if_no_data: number)
+      expect ask(given, "00:00:03", step_seconds: 3).status() == status
+      expect ask(side("cpu"), "00:00:03", divide_by: given).status() == status
     }
   })
 }
@@ -1370,7 +1358,7 @@ test "if_no_data has to be a number within a sample's range, on either side" {
 test "a divide_by of null is a plain query" {
   with_server(() => {
     post_busy_host()
-    expect values(ask(admin(), "{sum_of_cpu},\"divide_by\":null", "00:00:03", "00:00:03")) == "90"
+    expect values(ask(side("cpu"), "00:00:03", divide_by: "null")) == "90"
   })
 }
 
@@ -1385,7 +1373,7 @@ test "two different batches with the same idempotency key are both recorded" {
     agent = with_key(client_with("write"), key)
     expect post(agent, [live("cpu", "host=a", 1.0)]).body == `{"recorded":1,"refused":[]}`
     expect post(agent, [live("cpu", "host=b", 2.0)]).body == `{"recorded":1,"refused":[]}`
-    expect values(ask(admin(), sum_of_cpu, "00:10:00", "00:10:00")) == "3"
+    expect values(ask(side("cpu"))) == "3"
   })
 }
 
@@ -1492,8 +1480,7 @@ test "an invalid sample takes no place under a cap, and costs no other sample it
     expect outline(reply) == "2 recorded, 0 invalid, 2 invalid, 4 cap_reached"
     expect reply.text_at("refused.0.message").contains("region")
     expect reply.text_at("refused.1.message").contains("value")
-    expect points_with_counts(ask(admin(), sum_of_cpu, "00:00:15", "00:00:15"))
-      == ["80 (2 live, 0 stale)"]
+    expect points_with_counts(ask(side("cpu"), "00:00:15")) == ["80 (2 live, 0 stale)"]
     expect post(admin(), batch).body == reply.body
   })
 }
@@ -1502,7 +1489,7 @@ test "each invalid sample is told its fault, and creates no metric" {
   good = sample("disk", "host=a", "00:00:00", 1.0)
   seventeen = List.filled_by(17, i => "label{i}=a").join(" ")
   faulty: List<(Text, Text)> = [
-    (good.replace(at("00:00:00"), "yesterday"), "time"),
+    (good.replace(dated("00:00:00"), "yesterday"), "time"),
     (sample("disk", "host=a", "00:00:00", 1e101), "value"),
     (good.replace(`"value":1,`, ""), "value"),
     (sample("disk", "host={"a".repeat(201)}", "00:00:00", 1.0), "labels.host"),
@@ -1584,7 +1571,7 @@ fn object_of(fields: Map<Text, Text>) -> Text {
 fn Report.written_with(self, flaws: [Flaw]) -> Text {
   var fields = Map<Text, Text>(), pairs = Map<Text, Text>()
   fields["metric"] = json.quote(@gauge.name)
-  fields["time"] = json.quote(at(@clock()))
+  fields["time"] = json.quote(dated(@clock()))
   fields["value"] = "{@value}"
   pairs["host"] = "\"{@host}\""
   for flaw in flaws {
@@ -1617,7 +1604,7 @@ fn Posting.fields_at_fault(self) -> List<Text> {
 }
 
 test "sound samples fare as if a batch's other entries weren't there" (postings: Postings) {
-  scenarios.run(main, settings: ["ADMIN_TOKEN={admin_token}", "MAX_SERIES={model_quota}"], () => {
+  with_server(["MAX_SERIES={model_quota}"], () => {
     var ledger = Ledger { caps: Map.of_pairs([(Gauge.cpu, 2)]) }
     _ = set_cap("cpu", 2)
     reply = post(admin(), postings.map(it => it.written()))
