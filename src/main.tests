@@ -6,28 +6,13 @@ import server/scenarios {
   Reply, TestClient, anonymous, as_user, kill, move_clock, power_loss, start,
 }
 import server/two_worlds
+import ./scenes/helpers/clients {
+  admin, admin_token, bearer, client_with, issue, revoke, set_cap, with_key, with_server,
+}
+import ./scenes/helpers/posting { dated, live, post, post_history, sample, stale, usual_step }
+import ./scenes/helpers/asking { ask, fraction_at, fractions, points_with_counts, side, values }
 
 with scenarios
-
-const admin_token = "the-administrators-token"
-
-// Each of `settings` is an environment variable, such as "MAX_SERIES=1".
-fn with_server(settings: [Str] = [], scene: fn()) {
-  admin_setting = "ADMIN_TOKEN={admin_token}"
-  scenarios.run(main, settings: [admin_setting[..]] + settings, scene)
-}
-
-fn bearer(name: Str, token: Str) -> TestClient {
-  as_user(name).with_header("authorization", "Bearer {token}")
-}
-
-fn admin() -> TestClient { bearer("admin", admin_token) }
-
-fn issue(scope: Str) -> Reply {
-  admin().post("/tokens", json.object().put("name", "test").put("scope", scope).finish())
-}
-
-fn client_with(scope: Str) -> TestClient { bearer(scope, issue(scope).text_at("token")) }
 
 test "only the administrator issues tokens, and they outlast a crash" {
   with_server(() => {
@@ -65,36 +50,6 @@ test "a revoked token no longer signs in" {
     expect agent.delete(path).status() == 401
     expect admin().delete(path).status() == 404
   })
-}
-
-// Scenes start at 09:00 on 2027-03-01. A time without a date, such as "08:00:30", is on that day.
-fn dated(time: Str) -> Text {
-  if time.contains("T") { time } else { "2027-03-01T{time}Z" }
-}
-
-// `labels` is written as "host=a region=eu".
-fn labels_object(labels: Str) -> json.Writer {
-  var pairs = json.object()
-  for word in labels.words() {
-    (name, text) = word.cut('=')
-    pairs = pairs.put(name, text else panic("a label has a value"))
-  }
-
-  pairs
-}
-
-// Returns a sample as JSON.
-fn sample(metric: Str, labels: Str, time: Str, value: F64) -> Text {
-  json.object()
-    .put("metric", metric)
-    .put("time", dated(time))
-    .put("value", value)
-    .object("labels", labels_object(labels))
-    .finish()
-}
-
-fn post(agent: TestClient, samples: [Text]) -> Reply {
-  agent.post("/samples", `{"samples":[` + samples.join(",") + "]}")
 }
 
 test "only a write token or the administrator posts samples" {
@@ -150,10 +105,6 @@ fn outline(receipt: Reply) -> Text {
   }
 
   text
-}
-
-fn set_cap(metric: Str, cap: Int) -> Reply {
-  admin().patch("/metrics/{metric}", json.object().put("max_series", cap).finish())
 }
 
 test "only the administrator sets a cap, and a write token can't see one" {
@@ -335,48 +286,6 @@ test "the administrator sets how long a series may be silent, without disturbing
   })
 }
 
-// Returns one side of a query as JSON. `if_no_data` is JSON too, so that it can have the wrong
-// type.
-fn side(
-  metric: Str,
-  labels: Str = "",
-  aggregate: Str = "sum",
-  within_step: Str? = none,
-  if_no_data: Str? = none,
-) -> Text {
-  var fields = json.object().put("metric", metric).put("aggregate", aggregate)
-  if not labels.is_empty() { fields = fields.object("labels", labels_object(labels)) }
-  if within_step is some(word) { fields = fields.put("within_step", word) }
-  if if_no_data is some(number) { fields = fields.raw("if_no_data", number) }
-  fields.finish()
-}
-
-// Sends a query whose sides come from `side`. Without `to`, it has just the step at `from`.
-fn ask(
-  select: Str,
-  from: Str = usual_step,
-  to: Str? = none,
-  step_seconds: Int = 60,
-  divide_by: Str? = none,
-  by: List<Text>? = none,
-  reader: TestClient = admin(),
-) -> Reply {
-  var query = json.object()
-    .raw("select", select)
-    .put("start", dated(from))
-    .put("end", dated(to else from))
-    .put("step_seconds", step_seconds)
-  if divide_by is some(divisor) { query = query.raw("divide_by", divisor) }
-  if by is some(names) { query = query.put("by", names) }
-  reader.post("/query", query.finish())
-}
-
-// Returns a group's values as text, such as "1 2 null".
-fn values(reply: Reply, group: Int = 0) -> Text {
-  points = "groups.{group}.points"
-  List.filled_by(reply.int_at("{points}.size"), i => reply.json_at("{points}.{i}.value")).join(" ")
-}
-
 test "series that report at different times are lined up before they're combined" {
   with_server(() => {
     _ = post(admin(), [
@@ -483,32 +392,6 @@ test "a host that goes stale on one side of a ratio isn't counted as zero" {
     expect values(ask(used, "08:05:00", "08:06:00", divide_by: total)) == "0.75 0.5"
     expect values(ask(total, "08:06:00", divide_by: used)) == "2"
   })
-}
-
-// The time that `ask` is about by default. A series that last reported at 00:00:00 is stale then.
-const usual_step = "00:10:00"
-
-fn live(metric: Str, labels: Str, value: F64) -> Text { sample(metric, labels, usual_step, value) }
-
-fn stale(metric: Str, labels: Str) -> Text { sample(metric, labels, "00:00:00", 7.0) }
-
-// Returns each group's first ratio, and the two sides that it came from.
-fn fractions(reply: Reply) -> List<Text> {
-  List.filled_by(
-    reply.int_at("groups.size"),
-    group => fraction_at(reply, "groups.{group}.points.0"),
-  )
-}
-
-fn fraction_at(reply: Reply, point: Str) -> Text {
-  top = side_at(reply, "{point}.numerator")
-  bottom = side_at(reply, "{point}.denominator")
-  "{reply.json_at("{point}.value")} = {top} / {bottom}"
-}
-
-fn side_at(reply: Reply, path: Str) -> Text {
-  counts = "{reply.int_at("{path}.live")} live, {reply.int_at("{path}.stale")} stale"
-  "{reply.json_at("{path}.value")} ({counts})"
 }
 
 test "a region's stale host doesn't take another region's host of that name out of a share" {
@@ -799,8 +682,6 @@ table refusal_for(holder: Holder, allowed: Allowed) -> Int? {
   _                  | _        => 401
 }
 
-fn revoke(issued: Reply) -> Reply { admin().delete("/tokens/{issued.text_at("id")}") }
-
 // The token is used first, so that anything which remembered it would be noticed.
 fn revoked_client(scope: Str) -> TestClient {
   issued = issue(scope)
@@ -1041,7 +922,7 @@ test "a microsecond decides whether a sample is too new, or too old" {
 
     power_loss()
     start([])
-    expect side_at(ask(side("cpu")), "groups.0.points.0") == "6 (2 live, 1 stale)"
+    expect points_with_counts(ask(side("cpu"))) == ["6 (2 live, 1 stale)"]
   })
 }
 
@@ -1080,16 +961,7 @@ test "a filtered list of series has each one on exactly one page" {
   })
 }
 
-fn post_history(metric: Str, labels: Str, history: [(Str, F64)]) {
-  samples = history.map(((clock, value)) => sample(metric, labels, clock, value))
-  expect post(admin(), samples).int_at("recorded") == history.size
-}
-
 const last_night = "2027-02-28T23:00:00Z"
-
-fn points_with_counts(reply: Reply) -> List<Text> {
-  List.filled_by(reply.int_at("groups.0.points.size"), i => side_at(reply, "groups.0.points.{i}"))
-}
 
 fn post_busy_host() {
   post_history("cpu", "host=a", [("00:00:00", 90.0), ("00:03:00", 10.0), ("00:04:00", 50.0)])
@@ -1203,7 +1075,7 @@ test "a ratio pairs its sources by what each side's own within_step shows" {
     errors = side("errors", within_step: errors_within)
     requests = side("requests", within_step: "increase")
     reply = ask(errors, "01:00:00", step_seconds: 3600, divide_by: requests)
-    expect fraction_at(reply, "groups.0.points.0") == expected
+    expect fractions(reply)[0] == expected
   })
 }
 
@@ -1362,11 +1234,6 @@ test "a divide_by of null is a plain query" {
   })
 }
 
-// The scenes below send an idempotency key.
-fn with_key(client: TestClient, key: Str) -> TestClient {
-  client.with_header("idempotency-key", key)
-}
-
 test "two different batches with the same idempotency key are both recorded" {
   key = each("same", "a key, with \"odd\" characters: é", "k".repeat(5000))
   with_server(() => {
@@ -1397,7 +1264,6 @@ test "a request for a token that's sent twice with one key issues just one" {
   })
 }
 
-// The scenes below give a list a parameter that it doesn't take.
 fn post_three_hosts() {
   _ = post(admin(), List.filled_by(3, i => live("cpu", "host=w{i}", 1.0)))
 }
@@ -1463,7 +1329,6 @@ test "a list answers only if it takes the parameter it's given" (before: Slip, a
   })
 }
 
-// The scenes below post samples that are invalid.
 test "an invalid sample takes no place under a cap, and costs no other sample its own" {
   with_server(() => {
     _ = set_cap("cpu", 2)
