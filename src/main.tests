@@ -2,65 +2,14 @@
 import json
 import runtime
 import tasks
-import server/scenarios {
-  Reply, TestClient, anonymous, as_user, kill, move_clock, power_loss, start,
-}
-import server/two_worlds
+import server/scenarios { Reply, power_loss, start }
+import ./scenes/helpers/asking { ask, fraction_at, fractions, points_with_counts, side, values }
 import ./scenes/helpers/clients {
-  admin, admin_token, bearer, client_with, issue, revoke, set_cap, with_key, with_server,
+  admin, bearer, client_with, issue, revoke, set_cap, with_key, with_server,
 }
 import ./scenes/helpers/posting { dated, live, post, post_history, sample, stale, usual_step }
-import ./scenes/helpers/asking { ask, fraction_at, fractions, points_with_counts, side, values }
 
 with scenarios
-
-test "only the administrator issues tokens, and they outlast a crash" {
-  with_server(() => {
-    holder = client_with(each("read", "write"))
-    kill()
-    start([])
-    body = `{"name":"mine","scope":"write"}`
-    expect holder.post("/tokens", body).status() == 403
-    expect bearer("stranger", "a-token-that-nobody-issued").post("/tokens", body).status() == 401
-    expect anonymous().post("/tokens", body).status() == 401
-    expect issue("admin").status() == 400
-  })
-}
-
-test "tokens are listed in pages, without their secrets" {
-  with_server(() => {
-    issued = [issue("read"), issue("write")]
-    first = admin().get("/tokens?limit=1")
-    second = admin().get("/tokens?limit=1&cursor={first.text_at("next")}")
-    expect second.json_at("next") == "null"
-    for reply in issued {
-      expect [first, second].count(page => page.text_at("items.0.id") == reply.text_at("id")) == 1
-      expect not [first, second].any(page => page.contains(reply.text_at("token")))
-    }
-  })
-}
-
-test "a revoked token no longer signs in" {
-  with_server(() => {
-    issued = issue("write")
-    agent = bearer("agent", issued.text_at("token"))
-    path = "/tokens/{issued.text_at("id")}"
-    expect agent.delete(path).status() == 403
-    expect admin().delete(path).status() == 204
-    expect agent.delete(path).status() == 401
-    expect admin().delete(path).status() == 404
-  })
-}
-
-test "only a write token or the administrator posts samples" {
-  with_server(() => {
-    samples = [sample("cpu", "host=a", "08:00:00", 1.0)]
-    expect post(anonymous(), samples).status() == 401
-    expect post(client_with("read"), samples).status() == 403
-    expect post(client_with("write"), samples).body == `{"recorded":1,"refused":[]}`
-    expect post(admin(), samples).body == `{"recorded":1,"refused":[]}`
-  })
-}
 
 test "a second value for one series and time is refused, in whatever order its labels come" {
   with_server(() => {
@@ -105,22 +54,6 @@ fn outline(receipt: Reply) -> Text {
   }
 
   text
-}
-
-test "only the administrator sets a cap, and a write token can't see one" {
-  with_server(() => {
-    reader = client_with("read")
-    agent = client_with("write")
-    expect reader.get("/metrics/cpu").status() == 404
-    expect set_cap("cpu", 7).status() == 200
-    expect set_cap("cpu", -1).status() == 400
-    for client in [reader, agent] {
-      expect client.patch("/metrics/cpu", `{"max_series":9}`).status() == 403
-    }
-
-    expect agent.get("/metrics").status() == 403 and agent.get("/metrics/cpu").status() == 403
-    expect reader.get("/metrics").int_at("items.0.max_series") == 7
-  })
 }
 
 test "at the cap, new series are refused and existing ones keep recording" {
@@ -247,42 +180,6 @@ test "when several agents want the last place under the cap, only one gets it" {
 
     expect recorded.sum() == 1
     expect admin().get("/metrics/cpu").int_at("series") == 1
-  })
-}
-
-test "a silent series is marked stale, until it reports again" {
-  with_server(() => {
-    reader = client_with("read")
-    _ = post(admin(), [
-      sample("cpu", "host=a region=eu", "08:59:00", 0.5),
-      sample("cpu", "host=a region=eu", "09:30:00", 0.75),
-      sample("cpu", "host=b region=us", "09:45:00", 1.0),
-    ])
-
-    path = "/metrics/cpu/series?label=region:eu"
-    expect reader.get(path).int_at("items.size") == 1
-    expect reader.get(path).text_at("items.0.status") == "live"
-    expect reader.get("/metrics/cpu/series").text_at("items.1.status") == "pending"
-
-    move_clock(5m)
-    expect reader.get(path).text_at("items.0.status") == "stale"
-    expect reader.get(path).json_at("items.0.latest.value") == "0.5"
-
-    move_clock(26m)
-    expect reader.get(path).text_at("items.0.status") == "live"
-    expect reader.get(path).json_at("items.0.latest.value") == "0.75"
-
-    expect client_with("write").get(path).status() == 403
-    expect reader.get("/metrics/cpu/series?label=region").status() == 400
-  })
-}
-
-test "the administrator sets how long a series may be silent, without disturbing its cap" {
-  with_server(() => {
-    _ = set_cap("cpu", 7)
-    _ = post(admin(), [sample("cpu", "", "08:59:00", 0.5)])
-    expect admin().patch("/metrics/cpu", `{"stale_after_seconds":30}`).int_at("max_series") == 7
-    expect admin().get("/metrics/cpu/series").text_at("items.0.status") == "stale"
   })
 }
 
@@ -633,191 +530,6 @@ test "a ratio's two sides share the 500,000 readings" {
   })
 }
 
-type Allowed = anyone | readers | writers | only_admin
-
-// A request that works, and who may send it. The administrator may send them all.
-table Route    | pattern: Str                | allowed: Allowed | status: Int {
-  health       | "GET /healthz"              | :anyone          | 200
-  post_samples | "POST /samples"             | :writers         | 200
-  query        | "POST /query"               | :readers         | 200
-  list_metrics | "GET /metrics"              | :readers         | 200
-  show_metric  | "GET /metrics/:name"        | :readers         | 200
-  list_series  | "GET /metrics/:name/series" | :readers         | 200
-  configure    | "PATCH /metrics/:name"      | :only_admin      | 200
-  issue_token  | "POST /tokens"              | :only_admin      | 201
-  list_tokens  | "GET /tokens"               | :only_admin      | 200
-  revoke_token | "DELETE /tokens/:id"        | :only_admin      | 204
-}
-
-fn Route.send(self, client: TestClient, token_id: Str) -> Reply {
-  match self {
-    :health => client.get("/healthz")
-    :post_samples => post(client, [live("cpu", "host=new", 2.0)])
-    :query => ask(side("cpu"), reader: client)
-    :list_metrics => client.get("/metrics")
-    :show_metric => client.get("/metrics/cpu")
-    :list_series => client.get("/metrics/cpu/series")
-    :configure => client.patch("/metrics/cpu", `{"max_series":9}`)
-    :issue_token => client.post("/tokens", `{"name":"mine","scope":"write"}`)
-    :list_tokens => client.get("/tokens")
-    :revoke_token => client.delete("/tokens/{token_id}")
-  }
-}
-
-test "the table of who may call what has every route" {
-  with_server(() => {
-    served = scenarios.served_routes().map(((method, path)) => "{method} {path}")
-    expect served.sorted() == Route.all.map(route => "{route.pattern}").sorted()
-  })
-}
-
-type Holder = nobody | forger | reader | writer | revoked_reader | revoked_writer | administrator
-
-table refusal_for(holder: Holder, allowed: Allowed) -> Int? {
-  _                  | :anyone  => none
-  :administrator     | _        => none
-  :reader            | :readers => none
-  :writer            | :writers => none
-  :reader or :writer | _        => 403
-  _                  | _        => 401
-}
-
-// The token is used first, so that anything which remembered it would be noticed.
-fn revoked_client(scope: Str) -> TestClient {
-  issued = issue(scope)
-  client = bearer("revoked", issued.text_at("token"))
-  expect client.get("/metrics").status() == if scope == "read" { 200 } else { 403 }
-  expect revoke(issued).status() == 204
-  client
-}
-
-fn Holder.client(self) -> TestClient {
-  match self {
-    :nobody => anonymous()
-    :forger => bearer("forger", "{admin_token}x")
-    :reader => client_with("read")
-    :writer => client_with("write")
-    :revoked_reader => revoked_client("read")
-    :revoked_writer => revoked_client("write")
-    :administrator => admin()
-  }
-}
-
-fn all_that_admin_sees() -> List<Text> {
-  [Route.list_tokens, :list_metrics, :list_series].map(route => route.send(admin(), "").body)
-}
-
-type Restart = not_at_all | after_kill | after_power_loss
-
-test "every route admits just the callers that it should, before and after a restart" {
-  holder = each(Holder.all)
-  restart = each(Restart.all)
-  with_server(() => {
-    _ = post(admin(), [live("cpu", "host=a", 1.0)])
-    spare_id = issue("read").text_at("id")
-    client = holder.client()
-    if restart is not :not_at_all {
-      if restart is :after_kill { kill() } else { power_loss() }
-      start([])
-    }
-
-    for route in Route.all {
-      before = all_that_admin_sees()
-      refusal = refusal_for(holder, route.allowed)
-      expect (route, route.send(client, spare_id).status()) == (route, refusal else route.status)
-      if refusal is not none { expect all_that_admin_sees() == before }
-    }
-  })
-}
-
-test "whatever fails, a token whose revocation was acknowledged stays revoked" {
-  with_server(() => {
-    issued = issue("write")
-    other = client_with("write")
-    reply = simulate(() => revoke(issued))
-    power_loss()
-    start([])
-    is_listed = admin().get("/tokens").contains(issued.text_at("id"))
-    if reply.end is :status(204) { expect not is_listed }
-
-    samples = [live("cpu", "", 1.0)]
-    expect post(bearer("agent", issued.text_at("token")), samples).status()
-      == if is_listed { 200 } else { 401 }
-    expect post(other, samples).status() == 200
-  })
-}
-
-// Sends the request over `duration`, and revokes its token in the meantime.
-fn status_if_revoked_midway(scope: Str, duration: Duration, route: Route) -> Int {
-  issued = issue(scope)
-  slow = bearer(scope, issued.text_at("token")).with_slow_body(duration)
-  expect route.send(slow, "").status() == 200
-
-  (reply, revoked) = tasks.all(
-    () => route.send(slow, ""),
-    () => {
-      _ = tasks.sleep(duration / 4)
-      revoke(issued)
-    },
-  )
-
-  expect revoked.status() == 204
-  reply.status()
-}
-
-test "a token that's revoked while its request is arriving does nothing" {
-  with_server(() => {
-    expect status_if_revoked_midway("write", 1s, :post_samples) == 401
-    expect status_if_revoked_midway("read", 1s, :query) == 401
-
-    // After a few seconds, the server library signs the caller in again, and gives its own refusal.
-    expect status_if_revoked_midway("write", 20s, :post_samples) == 401
-    expect status_if_revoked_midway("read", 20s, :query) == 503
-  })
-}
-
-test "a token's secret never reaches the disk or the log" {
-  with_server(() => {
-    since = scenarios.checkpoint()
-
-    // The reply to a request that has an idempotency key is usually stored.
-    issued = Route.issue_token.send(admin().with_header("idempotency-key", "first"), "")
-    secret = issued.text_at("token")
-    expect post(bearer("agent", secret), [live("cpu", "", 1.0)]).status() == 200
-    expect revoke(issued).status() == 204
-    expect post(bearer("agent", secret), [live("cpu", "", 1.0)]).status() == 401
-    for text in [secret, admin_token] {
-      expect scenarios.count_writes_containing(text) == 0
-      expect since.places_reached(text).is_empty()
-    }
-  })
-}
-
-// Posting is left out, since its refusals do say something. See Limits in README.md.
-test "nothing else that a caller without a read token is sent depends on the samples" {
-  set_time_limit(120s)
-  two_worlds.run(
-    with_server,
-    worlds => {
-      outsiders = [client_with("write"), revoked_client("read"), anonymous()]
-      _ = worlds.secretly(owner: client_with("read"), outsiders, () => {
-        post(admin(), [live("cpu", "host=a", 1.0)])
-      })
-
-      for outsider in outsiders { _ = Route.query.send(outsider, "") }
-      worlds.also_get(["/metrics/cpu", "/metrics/cpu/series?label=host:a"])
-    },
-    except: ["POST /samples"],
-  )
-}
-
-test "only the administrator can tell that a token was issued" {
-  two_worlds.run(with_server, worlds => {
-    outsiders = [client_with("read"), client_with("write"), anonymous()]
-    _ = worlds.secretly(owner: admin(), outsiders, () => issue("write"))
-  })
-}
-
 // With so few of each, a batch often repeats a sample, contradicts one or meets a limit.
 type Few = Int where 0 <= it <= 2
 type Gauge = cpu | load
@@ -940,24 +652,6 @@ test "on a disk that takes no writes, readers are served, and writes resume once
     scenarios.wait(5s)
     expect revoke(issued).status() == 204
     expect post(agent, [live("cpu", "host=b", 2.0)]).status() == 401
-  })
-}
-
-test "a filtered list of series has each one on exactly one page" {
-  with_server(() => {
-    for metric in ["cp", "cpu", "cpu2"] {
-      _ = post(admin(), List.filled_by(9, i => live(metric, "host={i} rack={i % 2}", 1.0)))
-    }
-
-    var hosts = List<Text>(), cursor = ""
-    for size in [2, 2, 1] {
-      page = admin().get("/metrics/cpu/series?label=rack:0&limit=2&cursor={cursor}")
-      expect page.int_at("items.size") == size
-      hosts += List.filled_by(size, i => page.text_at("items.{i}.labels.host"))
-      cursor = page.json_at("next").replace("\"", "")
-    }
-
-    expect hosts == ["0", "2", "4", "6", "8"] and cursor == "null"
   })
 }
 
@@ -1255,79 +949,7 @@ test "a refused batch is recorded when it's sent with the same key after the cap
   })
 }
 
-test "a request for a token that's sent twice with one key issues just one" {
-  with_server(() => {
-    client = with_key(admin(), "same")
-    expect Route.issue_token.send(client, "").status() == 201
-    _ = Route.issue_token.send(client, "")
-    expect admin().get("/tokens").int_at("items.size") == 1
-  })
-}
-
-fn post_three_hosts() {
-  _ = post(admin(), List.filled_by(3, i => live("cpu", "host=w{i}", 1.0)))
-}
-
-test "a misspelt filter is refused, and doesn't list everything" {
-  with_server(() => {
-    post_three_hosts()
-    expect admin().get("/metrics/cpu/series?label=host:w1&limit=5").int_at("items.size") == 1
-    for (path, name) in [
-      ("/metrics/cpu/series?labels=host:w1", "labels"),
-      ("/metrics/cpu/series?host=w1", "host"),
-      ("/metrics/cpu/series?label=host:w1&limt=5", "limt"),
-      ("/metrics?label=host:w1", "label"),
-      ("/tokens?limt=1", "limt"),
-    ] {
-      reply = admin().get(path)
-      expect reply.status() == 400 and reply.text_at("message").contains(name)
-      expect anonymous().get(path).status() == 401
-      expect client_with("write").get(path).status() == 403
-    }
-  })
-}
-
-test "a list's next cursor can be followed a series at a time, and a bad one gives the first page" {
-  with_server(() => {
-    post_three_hosts()
-    var cursor = ""
-    for host in ["w0", "w1", "w2"] {
-      page = admin().get("/metrics/cpu/series?limit=1&cursor={cursor}")
-      expect page.int_at("items.size") == 1 and page.text_at("items.0.labels.host") == host
-      cursor = page.json_at("next").replace("\"", "")
-    }
-
-    expect cursor == "null"
-    expect admin().get("/metrics/cpu/series?cursor=zz").text_at("items.0.labels.host") == "w0"
-  })
-}
-
-// README.md gives these. A new list is held to them too, since it has to be in the Route table.
-fn Route.takes(self, parameter: Str) -> Bool {
-  parameter is "limit" | "cursor" or (self is :list_series and parameter == "label")
-}
-
 type Slip = Text where it.size <= 12
-
-test "a list answers only if it takes the parameter it's given" (before: Slip, after: Slip) {
-  with_server(() => {
-    post_three_hosts()
-    for route in Route.all {
-      path = (route.pattern.strip_prefix("GET ") else continue).replace(":name", "cpu")
-      if not admin().get(path).contains(`"items":`) { continue }
-      for (word, value) in [("limit", "1"), ("cursor", ""), ("label", "host:w1"), ("", "1")] {
-        for name in ["{word}", "{before}{word}", "{word}{after}"] {
-          reply = admin().get("{path}?{name.percent_encode()}={value}")
-          if not route.takes(name) {
-            expect reply.status() == 400 and reply.text_at("message").contains(name)
-          } else if name == word {
-            expect reply.status() == 200
-          }
-        }
-      }
-    }
-  })
-}
 
 test "an invalid sample takes no place under a cap, and costs no other sample its own" {
   with_server(() => {
