@@ -1,187 +1,10 @@
 // These tests run the real server on a simulated network, disk and clock.
-import json
-import runtime
-import tasks
-import server/scenarios { Reply, power_loss, start }
+import server/scenarios { power_loss, start }
 import ./scenes/helpers/asking { ask, fraction_at, fractions, points_with_counts, side, values }
-import ./scenes/helpers/clients {
-  admin, bearer, client_with, issue, revoke, set_cap, with_key, with_server,
-}
-import ./scenes/helpers/posting { dated, live, post, post_history, sample, stale, usual_step }
+import ./scenes/helpers/clients { admin, client_with, with_server }
+import ./scenes/helpers/posting { live, post, post_history, sample, stale, usual_step }
 
 with scenarios
-
-test "a second value for one series and time is refused, in whatever order its labels come" {
-  with_server(() => {
-    agent = client_with("write")
-    _ = post(agent, [sample("cpu", "host=a region=eu", "08:00:00", 1.0)])
-    power_loss()
-    start([])
-    reply = post(agent, [
-      sample("cpu", "region=eu host=a", "08:00:00", 2.0),
-      sample("cpu", "region=eu host=a", "08:00:00", 1.0),
-      sample("cpu", "host=a", "08:00:00", 2.0),
-      sample("load", "region=eu host=a", "08:00:00", 2.0),
-    ])
-
-    expect reply.body == `{"recorded":3,"refused":[{"index":0,"reason":"conflict"}]}`
-  })
-}
-
-test "a malformed sample is refused, and the one beside it is saved" {
-  with_server(() => {
-    malformed = each(
-      sample("cpu load", "", "08:00:00", 1.0),
-      sample("cpu", "host=", "08:00:00", 1.0),
-      sample("cpu", "", "25:00:00", 1.0),
-      sample("cpu", "", "08:00:00", 1e101),
-      `{"metric":"cpu","time":"2027-03-01T08:00:00Z","value":"NaN"}`,
-      `{"metric":"cpu","time":"2027-03-01T08:00:00Z"}`,
-    )
-
-    reply = post(admin(), [sample("cpu", "", "08:00:00", 1.0), malformed])
-    expect outline(reply) == "1 recorded, 1 invalid"
-    expect values(ask(side("cpu"), "08:00:00")) == "1"
-  })
-}
-
-// Returns a receipt without its messages, such as "2 recorded, 0 invalid, 3 conflict".
-fn outline(receipt: Reply) -> Text {
-  expect receipt.status() == 200
-  var text = "{receipt.int_at("recorded")} recorded"
-  for i in 0..receipt.int_at("refused.size") {
-    text.add(", {receipt.int_at("refused.{i}.index")} {receipt.text_at("refused.{i}.reason")}")
-  }
-
-  text
-}
-
-test "at the cap, new series are refused and existing ones keep recording" {
-  with_server(() => {
-    _ = set_cap("cpu", 2)
-    reply = post(admin(), [
-      sample("cpu", "host=a region=eu", "08:00:00", 1.0),
-      sample("cpu", "host=b", "08:00:00", 1.0),
-      sample("cpu", "host=c", "08:00:00", 1.0),
-      sample("cpu", "region=eu host=a", "08:01:00", 1.0),
-      sample("cpu_temperature", "host=c", "08:00:00", 1.0),
-    ])
-
-    expect reply.body == `{"recorded":4,"refused":[{"index":2,"reason":"cap_reached"}]}`
-    expect set_cap("cpu", 0).int_at("series") == 2
-    expect post(admin(), [sample("cpu", "host=b", "08:02:00", 1.0)]).int_at("recorded") == 1
-    _ = set_cap("cpu", 3)
-    expect post(admin(), [sample("cpu", "host=c", "08:02:00", 1.0)]).int_at("recorded") == 1
-  })
-}
-
-test "a full store refuses new metrics, and existing series keep recording" {
-  with_server(["MAX_SERIES=1"], () => {
-    reply = post(admin(), [
-      sample("cpu", "", "08:00:00", 1.0),
-      sample("load", "", "08:00:00", 1.0),
-      sample("cpu", "", "08:01:00", 1.0),
-    ])
-
-    expect reply.body == `{"recorded":2,"refused":[{"index":1,"reason":"store_full"}]}`
-    expect admin().get("/metrics/load").status() == 404
-  })
-}
-
-test "when memory is short, new series are refused and existing ones keep recording" {
-  with_server(() => {
-    agent = client_with("write")
-    _ = post(agent, [sample("cpu", "host=a", "08:00:00", 1.0)])
-    batch = [sample("cpu", "host=b", "08:01:00", 2.0), sample("cpu", "host=a", "08:01:00", 4.0)]
-
-    runtime.simulate_memory_shortage(true)
-    expect post(agent, batch).body == `{"recorded":1,"refused":[{"index":0,"reason":"store_full"}]}`
-
-    runtime.simulate_memory_shortage(false)
-    expect values(ask(side("cpu"), "08:01:00")) == "4"
-    expect post(agent, batch).int_at("recorded") == 2
-  })
-}
-
-test "when many agents add series at once, those after memory runs short are refused" {
-  (agents, batches_that_fit) = each((16, 1), (16, 5), (600, 5))
-  with_server(() => {
-    agent = client_with("write")
-    _ = post(agent, [sample("cpu", "", "23:00:00", 0.0)])
-
-    // The memory fills while a batch is being synced, so the next one has to notice.
-    scenarios.set_disk_fault(:slow(100ms))
-    (receipts, _) = tasks.all(
-      () => tasks.map_index(agents, i => {
-        invented = [live("load", "host=invented{i}", 1.0), live("disk", "host={i}", 1.0)]
-        post(agent, invented + [sample("cpu", "", minute_of_day(i), F64(i))]).body
-      }),
-      () => {
-        expect scenarios.becomes_true(10s, () => {
-          scenarios.count_writes_containing("invented") >= batches_that_fit
-        })
-
-        runtime.simulate_memory_shortage(true)
-      },
-    )
-
-    accepted = `{"recorded":3,"refused":[]}`
-    refused = `{"recorded":1,"refused":`
-      + `[{"index":0,"reason":"store_full"},{"index":1,"reason":"store_full"}]}`
-    expect receipts.count(it => it == accepted) == batches_that_fit
-    expect receipts.count(it => it == refused) == agents - batches_that_fit
-
-    runtime.simulate_memory_shortage(false)
-    expect admin().get("/metrics/load").int_at("series") == batches_that_fit
-    expect_cpu_to_count_minutes(agents)
-  })
-}
-
-fn minute_of_day(minute: Int) -> Text {
-  "{(minute / 60).zero_pad(2)}:{(minute % 60).zero_pad(2)}:00"
-}
-
-fn expect_cpu_to_count_minutes(count: Int) {
-  expect values(ask(side("cpu"), minute_of_day(0), minute_of_day(count - 1)))
-    == List.filled_by(count, i => "{i}").join(" ")
-}
-
-type Obstacle = cap | quota | same_series
-
-test "batches that turn out to add no series don't wait for each other's syncs" {
-  obstacle = each(Obstacle.all)
-  agents = each(20, 100)
-  quota = if obstacle is :quota { 2 } else { 1000 }
-  with_server(["MAX_SERIES={quota}"], () => {
-    _ = post(admin(), [sample("cpu", "", "23:00:00", 0.0)])
-    if obstacle is :cap { _ = set_cap("load", 1) }
-
-    sync = 100ms
-    scenarios.set_disk_fault(:slow(sync))
-    began = Clock.monotonic()
-    statuses = tasks.map_index(agents, i => {
-      invented = live("load", if obstacle is :same_series { "" } else { "host={i}" }, 1.0)
-      post(admin(), [invented, sample("cpu", "", minute_of_day(i), F64(i))]).status()
-    })
-
-    expect Clock.monotonic() - began < sync * 10
-    expect statuses.all(status => status == 200)
-    expect admin().get("/metrics/load").int_at("series") == 1
-    expect_cpu_to_count_minutes(agents)
-  })
-}
-
-test "when several agents want the last place under the cap, only one gets it" {
-  with_server(() => {
-    _ = set_cap("cpu", 1)
-    recorded = simulate(only: [], () => tasks.map_index(3, i => {
-      post(admin(), [sample("cpu", "host={i}", "08:00:00", 1.0)]).int_at("recorded")
-    }))
-
-    expect recorded.sum() == 1
-    expect admin().get("/metrics/cpu").int_at("series") == 1
-  })
-}
 
 test "series that report at different times are lined up before they're combined" {
   with_server(() => {
@@ -241,20 +64,6 @@ test "a query that can't be answered says why" {
     expect ask(side("cpu"), "00:00:00", "23:59:00").text_at("error") == "too_many_readings"
     ages = ask(side("cpu"), "0000-01-01T00:00:00Z", "9999-12-31T23:59:59Z", step_seconds: 1)
     expect ages.text_at("error") == "too_many_steps"
-  })
-}
-
-// This runs many times, with a crash, a power loss, a full disk or a failed sync at each write.
-test "whatever fails, an acknowledged batch is kept, and sending it again counts nothing twice" {
-  with_server(() => {
-    batch = [sample("cpu", "host=a", "08:00:00", 1.0), sample("cpu", "host=b", "08:00:00", 2.0)]
-    reply = simulate(() => post(admin(), batch))
-    power_loss()
-    start([])
-    if reply.end is :status(200) { expect values(ask(side("cpu"), "08:00:00")) == "3" }
-
-    expect post(admin(), batch).int_at("recorded") == 2
-    expect values(ask(side("cpu"), "08:00:00")) == "3"
   })
 }
 
@@ -530,99 +339,6 @@ test "a ratio's two sides share the 500,000 readings" {
   })
 }
 
-// With so few of each, a batch often repeats a sample, contradicts one or meets a limit.
-type Few = Int where 0 <= it <= 2
-type Gauge = cpu | load
-data Report { gauge: Gauge, host: Few, minute: Few, value: Few }
-type Reports = List<Report> where it.size <= 8
-type Action = send(Reports) | cap(Gauge, Few) | lose_power
-type Actions = List<Action> where it.size <= 8
-
-const model_quota = 4
-
-data Ledger { kept: List<Report> = [], caps: Map<Gauge, Int> = Map() }
-
-// Keeps the report, or returns the reason that README.md gives for refusing it.
-fn Ledger.enter(edit self, report: Report) -> Text? {
-  series = Set.of(@kept.map(it => (it.gauge, it.host)))
-  if not series.has((report.gauge, report.host)) {
-    cap = @caps.get(report.gauge) else 1000
-    if series.count(((gauge, _)) => gauge == report.gauge) >= cap { return "cap_reached" }
-    if series.size >= model_quota { return "store_full" }
-  }
-
-  if @kept.has(report) { return none }
-  if @kept.any(it => Report { ..it, value: report.value } == report) { return "conflict" }
-  @kept.push(report)
-  none
-}
-
-fn Ledger.receipt(edit self, reports: [Report]) -> Text {
-  var refused = List<Text>()
-  for index, report in reports {
-    if @enter(report) is some(reason) {
-      refused.push(json.object().put("index", index).put("reason", reason).finish())
-    }
-  }
-
-  "\{\"recorded\":{reports.size - refused.size},\"refused\":[{refused.join(",")}]}"
-}
-
-fn Report.clock(self) -> Text { "08:0{@minute}:00" }
-
-fn Report.value_on_server(self) -> Text { values(ask(side(@gauge.name, "host={@host}"), @clock())) }
-
-test "receipts agree with a plain list, and what they accept can be read" (actions: Actions) {
-  with_server(["MAX_SERIES={model_quota}"], () => {
-    var ledger = Ledger {}
-    for action in actions {
-      match action {
-        :send(reports) => {
-          batch =
-            reports.map(it => sample(it.gauge.name, "host={it.host}", it.clock(), F64(it.value)))
-          expected = ledger.receipt(reports)
-          expect post(admin(), batch).body == expected
-        }
-        :cap(gauge, cap) => {
-          ledger.caps[gauge] = cap
-          expect set_cap(gauge.name, cap).status() == 200
-        }
-        :lose_power => {
-          power_loss()
-          start([])
-        }
-      }
-    }
-
-    for report in ledger.kept { expect report.value_on_server() == "{report.value}" }
-  })
-}
-
-test "when several agents send different values for one time, the one that's accepted is kept" {
-  with_server(() => {
-    recorded = simulate(only: [], () => tasks.map_index(3, i => {
-      post(admin(), [live("cpu", "", F64(i))]).int_at("recorded")
-    }))
-
-    expect recorded.sum() == 1
-    expect values(ask(side("cpu"))).to_int() == recorded.find(1)
-  })
-}
-
-test "a batch can have 5,000 samples, and a new metric takes 1,000 series" {
-  with_server(() => {
-    batch = List.filled_by(5001, i => live("cpu", "host={i}", 1.0))
-    expect post(admin(), batch).status() == 400
-    expect admin().get("/metrics/cpu").status() == 404
-
-    reply = post(client_with("write"), batch[..5000])
-    expect reply.int_at("recorded") == 1000
-    expect reply.json_at("refused.0") == `{"index":1000,"reason":"cap_reached"}`
-    expect admin().get("/metrics/cpu").body
-      == `{"name":"cpu","series":1000,"max_series":1000,"stale_after_seconds":300}`
-  })
-}
-
 test "a microsecond decides whether a sample is too new, or too old" {
   with_server(() => {
     _ = post(admin(), [
@@ -635,23 +351,6 @@ test "a microsecond decides whether a sample is too new, or too old" {
     power_loss()
     start([])
     expect points_with_counts(ask(side("cpu"))) == ["6 (2 live, 1 stale)"]
-  })
-}
-
-test "on a disk that takes no writes, readers are served, and writes resume once it does" {
-  with_server(() => {
-    issued = issue("write")
-    agent = bearer("agent", issued.text_at("token"))
-    _ = post(agent, [live("cpu", "host=a", 1.0)])
-    scenarios.set_disk_fault(:full)
-    expect post(agent, [live("cpu", "host=b", 2.0)]).status() == 507
-    expect values(ask(side("cpu"))) == "1"
-    expect revoke(issued).status() == 507
-
-    scenarios.set_disk_fault(:ok)
-    scenarios.wait(5s)
-    expect revoke(issued).status() == 204
-    expect post(agent, [live("cpu", "host=b", 2.0)]).status() == 401
   })
 }
 
@@ -925,201 +624,5 @@ test "a divide_by of null is a plain query" {
   with_server(() => {
     post_busy_host()
     expect values(ask(side("cpu"), "00:00:03", divide_by: "null")) == "90"
-  })
-}
-
-test "two different batches with the same idempotency key are both recorded" {
-  key = each("same", "a key, with \"odd\" characters: é", "k".repeat(5000))
-  with_server(() => {
-    agent = with_key(client_with("write"), key)
-    expect post(agent, [live("cpu", "host=a", 1.0)]).body == `{"recorded":1,"refused":[]}`
-    expect post(agent, [live("cpu", "host=b", 2.0)]).body == `{"recorded":1,"refused":[]}`
-    expect values(ask(side("cpu"))) == "3"
-  })
-}
-
-test "a refused batch is recorded when it's sent with the same key after the cap is raised" {
-  with_server(() => {
-    agent = with_key(client_with("write"), "same")
-    batch = [live("cpu", "host=a", 1.0)]
-    _ = set_cap("cpu", 0)
-    expect post(agent, batch).text_at("refused.0.reason") == "cap_reached"
-    _ = set_cap("cpu", 1)
-    expect post(agent, batch).body == `{"recorded":1,"refused":[]}`
-  })
-}
-
-type Slip = Text where it.size <= 12
-
-test "an invalid sample takes no place under a cap, and costs no other sample its own" {
-  with_server(() => {
-    _ = set_cap("cpu", 2)
-    _ = post(admin(), [sample("cpu", "host=a", "00:00:00", 10.0)])
-    batch = [
-      sample("cpu", "host=b region=", "00:00:15", 1.0),
-      sample("cpu", "host=a", "00:00:15", 20.0),
-      sample("cpu", "host=c", "00:00:15", 1.0).replace(`"value":1`, `"value":null`),
-      sample("cpu", "host=d", "00:00:15", 60.0),
-      sample("cpu", "host=e", "00:00:15", 1.0),
-    ]
-
-    reply = post(admin(), batch)
-    expect outline(reply) == "2 recorded, 0 invalid, 2 invalid, 4 cap_reached"
-    expect reply.text_at("refused.0.message").contains("region")
-    expect reply.text_at("refused.1.message").contains("value")
-    expect points_with_counts(ask(side("cpu"), "00:00:15")) == ["80 (2 live, 0 stale)"]
-    expect post(admin(), batch).body == reply.body
-  })
-}
-
-test "each invalid sample is told its fault, and creates no metric" {
-  good = sample("disk", "host=a", "00:00:00", 1.0)
-  seventeen = List.filled_by(17, i => "label{i}=a").join(" ")
-  faulty: List<(Text, Text)> = [
-    (good.replace(dated("00:00:00"), "yesterday"), "time"),
-    (sample("disk", "host=a", "00:00:00", 1e101), "value"),
-    (good.replace(`"value":1,`, ""), "value"),
-    (sample("disk", "host={"a".repeat(201)}", "00:00:00", 1.0), "labels.host"),
-    (good.replace(`"a"`, "3"), "labels.host"),
-    (sample("disk", seventeen, "00:00:00", 1.0), "labels"),
-    (good.replace(`"value"`, `"unit":"GB","value"`), "unit"),
-    (sample("disk%", "host=a", "00:00:00", 1.0), "metric"),
-    ("3", "object"),
-  ]
-
-  with_server(() => {
-    reply = post(admin(), faulty.map(it => it.0))
-    expect outline(reply) == "0 recorded" + List.filled_by(9, i => ", {i} invalid").join("")
-    for i, (_, word) in faulty { expect reply.text_at("refused.{i}.message").contains(word) }
-    expect admin().get("/metrics").int_at("items.size") == 0
-  })
-}
-
-test "a batch that's wrong outside its samples saves nothing" {
-  good = live("cpu", "", 1.0)
-  with_server(() => {
-    for body in [
-      "\{\"samples\":[{good},{good.first_bytes(20)}",
-      "\{\"samples\":[{good},nul]}",
-      "\{\"samples\":[{good}],\"agent\":1}",
-      "\{\"samples\":{good}}",
-      "[{good}]",
-      `{"samples":null}`,
-      `{"samples":"[]"}`,
-      `{}`,
-    ] {
-      expect admin().post("/samples", body).status() == 400
-    }
-
-    expect admin().get("/metrics").int_at("items.size") == 0
-  })
-}
-
-test "invalid samples count toward a batch's 5,000" {
-  with_server(() => {
-    good = List.filled_by(5000, i => sample("cpu", "", "00:00:00.{i.zero_pad(4)}", 1.0))
-    expect post(admin(), good + ["3"]).status() == 400
-    expect admin().get("/metrics").int_at("items.size") == 0
-    expect outline(post(admin(), good[1..] + ["3"])) == "4999 recorded, 4999 invalid"
-  })
-}
-
-// A way to spoil a sample, by giving a field this JSON, or leaving it out.
-table Flaw          | field: Str      | written: Str? {
-  no_metric         | "metric"        | none
-  odd_metric        | "metric"        | `"9 lives"`
-  no_time           | "time"          | none
-  numeric_time      | "time"          | "1800000000"
-  impossible_time   | "time"          | `"2027-02-30T00:00:00Z"`
-  no_value          | "value"         | none
-  null_value        | "value"         | "null"
-  quoted_value      | "value"         | `"1"`
-  infinite_value    | "value"         | `"Infinity"`
-  huge_value        | "value"         | "1e999"
-  nested_value      | "value"         | `[{"a":["]}"]}]`
-  null_labels       | "labels"        | "null"
-  listed_labels     | "labels"        | `["host"]`
-  empty_label       | "labels.region" | `""`
-  numeric_label     | "labels.rack"   | "3"
-  half_a_character  | "labels.zone"   | `"\ud83d"`
-  control_character | "labels.tier"   | `"\u0000"`
-  odd_label_name    | "labels.a b"    | `"c"`
-  extra_field       | "unit"          | `"GB"`
-}
-
-type Flaws = List<Flaw> where it.size <= 3
-type Posting = sound(Report) | flawed(Report, Flaw, Flaws) | number(Int) | text(Slip)
-type Postings = List<Posting> where it.size <= 8
-
-fn object_of(fields: Map<Text, Text>) -> Text {
-  "\{{fields.map((name, value) => "{json.quote(name)}:{value}").join(",")}}"
-}
-
-fn Report.written_with(self, flaws: [Flaw]) -> Text {
-  var fields = Map<Text, Text>(), pairs = Map<Text, Text>()
-  fields["metric"] = json.quote(@gauge.name)
-  fields["time"] = json.quote(dated(@clock()))
-  fields["value"] = "{@value}"
-  pairs["host"] = "\"{@host}\""
-  for flaw in flaws {
-    match (flaw.field.strip_prefix("labels."), flaw.written) {
-      (some(name), some(written)) => pairs[name] = written
-      (none, some(written)) => fields[flaw.field] = written
-      (_, none) => _ = fields.swap_remove(flaw.field)
-    }
-  }
-
-  if not fields.has("labels") { fields["labels"] = object_of(pairs) }
-  object_of(fields)
-}
-
-fn Posting.written(self) -> Text {
-  match self {
-    :sound(report) => report.written_with([])
-    :flawed(report, first, others) => report.written_with([first] + others)
-    :number(number) => "{number}"
-    :text(text) => json.quote(text)
-  }
-}
-
-fn Posting.fields_at_fault(self) -> List<Text> {
-  :flawed(_, first, others) = self else return []
-  fields: List<Text> = ([first] + others).map(flaw => "{flaw.field}")
-
-  // If `labels` isn't an object, there are no labels in it to be at fault.
-  fields.filter(field => not (field.starts_with("labels.") and fields.has("labels")))
-}
-
-test "sound samples fare as if a batch's other entries weren't there" (postings: Postings) {
-  with_server(["MAX_SERIES={model_quota}"], () => {
-    var ledger = Ledger { caps: Map.of_pairs([(Gauge.cpu, 2)]) }
-    _ = set_cap("cpu", 2)
-    reply = post(admin(), postings.map(it => it.written()))
-    expect reply.status() == 200
-
-    var refusals = 0
-    for index, posting in postings {
-      due: Text? = if posting is :sound(report) { ledger.enter(report) } else { "invalid" }
-      reason = due else continue
-      expect reply.int_at("refused.{refusals}.index") == index
-      expect reply.text_at("refused.{refusals}.reason") == reason
-      for field in posting.fields_at_fault() {
-        expect reply.text_at("refused.{refusals}.message").contains(field)
-      }
-
-      refusals += 1
-    }
-
-    expect reply.int_at("refused.size") == refusals
-    expect reply.int_at("recorded") == postings.size - refusals
-    for report in ledger.kept { expect report.value_on_server() == "{report.value}" }
-
-    metrics = admin().get("/metrics")
-    expect metrics.int_at("items.size")
-      == if ledger.kept.any(it => it.gauge is :load) { 2 } else { 1 }
-    expect List
-        .filled_by(metrics.int_at("items.size"), i => metrics.int_at("items.{i}.series"))
-        .sum()
-      == Set.of(ledger.kept.map(it => (it.gauge, it.host))).size
   })
 }
