@@ -46,3 +46,7 @@ pub fn post_history(metric: Str, labels: Str, history: [(Str, F64)]) {
   samples = history.map(((clock, value)) => sample(metric, labels, clock, value))
   expect post(admin(), samples).int_at("recorded") == history.size
 }
+
+pub fn post_busy_host() {
+  post_history("cpu", "host=a", [("00:00:00", 90.0), ("00:03:00", 10.0), ("00:04:00", 50.0)])
+}
