@@ -1,24 +1,13 @@
 // An invalid sample is refused alone, and a batch that's wrong outside its samples is refused
 // whole.
 import json
-import server/scenarios { Reply }
+import server/scenarios
 import ./helpers/asking { ask, points_with_counts, side, values }
 import ./helpers/clients { admin, set_cap, with_server }
 import ./helpers/ledger { Gauge, Ledger, Report, model_quota }
-import ./helpers/posting { dated, live, post, sample }
+import ./helpers/posting { dated, live, outline, post, sample }
 
 with scenarios
-
-// Returns a receipt without its messages, such as "2 recorded, 0 invalid, 3 conflict".
-fn outline(receipt: Reply) -> Text {
-  expect receipt.status() == 200
-  var text = "{receipt.int_at("recorded")} recorded"
-  for i in 0..receipt.int_at("refused.size") {
-    text.add(", {receipt.int_at("refused.{i}.index")} {receipt.text_at("refused.{i}.reason")}")
-  }
-
-  text
-}
 
 test "a malformed sample is refused, and the one beside it is saved" {
   with_server(() => {
@@ -78,6 +67,24 @@ test "each invalid sample is told its fault, and creates no metric" {
     expect outline(reply) == "0 recorded" + List.filled_by(9, i => ", {i} invalid").join("")
     for i, (_, word) in faulty { expect reply.text_at("refused.{i}.message").contains(word) }
     expect admin().get("/metrics").int_at("items.size") == 0
+  })
+}
+
+test "a message names no more than ten of a sample's faults" {
+  names = List.filled_by(12, i => "l{(i + 1).zero_pad(2)}")
+  all_empty = names.map(name => "{name}=").join(" ")
+  with_server(() => {
+    reply = post(admin(), [live("cpu", all_empty, 1.0), live("cpu", "", 1.0)])
+    expect outline(reply) == "1 recorded, 0 invalid"
+    expect names.count(name => reply.text_at("refused.0.message").contains(name)) == 10
+  })
+}
+
+test "a batch in which a sample repeats a field saves nothing" {
+  repeated = live("load", "host=b", 1.0).replace(`"value":1`, `"value":1,"value":1`)
+  with_server(() => {
+    expect post(admin(), [live("load", "host=a", 1.0), repeated]).status() == 400
+    expect admin().get("/metrics/load").status() == 404
   })
 }
 

@@ -1,5 +1,5 @@
 // The lists of tokens, metrics and series: their pages, filters and parameters.
-import server/scenarios { anonymous, move_clock }
+import server/scenarios { Reply, anonymous, move_clock }
 import ./helpers/clients { admin, client_with, issue, with_server }
 import ./helpers/posting { live, post, sample }
 import ./helpers/routes { Route }
@@ -43,6 +43,43 @@ test "a silent series is marked stale, until it reports again" {
 
     expect client_with("write").get(path).status() == 403
     expect reader.get("/metrics/cpu/series?label=region").status() == 400
+  })
+}
+
+test "a list has 100 items to a page, unless it's given a limit of 1 to 1,000" {
+  with_server(() => {
+    _ = post(admin(), List.filled_by(101, i => live("cpu", "host={i}", 1.0)))
+    first = admin().get("/metrics/cpu/series")
+    second = admin().get("/metrics/cpu/series?cursor={first.text_at("next")}")
+    expect first.int_at("items.size") == 100 and second.int_at("items.size") == 1
+    expect second.json_at("next") == "null"
+    expect Set.of(labels_listed(first) + labels_listed(second)).size == 101
+
+    for (limit, status) in [(0, 400), (1000, 200), (1001, 400)] {
+      expect admin().get("/metrics/cpu/series?limit={limit}").status() == status
+    }
+
+    expect admin().get("/metrics/load/series").status() == 404
+  })
+}
+
+fn labels_listed(page: Reply) -> List<Text> {
+  List.filled_by(page.int_at("items.size"), i => page.json_at("items.{i}.labels"))
+}
+
+test "a list's filters all have to match, and may have a colon in their values" {
+  with_server(() => {
+    _ = post(admin(), [
+      live("cpu", "host=a:80 region=eu", 1.0),
+      live("cpu", "host=a:80 region=us", 1.0),
+      live("cpu", "host=b region=eu", 1.0),
+    ])
+
+    (in_europe, in_us) = (`{"host":"a:80","region":"eu"}`, `{"host":"a:80","region":"us"}`)
+    path = "/metrics/cpu/series?label=host:a:80"
+    expect labels_listed(admin().get(path)) == [in_europe, in_us]
+    expect labels_listed(admin().get("{path}&label=region:eu")) == [in_europe]
+    expect admin().get("{path}&label=host:b").status() == 400
   })
 }
 

@@ -1,5 +1,5 @@
 // Plain queries: lining series up, leaving out the stale ones, and grouping.
-import server/scenarios { power_loss, start }
+import server/scenarios { Reply, power_loss, start }
 import ./helpers/asking { ask, points_with_counts, side, values }
 import ./helpers/clients { admin, client_with, with_server }
 import ./helpers/posting { post, post_busy_host, sample }
@@ -52,6 +52,13 @@ test "a microsecond decides whether a sample is too new, or too old" {
   })
 }
 
+// Returns each group's labels, and then its values.
+fn labeled_values(reply: Reply) -> List<Text> {
+  List.filled_by(reply.int_at("groups.size"), i => {
+    "{reply.json_at("groups.{i}.labels")} {values(reply, i)}"
+  })
+}
+
 test "series are selected and grouped by label" {
   with_server(() => {
     _ = post(admin(), [
@@ -63,11 +70,22 @@ test "series are selected and grouped by label" {
     ])
 
     reply = ask(side("cpu", "tier=web"), "08:00:00", by: ["region"])
-    shown = List.filled_by(reply.int_at("groups.size"), i => {
-      "{reply.json_at("groups.{i}.labels")} {values(reply, i)}"
-    })
+    expect labeled_values(reply) == [`{"region":"eu"} 6`, `{"region":"us"} 1`, `{} 16`]
+  })
+}
 
-    expect shown == [`{"region":"eu"} 6`, `{"region":"us"} 1`, `{} 16`]
+test "by can have 16 names, even repeated or unknown ones, and a step is a second to a year" {
+  with_server(() => {
+    (cpu, time) = (side("cpu"), "2027-01-01T00:00:00Z")
+    _ = post(admin(), [sample("cpu", "host=a", time, 20.0), sample("cpu", "host=b", time, 60.0)])
+    by_host = ask(cpu, time, by: ["host"])
+    expect labeled_values(by_host) == [`{"host":"a"} 20`, `{"host":"b"} 60`]
+    expect ask(cpu, time, by: ["host", "host"]).body == by_host.body
+
+    unknown = List.filled_by(17, i => "name{i}")
+    expect labeled_values(ask(cpu, time, by: unknown[..16])) == ["\{} 80"]
+    expect ask(cpu, time, by: unknown).status() == 400
+    for seconds in [0, 31_622_401] { expect ask(cpu, time, step_seconds: seconds).status() == 400 }
   })
 }
 

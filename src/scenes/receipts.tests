@@ -7,7 +7,7 @@ import ./helpers/clients {
   admin, bearer, client_with, issue, revoke, set_cap, with_key, with_server,
 }
 import ./helpers/ledger { Few, Gauge, Ledger, Report, model_quota }
-import ./helpers/posting { live, post, sample }
+import ./helpers/posting { live, outline, post, sample }
 
 with scenarios
 
@@ -25,6 +25,19 @@ test "a second value for one series and time is refused, in whatever order its l
     ])
 
     expect reply.body == `{"recorded":3,"refused":[{"index":0,"reason":"conflict"}]}`
+  })
+}
+
+test "an instant is the same in any time zone, and a leap second is the second after it" {
+  with_server(() => {
+    reply = post(admin(), [
+      sample("cpu", "", "2017-01-01T00:00:00Z", 1.0),
+      sample("cpu", "", "2017-01-01T01:00:00+01:00", 2.0),
+      sample("cpu", "", "2016-12-31T23:59:60Z", 3.0),
+      sample("cpu", "", "2016-12-31T19:00:00-05:00", 1.0),
+    ])
+
+    expect outline(reply) == "2 recorded, 1 conflict, 2 conflict"
   })
 }
 

@@ -42,6 +42,17 @@ pub fn post(agent: TestClient, samples: [Text]) -> Reply {
   agent.post("/samples", `{"samples":[` + samples.join(",") + "]}")
 }
 
+// Returns a receipt without its messages, such as "2 recorded, 0 invalid, 3 conflict".
+pub fn outline(receipt: Reply) -> Text {
+  expect receipt.status() == 200
+  var text = "{receipt.int_at("recorded")} recorded"
+  for i in 0..receipt.int_at("refused.size") {
+    text.add(", {receipt.int_at("refused.{i}.index")} {receipt.text_at("refused.{i}.reason")}")
+  }
+
+  text
+}
+
 pub fn post_history(metric: Str, labels: Str, history: [(Str, F64)]) {
   samples = history.map(((clock, value)) => sample(metric, labels, clock, value))
   expect post(admin(), samples).int_at("recorded") == history.size
