@@ -21,11 +21,19 @@ spec fn live_total(group: [Reading]) -> F64 {
   if last is :live(value) { earlier + value } else { earlier }
 }
 
-// 0 and -0 are equal, so this says which of them a group with both shows.
+// The extremes, taking the first of any that are equal.
 spec fn first_extremes(group: [Reading]) -> Extremes? {
   last = group.last() else return none
   earlier = first_extremes(group[..group.size - 1])
   if last is :live(value) { some(extremes.including(earlier, value)) } else { earlier }
+}
+
+spec fn is_first_extreme(value: F64, aggregate: Aggregate, group: [Reading]) -> Bool {
+  match aggregate {
+    :sum | :average => true
+    :max => first_extremes(group) is some(range) and identical(value, range.max)
+    :min => first_extremes(group) is some(range) and identical(value, range.min)
+  }
 }
 
 spec fn is_aggregate(value: F64, aggregate: Aggregate, group: [Reading], live: Int) -> Bool {
@@ -53,7 +61,8 @@ spec fn has_live(group: [Reading], value: F64) -> Bool {
   any reading in group { reading is :live(own) and identical(own, value) }
 }
 
-// All that `combine` claims, for the claims of the code that uses it.
+// The counts are the group's own, and the value comes from its live series alone. A group that has
+// gone quiet has no value, which isn't the same as zero.
 pub spec fn Combined.is_of(self, by: Combiner, group: [Reading]) -> Bool {
   has_counts = @live == group.count(reading => reading is :live(_))
     and @stale == group.count(reading => reading is :stale)
@@ -68,24 +77,11 @@ pub spec fn Combined.is_of(self, by: Combiner, group: [Reading]) -> Bool {
 }
 
 pub fn combine(by: Combiner, group: [Reading]) -> Combined {
-  // A group that has gone quiet has no value, which isn't the same as zero.
-  claim (result.value is not none)
-    == (group.any(reading => reading is :live(_))
-      or (by.if_no_data is not none and group.all(reading => reading is :pending)))
-  claim result.live == group.count(reading => reading is :live(_))
-  claim result.stale == group.count(reading => reading is :stale)
-
-  claim if result.live > 0 and result.value is some(value) {
-    is_aggregate(value, by.aggregate, group, result.live)
-  }
-
   claim result.is_of(by, group)
-  claim if by.aggregate is :max and result.live > 0 and result.value is some(value) {
-    first_extremes(group) is some(range) and identical(value, range.max)
-  }
 
-  claim if by.aggregate is :min and result.live > 0 and result.value is some(value) {
-    first_extremes(group) is some(range) and identical(value, range.min)
+  // `is_of` leaves open whether a group with both 0 and -0 shows one or the other.
+  claim if result.live > 0 and result.value is some(value) {
+    is_first_extreme(value, by.aggregate, group)
   }
 
   var total = 0.0, live = 0, stale = 0
@@ -181,33 +177,7 @@ pub data Ratio { value: F64?, numerator: Combined, denominator: Combined }
 // A source that has gone stale on one side drops out of both. If its other side stayed in, the
 // ratio would be just what it is when the stale side reports zero.
 pub fn divide(top_by: Combiner, top: [Sourced], bottom_by: Combiner, bottom: [Sourced]) -> Ratio {
-  // A series that isn't live never adds to an average's count.
-  claim result.numerator.live <= top.count(it => it.reading is :live(_))
-  claim result.denominator.live <= bottom.count(it => it.reading is :live(_))
-
-  // Each side counts just the live series whose source isn't stale on the other.
-  claim result.numerator.live
-    == top.count(it => it.reading is :live(_) and not is_stale_on(bottom, it.source))
-  claim result.denominator.live
-    == bottom.count(it => it.reading is :live(_) and not is_stale_on(top, it.source))
-
-  // Each side's value and stale count come from those same series.
   claim result.is_of(top_by, top, bottom_by, bottom)
-
-  // A side with no live series passes for a number only if the query gave one and none of its
-  // series has reported. A ratio is always a real number.
-  claim if result.value is some(value) {
-    (result.numerator.live > 0 or takes_if_no_data(top_by, top))
-      and (result.denominator.live > 0 or takes_if_no_data(bottom_by, bottom))
-      and result.denominator.value != 0.0
-      and value.is_finite()
-  }
-
-  // A series that's dropped shows up as stale, so none that has reported goes uncounted.
-  claim result.numerator.live + result.numerator.stale
-    == top.count(it => it.reading is not :pending)
-  claim result.denominator.live + result.denominator.stale
-    == bottom.count(it => it.reading is not :pending)
 
   numerator = combine(top_by, paired(top, bottom))
   denominator = combine(bottom_by, paired(bottom, top))
@@ -241,6 +211,36 @@ spec fn counted(side: [Sourced], other_side: [Sourced]) -> [Reading] {
   } else {
     it.reading
   })
+}
+
+// A side with no live series passes for a number only if the query gave one and none of its series
+// has reported. A ratio is always a real number.
+pub proof fn no_silent_side_passes_for_a_number(
+  top_by: Combiner,
+  top: [Sourced],
+  bottom_by: Combiner,
+  bottom: [Sourced],
+) {
+  spec ratio = divide(top_by, top, bottom_by, bottom)
+  claim if ratio.value is some(value) {
+    (ratio.numerator.live > 0 or takes_if_no_data(top_by, top))
+      and (ratio.denominator.live > 0 or takes_if_no_data(bottom_by, bottom))
+      and ratio.denominator.value != 0.0
+      and value.is_finite()
+  }
+}
+
+// A series that's dropped shows up as stale, so none that has reported goes uncounted.
+pub proof fn no_series_goes_uncounted(
+  top_by: Combiner,
+  top: [Sourced],
+  bottom_by: Combiner,
+  bottom: [Sourced],
+) {
+  spec ratio = divide(top_by, top, bottom_by, bottom)
+  claim ratio.numerator.live + ratio.numerator.stale == top.count(it => it.reading is not :pending)
+  claim ratio.denominator.live + ratio.denominator.stale
+    == bottom.count(it => it.reading is not :pending)
 }
 
 // If each source's series are stale on both sides or on neither, dividing changes neither side.
@@ -286,15 +286,7 @@ spec fn is_stale_on(side: [Sourced], source: Int) -> Bool {
 // Returns `side`'s readings, with a live one made stale if its source is stale on the other side.
 // They keep their order, so that their sum is rounded just as a plain query's is.
 fn paired(side: [Sourced], other_side: [Sourced]) -> List<Reading> {
-  claim result.size == side.size
   claim identical(result, counted(side, other_side))
-  claim every i, series in side {
-    if series.reading is :live(_) and is_stale_on(other_side, series.source) {
-      result[i] is :stale
-    } else {
-      identical(result[i], series.reading)
-    }
-  }
 
   dropped = stale_sources(other_side)
   side.map(it => if it.reading is :live(_) and dropped.has(it.source) {
