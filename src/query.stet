@@ -6,8 +6,9 @@ import json { Json }
 import server/http { Request, Response }
 import server/verbs { Verbs }
 import ./access { Reader }
-import ./aggregates { Aggregate, Combined, Combiner, Ratio, Sourced }
+import ./aggregates { Aggregate, Combined, Combiner }
 import ./labels { LabelValue, Labels, Name }
+import ./pairing { Ratio, Sourced }
 import ./readings { Reading }
 import ./spans { Statistic, Timing }
 import ./state { Series, SeriesId, SeriesKey, StaleAfter, State, Value }
@@ -184,7 +185,7 @@ fn ratio_points(
     prove are_sources(sources.numbers, members, dividend, divisor, step)
     top = sourced_at(members, sources.numbers, :numerator, step)
     bottom = sourced_at(members, sources.numbers, :denominator, step)
-    ratio = aggregates.divide(dividend.combiner(), top, divisor.combiner(), bottom)
+    ratio = pairing.divide(dividend.combiner(), top, divisor.combiner(), bottom)
     points.push(RatioPoint {
       time: times[step],
       value: ratio.value,
