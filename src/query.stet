@@ -59,7 +59,7 @@ data Query is Json {
   step_seconds: StepSeconds,
 }
 
-fn Query.step(self) -> Duration {
+fn Query.step_length(self) -> Duration {
   claim result.micros() == @step_seconds * 1_000_000
 
   Duration.from_seconds(@step_seconds)
@@ -102,11 +102,14 @@ fn totals(state: State, query: Query, sample_limit: Int = max_samples) -> Answer
       and query.samples_of(state, query.select) <= sample_limit)
 
   times = step_times(query)
-  step = query.step()
+  step_length = query.step_length()
   selected = select_within(state, query.select, times.size, max_readings)
-  check_sample_count(samples_to_read(state, query.select, selected, times, step), sample_limit)
+  check_sample_count(
+    samples_to_read(state, query.select, selected, times, step_length),
+    sample_limit,
+  )
 
-  tracks = read_tracks(state, query.select, selected, :numerator, times, step)
+  tracks = read_tracks(state, query.select, selected, :numerator, times, step_length)
   groups = grouped(tracks, query.by)
   answer = Answer {
     groups: groups.map(members => Group {
@@ -144,15 +147,15 @@ fn ratios(
       and query.samples_of(state, query.select) + query.samples_of(state, divisor) <= sample_limit)
 
   times = step_times(query)
-  step = query.step()
+  step_length = query.step_length()
   above = select_within(state, query.select, times.size, max_readings)
   below = select_within(state, divisor, times.size, max_readings - above.size * times.size)
-  sample_count = samples_to_read(state, query.select, above, times, step)
-    + samples_to_read(state, divisor, below, times, step)
+  sample_count = samples_to_read(state, query.select, above, times, step_length)
+    + samples_to_read(state, divisor, below, times, step_length)
   check_sample_count(sample_count, sample_limit)
 
-  top = read_tracks(state, query.select, above, :numerator, times, step)
-  bottom = read_tracks(state, divisor, below, :denominator, times, step)
+  top = read_tracks(state, query.select, above, :numerator, times, step_length)
+  bottom = read_tracks(state, divisor, below, :denominator, times, step_length)
   spec sides = (top, bottom)
   groups = grouped(top + bottom, query.by)
   answer = Answer {
@@ -425,7 +428,7 @@ fn sourced_at(tracks: [Track], sources: [Int], side: Side, step: Int) -> List<So
 fn step_times(query: Query) -> List<Moment> {
   claim if succeeds {
     are_steps(result, query)
-      and are_apart_by(result, query.step())
+      and are_apart_by(result, query.step_length())
       and result.size == query.step_count()
   }
 
@@ -435,13 +438,13 @@ fn step_times(query: Query) -> List<Moment> {
     fail error.bad_request("end is before start", code: "bad_range")
   }
 
-  step = query.step()
-  count = (query.end - query.start).micros() / step.micros() + 1
+  step_length = query.step_length()
+  count = (query.end - query.start).micros() / step_length.micros() + 1
   if count > max_steps {
     fail error.bad_request("a query can have at most {max_steps} steps", code: "too_many_steps")
   }
 
-  List.filled_by(count, i => query.start + step * i)
+  List.filled_by(count, i => query.start + step_length * i)
 }
 
 fn select(state: State, selection: Selection) -> List<Series> {
@@ -501,15 +504,15 @@ fn samples_to_read(
   selection: Selection,
   selected: [Series],
   times: [Moment],
-  step: Duration,
+  step_length: Duration,
 ) -> Int {
   proved require times.size > 0
 
   claim result
-    == samples_between(state, selection, selected, times[0] - step, times[times.size - 1])
+    == samples_between(state, selection, selected, times[0] - step_length, times[times.size - 1])
 
   if selection.within_step is :latest { return 0 }
-  (start, end) = (times[0] - step, times[times.size - 1])
+  (start, end) = (times[0] - step_length, times[times.size - 1])
   var count = 0
   for series in selected { count += spans.count_samples(state, series.id, start, end) }
   count
@@ -530,15 +533,16 @@ fn read_tracks(
   selected: [Series],
   side: Side,
   times: [Moment],
-  step: Duration,
+  step_length: Duration,
 ) -> List<Track> {
   proved require state.metrics.row(selection.metric) is not none
-  proved require are_selected(selected, state, selection) and are_apart_by(times, step)
+  proved require are_selected(selected, state, selection) and are_apart_by(times, step_length)
 
-  claim are_tracks(result, state, selection, side, times, step)
+  claim are_tracks(result, state, selection, side, times, step_length)
 
   metric = state.metric(selection.metric)
-  timing = Timing { step, stale_after: Duration.from_seconds(metric.stale_after_seconds) }
+  timing = Timing { step_length, stale_after: Duration.from_seconds(metric.stale_after_seconds) }
+
   var tracks = List<Track>()
   for done, series in selected {
     invariant identical(tracks.map(track => track.series), selected[..done])
@@ -551,7 +555,7 @@ fn read_tracks(
     track = Track { side, series, readings: shown }
 
     // Whichever way it was read, it shows what its selection asked for.
-    prove track.is_read_from(state, selection, times, step)
+    prove track.is_read_from(state, selection, times, step_length)
     tracks.push(track)
   }
 

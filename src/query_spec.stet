@@ -40,7 +40,7 @@ spec fn Track.is_read_from(
   state: State,
   selection: Selection,
   times: [Moment],
-  step: Duration,
+  step_length: Duration,
 ) -> Bool {
   state.metrics.row(selection.metric) is some(settings)
     and @readings.size == times.size
@@ -49,7 +49,7 @@ spec fn Track.is_read_from(
         state,
         @series.id,
         times[i],
-        step,
+        step_length,
         settings.stale_after_seconds,
         @readings[i],
       )
@@ -61,11 +61,11 @@ spec fn WithinStep.shows(
   state: State,
   id: SeriesId,
   at: Moment,
-  step: Duration,
+  step_length: Duration,
   stale_after_seconds: StaleAfter,
   shown: Reading,
 ) -> Bool {
-  timing = Timing { step, stale_after: Duration.from_seconds(stale_after_seconds) }
+  timing = Timing { step_length, stale_after: Duration.from_seconds(stale_after_seconds) }
   match self {
     :latest => readings.shows(state, id, at, stale_after_seconds, shown)
     :average => spans.shows(state, id, at, timing, :average, shown)
@@ -82,10 +82,10 @@ spec fn are_tracks(
   selection: Selection,
   side: Side,
   times: [Moment],
-  step: Duration,
+  step_length: Duration,
 ) -> Bool {
   are_selected(tracks.map(track => track.series), state, selection) and every track in tracks {
-    track.side == side and track.is_read_from(state, selection, times, step)
+    track.side == side and track.is_read_from(state, selection, times, step_length)
   }
 }
 
@@ -163,7 +163,7 @@ spec fn is_total_of(
   groups: [Members],
 ) -> Bool {
   are_steps(times, query)
-    and are_tracks(tracks, state, query.select, :numerator, times, query.step())
+    and are_tracks(tracks, state, query.select, :numerator, times, query.step_length())
     and is_grouping(groups, tracks, query.by)
     and answer.groups.size == groups.size
     and every i, group in answer.groups {
@@ -183,8 +183,8 @@ spec fn Query.is_within_limits(self, series_count: Int) -> Bool {
 
 // How many samples a side's series have in the query's spans, or 0 if the side is `latest`.
 spec fn Query.samples_of(self, state: State, selection: Selection) -> Int {
-  last_step = @start + @step() * ((@end - @start) / @step())
-  samples_between(state, selection, select(state, selection), @start - @step(), last_step)
+  last_step = @start + @step_length() * ((@end - @start) / @step_length())
+  samples_between(state, selection, select(state, selection), @start - @step_length(), last_step)
 }
 
 spec fn samples_between(
@@ -198,11 +198,11 @@ spec fn samples_between(
   selected.sum(series => spans.sample_count(state, series.id, start, end))
 }
 
-spec fn are_apart_by(times: [Moment], step: Duration) -> Bool {
+spec fn are_apart_by(times: [Moment], step_length: Duration) -> Bool {
   times.size > 0
-    and step > 0s
+    and step_length > 0s
     and times.is_sorted()
-    and every i in 1..times.size { times[i] - times[i - 1] == step }
+    and every i in 1..times.size { times[i] - times[i - 1] == step_length }
 }
 
 spec fn Track.has_reported(self, step: Int) -> Bool {
@@ -341,8 +341,8 @@ spec fn is_ratio_of(
   groups: [Members],
 ) -> Bool {
   are_steps(times, query)
-    and are_tracks(top, state, query.select, :numerator, times, query.step())
-    and are_tracks(bottom, state, divisor, :denominator, times, query.step())
+    and are_tracks(top, state, query.select, :numerator, times, query.step_length())
+    and are_tracks(bottom, state, divisor, :denominator, times, query.step_length())
     and is_grouping(groups, top + bottom, query.by)
     and answer.groups.size == groups.size
     and every i, group in answer.groups {

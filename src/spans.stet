@@ -9,7 +9,7 @@ import ./state { SeriesId, State, Value }
 pub type Statistic = average | max | min | increase
 
 // How long each span is, and how long a sample stays live unless another replaces it.
-pub data Timing { step: Duration, stale_after: Duration }
+pub data Timing { step_length: Duration, stale_after: Duration }
 
 // Returns the statistic for the span of each of `times`, which are one step apart. It walks through
 // the samples once, and keeps only the last.
@@ -20,14 +20,14 @@ pub fn at_each(
   timing: Timing,
   statistic: Statistic,
 ) -> List<Reading> {
-  proved require times.size > 0 and timing.step > 0s and timing.stale_after > 0s
-  proved require every i in 1..times.size { times[i] - times[i - 1] == timing.step }
+  proved require times.size > 0 and timing.step_length > 0s and timing.stale_after > 0s
+  proved require every i in 1..times.size { times[i] - times[i - 1] == timing.step_length }
   proved require times.is_sorted()
 
   claim result.size == times.size
   claim every i in 0..times.size { shows(state, id, times[i], timing, statistic, result[i]) }
 
-  (start, end) = (times[0] - timing.step, times[times.size - 1])
+  (start, end) = (times[0] - timing.step_length, times[times.size - 1])
   var found = List<Reading>()
   var tally = Tally.new(timing.span(times[0]), readings.latest(state, id, start))
   spec var reached = start
@@ -89,7 +89,7 @@ pub fn count_samples(state: State, id: SeriesId, start: Moment, end: Moment) -> 
 data Span { start: Moment, end: Moment, stale_after: Duration }
 
 fn Timing.span(self, end: Moment) -> Span {
-  Span { start: end - @step, end, stale_after: @stale_after }
+  Span { start: end - @step_length, end, stale_after: @stale_after }
 }
 
 // For how many microseconds of the span a sample is live, if it's the latest one until `until`.

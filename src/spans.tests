@@ -26,7 +26,13 @@ data Steps { first: Int, step: Int, count: Size, stale_after: Int }
 
 fn Steps.read(self, state: State, statistic: Statistic) -> List<Reading> {
   times = List.filled_by(@count, i => Moment.from_seconds(@first + i * @step))
-  at_each(state, 1, times, Timing { step: @step * 1s, stale_after: @stale_after * 1s }, statistic)
+  at_each(
+    state,
+    1,
+    times,
+    Timing { step_length: @step * 1s, stale_after: @stale_after * 1s },
+    statistic,
+  )
 }
 
 fn live_by_model(samples: [Posted], half_second: Int, stale_after: Int) -> Int? {

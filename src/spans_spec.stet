@@ -151,7 +151,7 @@ pub spec fn shows(
   statistic: Statistic,
   shown: Reading,
 ) -> Bool {
-  span = Span { start: at - timing.step, end: at, stale_after: timing.stale_after }
+  span = Span { start: at - timing.step_length, end: at, stale_after: timing.stale_after }
   shows_in(state, id, span, statistic, shown)
 }
 
