@@ -94,23 +94,10 @@ fn post(reader: Reader, request: Request, query: Query) -> Response {
 
 fn totals(state: State, query: Query, sample_limit: Int = max_samples) -> Answer<Point> {
   claim if succeeds { is_right_total(result, state, query) }
+  claim succeeds == is_answerable(state, query, none, sample_limit)
 
-  // A query is refused just when its metric is unknown, or it's outside the limits.
-  claim succeeds
-    == (state.metrics.row(query.select.metric) is not none
-      and query.is_within_limits(select(state, query.select).size)
-      and query.samples_of(state, query.select) <= sample_limit)
-
-  times = step_times(query)
-  step_length = query.step_length()
-  selected = select_within(state, query.select, times.size, max_readings)
-  check_sample_count(
-    samples_to_read(state, query.select, selected, times, step_length),
-    sample_limit,
-  )
-
-  tracks = read_tracks(state, query.select, selected, :numerator, times, step_length)
-  groups = grouped(tracks, query.by)
+  Sides { times, top, .. } = read_sides(state, query, none, sample_limit)
+  groups = grouped(top, query.by)
   answer = Answer {
     groups: groups.map(members => Group {
       labels: members.labels,
@@ -118,7 +105,7 @@ fn totals(state: State, query: Query, sample_limit: Int = max_samples) -> Answer
     }),
   }
 
-  prove is_total_of(answer, state, query, times, tracks, groups)
+  prove is_total_of(answer, state, query, times, top, groups)
   answer
 }
 
@@ -138,24 +125,9 @@ fn ratios(
   sample_limit: Int = max_samples,
 ) -> Answer<RatioPoint> {
   claim if succeeds { is_right_ratio(result, state, query, divisor) }
+  claim succeeds == is_answerable(state, query, divisor, sample_limit)
 
-  // The two sides share the limit on readings.
-  claim succeeds
-    == (state.metrics.row(query.select.metric) is not none
-      and state.metrics.row(divisor.metric) is not none
-      and query.is_within_limits(select(state, query.select).size + select(state, divisor).size)
-      and query.samples_of(state, query.select) + query.samples_of(state, divisor) <= sample_limit)
-
-  times = step_times(query)
-  step_length = query.step_length()
-  above = select_within(state, query.select, times.size, max_readings)
-  below = select_within(state, divisor, times.size, max_readings - above.size * times.size)
-  sample_count = samples_to_read(state, query.select, above, times, step_length)
-    + samples_to_read(state, divisor, below, times, step_length)
-  check_sample_count(sample_count, sample_limit)
-
-  top = read_tracks(state, query.select, above, :numerator, times, step_length)
-  bottom = read_tracks(state, divisor, below, :denominator, times, step_length)
+  Sides { times, top, bottom } = take read_sides(state, query, divisor, sample_limit)
   spec sides = (top, bottom)
   groups = grouped(top + bottom, query.by)
   answer = Answer {
@@ -424,6 +396,39 @@ fn sourced_at(tracks: [Track], sources: [Int], side: Side, step: Int) -> List<So
   found
 }
 
+// A query's steps, and the tracks of its two sides. `bottom` is empty if it doesn't divide.
+data Sides { times: List<Moment>, top: List<Track>, bottom: List<Track> }
+
+// Selects the query's series and reads them, unless it's over a limit. Its sides share the limits.
+fn read_sides(state: State, query: Query, divisor: Selection?, sample_limit: Int) -> Sides {
+  claim if succeeds { result.are_of(state, query, divisor) }
+  claim succeeds == is_answerable(state, query, divisor, sample_limit)
+
+  (times, step_length) = (step_times(query), query.step_length())
+  above = select_within(state, query.select, times.size, max_readings)
+  var below = List<Series>(), sample_count = 0
+  if divisor is some(selection) {
+    below = select_within(state, selection, times.size, max_readings - above.size * times.size)
+    sample_count += samples_to_read(state, selection, below, times, step_length)
+  }
+
+  sample_count += samples_to_read(state, query.select, above, times, step_length)
+  if sample_count > sample_limit {
+    fail error.bad_request(
+      "a query's spans can have at most {sample_limit} samples",
+      code: "too_many_samples",
+    )
+  }
+
+  top = read_tracks(state, query.select, above, :numerator, times, step_length)
+  bottom = match divisor {
+    some(selection) => read_tracks(state, selection, below, :denominator, times, step_length)
+    none => List<Track>()
+  }
+
+  Sides { times, top, bottom }
+}
+
 // Returns `start`, and each later step up to and including `end`.
 fn step_times(query: Query) -> List<Moment> {
   claim if succeeds {
@@ -516,15 +521,6 @@ fn samples_to_read(
   var count = 0
   for series in selected { count += spans.count_samples(state, series.id, start, end) }
   count
-}
-
-fn check_sample_count(count: Int, limit: Int) {
-  if count > limit {
-    fail error.bad_request(
-      "a query's spans can have at most {limit} samples",
-      code: "too_many_samples",
-    )
-  }
 }
 
 fn read_tracks(

@@ -172,6 +172,26 @@ spec fn is_total_of(
     }
 }
 
+spec fn Sides.are_of(self, state: State, query: Query, divisor: Selection?) -> Bool {
+  are_steps(@times, query)
+    and are_tracks(@top, state, query.select, :numerator, @times, query.step_length())
+    and if divisor is some(selection) {
+      are_tracks(@bottom, state, selection, :denominator, @times, query.step_length())
+    }
+}
+
+// A query is refused just when a metric is unknown, or it's outside the limits.
+spec fn is_answerable(state: State, query: Query, divisor: Selection?, sample_limit: Int) -> Bool {
+  series_count = select(state, query.select).size
+  sample_count = query.samples_of(state, query.select)
+  state.metrics.row(query.select.metric) is not none and match divisor {
+    none => query.is_within_limits(series_count) and sample_count <= sample_limit
+    some(selection) => state.metrics.row(selection.metric) is not none
+      and query.is_within_limits(series_count + select(state, selection).size)
+      and sample_count + query.samples_of(state, selection) <= sample_limit
+  }
+}
+
 spec fn Query.step_count(self) -> Int {
   (@end.micros() - @start.micros()) / (@step_seconds * 1_000_000) + 1
 }
