@@ -1,69 +1,20 @@
 // Grouped range queries: select series, read them all at the same times, and combine each group.
 part query_spec
 
-import error
 import json { Json }
 import server/http { Request, Response }
 import server/verbs { Verbs }
 import ./access { Reader }
-import ./aggregates { Aggregate, Combined, Combiner }
+import ./aggregates { Combined, Combiner }
 import ./labels { LabelValue, Labels, Name }
 import ./pairing { Ratio, Sourced }
-import ./readings { Reading }
-import ./spans { Statistic, Timing }
-import ./state { Series, SeriesId, SeriesKey, StaleAfter, State, Value }
+import ./query_form { Query, Selection }
+import ./state { State }
+import ./tracks {
+  Side, Sides, Track, are_steps, are_tracks, is_answerable, max_samples, read_sides,
+}
 
 pub fn add_routes(edit router: http.Router<Text>) { router.read("POST /query", post) }
-
-// A query's work and the size of its reply both grow with its series times its steps.
-const max_steps = 11_000
-const max_readings = 500_000
-
-// A side that isn't `latest` also reads every sample in its spans.
-const max_samples = 10_000_000
-
-type StepSeconds = Int where 1 <= it <= 366 * 86_400
-type GroupBy = List<Name> where it.size <= labels.max_labels, "can have at most 16 names"
-
-// What a series shows at a step. All but `latest` look at the step's whole span.
-table WithinStep | statistic: Statistic? {
-  latest         | none
-  average        | :average
-  max            | :max
-  min            | :min
-  increase       | :increase
-}
-
-data Selection {
-  metric: Name,
-  labels: Labels = Map(),
-  aggregate: Aggregate,
-  within_step: WithinStep = :latest,
-  if_no_data: Value? = none,
-}
-
-Selection is Json { null_is_none = false }
-
-fn Selection.combiner(self) -> Combiner {
-  claim result.aggregate == @aggregate and identical(result.if_no_data, @if_no_data)
-
-  Combiner { aggregate: @aggregate, if_no_data: @if_no_data }
-}
-
-data Query is Json {
-  select: Selection,
-  divide_by: Selection?,
-  by: GroupBy = [],
-  start: Moment,
-  end: Moment,
-  step_seconds: StepSeconds,
-}
-
-fn Query.step_length(self) -> Duration {
-  claim result.micros() == @step_seconds * 1_000_000
-
-  Duration.from_seconds(@step_seconds)
-}
 
 data Answer<P> { groups: List<Group<P>> }
 Answer<P: Json> is Json
@@ -75,12 +26,6 @@ Point is Json { writes_null = true }
 
 data RatioPoint { time: Moment, value: F64?, numerator: Combined, denominator: Combined }
 RatioPoint is Json { writes_null = true }
-
-type Side = numerator | denominator
-
-// A selected series, and what it shows at each of the query's steps. In a query that doesn't
-// divide, every track is on the numerator's side.
-data Track { side: Side, series: Series, readings: List<Reading> }
 
 // A group's labels, and the tracks that are in it. The answer shares the labels, to save memory.
 data Members { labels: Frozen<Labels>, tracks: List<Track> }
@@ -190,11 +135,11 @@ fn unordered_groups(tracks: [Track], by: [Name]) -> List<Members> {
   claim is_grouping(result, tracks, by)
 
   names = Set.of(by)
-  by_key = tracks.group_by(track => track.key(names)).into_list()
+  by_key = tracks.group_by(track => key_of(track, names)).into_list()
   spec keys = by_key.map(entry => entry.0)
-  prove keys.all_distinct(key => key) and every track in tracks { keys.has(track.key(names)) }
+  prove keys.all_distinct(key => key) and every track in tracks { keys.has(key_of(track, names)) }
   prove every entry in by_key {
-    entry.1.size > 0 and identical(entry.1, tracks.filter(track => track.key(names) == entry.0))
+    entry.1.size > 0 and identical(entry.1, tracks.filter(track => key_of(track, names) == entry.0))
   }
 
   // Each key is freed as its group is made, since both might not fit in a request's memory.
@@ -202,28 +147,28 @@ fn unordered_groups(tracks: [Track], by: [Name]) -> List<Members> {
   for done, (key, alike) in take by_key {
     invariant every members in groups { members.are_from(tracks, by) }
     invariant every track in tracks {
-      keys[..done].has(track.key(names))
-        == any members in groups { track.is_in(members.labels, by) }
+      keys[..done].has(key_of(track, names))
+        == any members in groups { is_in(track, members.labels, by) }
     }
 
     invariant groups.all_distinct(members => members.labels)
 
     shared = labels.only(alike[0].series.labels, names)
-    prove alike[0].key(names) == key and alike[0].is_in(shared, by)
-    prove every track in tracks { (track.key(names) == key) == track.is_in(shared, by) } by {
+    prove key_of(alike[0], names) == key and is_in(alike[0], shared, by)
+    prove every track in tracks { (key_of(track, names) == key) == is_in(track, shared, by) } by {
       same_key_is_same_group(track, alike[0], shared, by, names)
     }
 
     prove identical(alike, members_of(shared, tracks, by))
-    prove every members in groups { not alike[0].is_in(members.labels, by) }
+    prove every members in groups { not is_in(alike[0], members.labels, by) }
     groups.push(Members { labels: Frozen.of(shared), tracks: alike })
   }
 
   groups
 }
 
-fn Track.key(self, names: Set<Name>) -> List<(Name, LabelValue)> {
-  labels.pairs_named(@series.labels, names)
+fn key_of(track: Track, names: Set<Name>) -> List<(Name, LabelValue)> {
+  labels.pairs_named(track.series.labels, names)
 }
 
 // Returns, for each step, the labels that begin to tell sources apart there. Each comes with the
@@ -394,166 +339,4 @@ fn sourced_at(tracks: [Track], sources: [Int], side: Side, step: Int) -> List<So
   }
 
   found
-}
-
-// A query's steps, and the tracks of its two sides. `bottom` is empty if it doesn't divide.
-data Sides { times: List<Moment>, top: List<Track>, bottom: List<Track> }
-
-// Selects the query's series and reads them, unless it's over a limit. Its sides share the limits.
-fn read_sides(state: State, query: Query, divisor: Selection?, sample_limit: Int) -> Sides {
-  claim if succeeds { result.are_of(state, query, divisor) }
-  claim succeeds == is_answerable(state, query, divisor, sample_limit)
-
-  (times, step_length) = (step_times(query), query.step_length())
-  above = select_within(state, query.select, times.size, max_readings)
-  var below = List<Series>(), sample_count = 0
-  if divisor is some(selection) {
-    below = select_within(state, selection, times.size, max_readings - above.size * times.size)
-    sample_count += samples_to_read(state, selection, below, times, step_length)
-  }
-
-  sample_count += samples_to_read(state, query.select, above, times, step_length)
-  if sample_count > sample_limit {
-    fail error.bad_request(
-      "a query's spans can have at most {sample_limit} samples",
-      code: "too_many_samples",
-    )
-  }
-
-  top = read_tracks(state, query.select, above, :numerator, times, step_length)
-  bottom = match divisor {
-    some(selection) => read_tracks(state, selection, below, :denominator, times, step_length)
-    none => List<Track>()
-  }
-
-  Sides { times, top, bottom }
-}
-
-// Returns `start`, and each later step up to and including `end`.
-fn step_times(query: Query) -> List<Moment> {
-  claim if succeeds {
-    are_steps(result, query)
-      and are_apart_by(result, query.step_length())
-      and result.size == query.step_count()
-  }
-
-  claim succeeds == (query.start <= query.end and query.step_count() <= 11_000)
-
-  if query.end < query.start {
-    fail error.bad_request("end is before start", code: "bad_range")
-  }
-
-  step_length = query.step_length()
-  count = (query.end - query.start).micros() / step_length.micros() + 1
-  if count > max_steps {
-    fail error.bad_request("a query can have at most {max_steps} steps", code: "too_many_steps")
-  }
-
-  List.filled_by(count, i => query.start + step_length * i)
-}
-
-fn select(state: State, selection: Selection) -> List<Series> {
-  claim are_selected(result, state, selection)
-
-  var selected = List<Series>()
-  for row in state.series.all().under(selection.metric) {
-    invariant every series in selected {
-      any key: SeriesKey {
-        identical(state.series.row(key), some(series))
-          and selection.takes(key, series)
-          and not _rest.rows_left().has(key)
-      }
-    }
-
-    invariant every key: SeriesKey {
-      if state.series.row(key) is some(series) and selection.takes(key, series) {
-        _rest.rows_left().has(key) or any each in selected { identical(each, series) }
-      }
-    }
-
-    invariant if state.is_valid() { selected.all_distinct(series => series.id) }
-
-    if labels.matches(row.value().labels, selection.labels) { selected.push(row.value()) }
-  }
-
-  selected
-}
-
-// Fails if the metric is unknown, or its series would take more than `budget` readings.
-fn select_within(
-  state: State,
-  selection: Selection,
-  step_count: Size,
-  budget: Int,
-) -> List<Series> {
-  claim if succeeds { identical(result, select(state, selection)) }
-  claim succeeds
-    == (state.metrics.row(selection.metric) is not none
-      and select(state, selection).size * step_count <= budget)
-
-  if not state.metrics.has(selection.metric) { fail error.new(404, code: "unknown_metric") }
-  selected = select(state, selection)
-  if selected.size * step_count > budget {
-    fail error.bad_request(
-      "series times steps can be at most {max_readings}",
-      code: "too_many_readings",
-    )
-  }
-
-  selected
-}
-
-// Returns how many samples one side has in the query's spans, or 0 if it doesn't look at spans.
-fn samples_to_read(
-  state: State,
-  selection: Selection,
-  selected: [Series],
-  times: [Moment],
-  step_length: Duration,
-) -> Int {
-  proved require times.size > 0
-
-  claim result
-    == samples_between(state, selection, selected, times[0] - step_length, times[times.size - 1])
-
-  if selection.within_step is :latest { return 0 }
-  (start, end) = (times[0] - step_length, times[times.size - 1])
-  var count = 0
-  for series in selected { count += spans.count_samples(state, series.id, start, end) }
-  count
-}
-
-fn read_tracks(
-  state: State,
-  selection: Selection,
-  selected: [Series],
-  side: Side,
-  times: [Moment],
-  step_length: Duration,
-) -> List<Track> {
-  proved require state.metrics.row(selection.metric) is not none
-  proved require are_selected(selected, state, selection) and are_apart_by(times, step_length)
-
-  claim are_tracks(result, state, selection, side, times, step_length)
-
-  metric = state.metric(selection.metric)
-  timing = Timing { step_length, stale_after: Duration.from_seconds(metric.stale_after_seconds) }
-
-  var tracks = List<Track>()
-  for done, series in selected {
-    invariant identical(tracks.map(track => track.series), selected[..done])
-
-    shown = match selection.within_step.statistic {
-      none => readings.at_each(state, series.id, times, metric.stale_after_seconds)
-      some(statistic) => spans.at_each(state, series.id, times, timing, statistic)
-    }
-
-    track = Track { side, series, readings: shown }
-
-    // Whichever way it was read, it shows what its selection asked for.
-    prove track.is_read_from(state, selection, times, step_length)
-    tracks.push(track)
-  }
-
-  tracks
 }

@@ -1,7 +1,10 @@
 // Compares queries with a plain model, which only has the list of what was posted.
+import error
+import ./aggregates { Aggregate }
 import ./batches { Sample }
+import ./query_form { WithinStep }
 import ./samples { Quota }
-import ./state { Metric, StaleAfter }
+import ./state { Metric, StaleAfter, Value }
 
 // The two metrics go stale after different times, so that a ratio has to use each side's own.
 table Kind | stale_after: StaleAfter {
@@ -450,7 +453,8 @@ test "neither later samples nor a query's other steps change what a span shows" 
   state = state_after(history, fraction)
   range = Query { ..each_second(used, each(groupings), first, last_second + 7), step_seconds }
   (all_totals, all_ratios) = (totals(state, range), ratios(state, range, total))
-  for step, time in step_times(range) {
+  for step in 0..=(last_second + 7 - first) / step_seconds {
+    time = Moment.from_seconds(first + step * step_seconds)
     no_total = Point { time, value: top.if_no_data, live: 0, stale: 0 }
     no_ratio = ratio_by_model(time, no_data(top.if_no_data), no_data(bottom.if_no_data))
     alone = Query { ..range, start: time, end: time }
