@@ -2,6 +2,7 @@
 import error
 import ./aggregates { Aggregate }
 import ./batches { Sample }
+import ./labels { LabelValue, Name }
 import ./query_form { WithinStep }
 import ./samples { Quota }
 import ./state { Metric, StaleAfter, Value }
@@ -24,7 +25,7 @@ fn region_of(host: Int) -> Text {
 }
 
 fn Posted.sample(self) -> Sample {
-  var pairs: List<(Name, labels.LabelValue)> = [("host", "{@host}"), ("region", region_of(@host))]
+  var pairs: List<(Name, LabelValue)> = [("host", "{@host}"), ("region", region_of(@host))]
   if @is_reordered { pairs.reverse() }
   Sample {
     metric: @kind.name,
@@ -173,7 +174,7 @@ data Drawn { choices: Choices, shows: Shows }
 fn Choices.get(self, label: Label) -> Choice { [@agent, @host, @region][Int(label)] }
 
 fn Choices.labels(self, kept: [Label]) -> Labels {
-  var found = Map<Name, labels.LabelValue>()
+  var found = Map<Name, LabelValue>()
   for label in kept {
     if @get(label) is not :missing { found[label.name] = @get(label).name }
   }
