@@ -8,7 +8,7 @@ import ./access { Reader }
 import ./aggregates { Combined, Combiner }
 import ./grouping { Members, grouped, is_grouping }
 import ./labels { Labels }
-import ./pairing { Ratio, Sourced }
+import ./pairing { RatioPoint, are_ratios, ratio_points }
 import ./query_form { Query, Selection }
 import ./state { State }
 import ./tracks {
@@ -24,9 +24,6 @@ data Group<P> { labels: Frozen<Labels>, points: List<P> }
 
 data Point { time: Moment, value: F64?, live: Int, stale: Int }
 Point is Json { writes_null = true }
-
-data RatioPoint { time: Moment, value: F64?, numerator: Combined, denominator: Combined }
-RatioPoint is Json { writes_null = true }
 
 fn post(reader: Reader, request: Request, query: Query) -> Response {
   reader.read(request, state => match query.divide_by {
@@ -82,208 +79,4 @@ fn ratios(
 
   prove is_ratio_of(answer, state, query, divisor, times, sides.0, sides.1, groups)
   answer
-}
-
-fn ratio_points(
-  members: [Track],
-  dividend: Selection,
-  divisor: Selection,
-  times: [Moment],
-) -> List<RatioPoint> {
-  claim are_ratios(result, members, dividend, divisor, times)
-
-  var sources = Sources.all_alike(members.size), points = List<RatioPoint>()
-  for step, new_labels in source_labels(members, dividend, divisor, times.size) {
-    invariant are_sources(sources.numbers, members, dividend, divisor, step - 1)
-
-    // The points so far answer the steps so far.
-    invariant are_ratios(points, members, dividend, divisor, times[..step])
-
-    sources.split_by_each(members, new_labels)
-    prove are_sources(sources.numbers, members, dividend, divisor, step)
-    top = sourced_at(members, sources.numbers, :numerator, step)
-    bottom = sourced_at(members, sources.numbers, :denominator, step)
-    ratio = pairing.divide(dividend.combiner(), top, divisor.combiner(), bottom)
-    points.push(RatioPoint {
-      time: times[step],
-      value: ratio.value,
-      numerator: ratio.numerator,
-      denominator: ratio.denominator,
-    })
-
-    // These are the sources that `are_ratios` says exist.
-    prove points[step].is_of(sources.numbers, members, dividend, divisor, step)
-  }
-
-  points
-}
-
-// Returns, for each step, the labels that begin to tell sources apart there. Each comes with the
-// positions of the tracks that have it, which are u32s because there can be millions in all.
-//
-// Series have the same source if they agree on the labels that both sides of a ratio use. Those
-// that both select on are left out, since they may be what tells the two sides apart. One that just
-// one side selects on stays in, since it's what tells a part's series from the rest of the whole.
-fn source_labels(
-  tracks: [Track],
-  dividend: Selection,
-  divisor: Selection,
-  step_count: Size,
-) -> List<Map<Str, List<u32>>> {
-  claim result.size == step_count
-  claim every step, new_labels in result {
-    every name: Text {
-      new_labels.has(name) == begins_to_tell(name, tracks, dividend, divisor, step)
-    }
-  }
-
-  claim every new_labels in result {
-    every name, holders in new_labels { are_holders(holders, tracks, name, tracks.size) }
-  }
-
-  (top, bottom) = (first_uses(tracks, :numerator), first_uses(tracks, :denominator))
-  var found = List.filled(step_count, Map<Str, List<u32>>())
-  prove every name: Text {
-    every step: Int {
-      begins_to_tell(name, tracks, dividend, divisor, step)
-        == (not (dividend.labels.has(name) and divisor.labels.has(name))
-          and top.get(name) is some(above)
-          and bottom.get(name) is some(below)
-          and step == max(above, below))
-    }
-  }
-
-  for at, track in tracks {
-    invariant found.size == step_count
-    invariant every step in 0..step_count {
-      every label: Text {
-        is_due = begins_to_tell(label, tracks, dividend, divisor, step)
-        is_listed_so_far(found[step], tracks, label, is_due, at)
-      }
-    }
-
-    for name, _ in track.series.labels {
-      invariant found.size == step_count
-      invariant every step in 0..step_count {
-        every label: Text {
-          done = if _rest.has(label) { at } else { at + 1 }
-          is_due = begins_to_tell(label, tracks, dividend, divisor, step)
-          is_listed_so_far(found[step], tracks, label, is_due, done)
-        }
-      }
-
-      if dividend.labels.has(name) and divisor.labels.has(name) { continue }
-      if top.get(name) is some(above) and bottom.get(name) is some(below) {
-        found[max(above, below)].get_or_insert(name, []).push(u32(at))
-      }
-    }
-  }
-
-  found
-}
-
-// Returns the step from which the side uses each label.
-fn first_uses(tracks: [Track], side: Side) -> Map<Str, Int> {
-  claim every name: Text {
-    every step: Int {
-      side_uses(tracks, side, name, step) == (result.get(name) is some(first) and first <= step)
-    }
-  }
-
-  var found = Map<Str, Int>()
-  for track in tracks {
-    if track.side != side { continue }
-    first = track.readings.find_where(reading => reading is not :pending) else continue
-    for name, _ in track.series.labels {
-      edit earliest = found.get_or_insert(name, first)
-      earliest = min(earliest, first)
-    }
-  }
-
-  found
-}
-
-// A number for each of a group's tracks, which is the same for those that have the same source.
-type Sources { numbers: List<Int>, unused: Int }
-  claim every number in @numbers { number < @unused }
-
-fn Sources.all_alike(count: Size) -> Sources {
-  Sources { numbers: List.filled(count, 0), unused: 1 }
-}
-
-fn Sources.split_by_each(edit self, tracks: [Track], new_labels: Map<Str, List<u32>>) {
-  proved require @numbers.size == tracks.size
-  proved require every name, holders in new_labels {
-    are_holders(holders, tracks, name, tracks.size)
-  }
-
-  claim @numbers.size == tracks.size
-  claim every i, a in tracks {
-    every j, b in tracks {
-      @pairs(i, j)
-        == ((old self).pairs(i, j) and every name, _ in new_labels { agree_on(a, b, name) })
-    }
-  }
-
-  for name, holders in new_labels {
-    invariant @numbers.size == tracks.size
-    invariant every i, a in tracks {
-      every j, b in tracks {
-        @pairs(i, j)
-          == ((old self).pairs(i, j)
-            and every label, _ in new_labels { _rest.has(label) or agree_on(a, b, label) })
-      }
-    }
-
-    @split(tracks, name, holders)
-  }
-}
-
-// Tells apart the tracks that differ in one more label. It visits just those that have the label,
-// so a query's work is the same whether its labels come into use at one step or at many.
-fn Sources.split(edit self, tracks: [Track], name: Str, holders: [u32]) {
-  proved require @numbers.size == tracks.size and are_holders(holders, tracks, name, tracks.size)
-
-  claim @numbers.size == tracks.size
-  claim every i, a in tracks {
-    every j, b in tracks {
-      @pairs(i, j) == ((old self).pairs(i, j) and agree_on(a, b, name))
-    }
-  }
-
-  var renumbered = Map<(Int, Str), Int>()
-  for done, at in holders {
-    invariant every _, number in renumbered { old @unused <= number < @unused }
-    invariant every a, first in renumbered {
-      every b, second in renumbered {
-        if first == second { a == b }
-      }
-    }
-
-    invariant every i, track in tracks {
-      if any held in holders[..done] { held == i } {
-        track.series.labels.get(name) is some(value)
-          and renumbered.get(((old @numbers)[i], value[..])) == @numbers[i]
-      } else {
-        @numbers[i] == (old @numbers)[i]
-      }
-    }
-
-    key = (@numbers[at], tracks[at].series.labels[name][..])
-    @numbers[at] = renumbered.get_or_insert(key, @unused)
-    @unused += 1
-  }
-}
-
-fn sourced_at(tracks: [Track], sources: [Int], side: Side, step: Int) -> List<Sourced> {
-  claim identical(result, side_at(tracks, sources, side, step))
-
-  var found = List<Sourced>()
-  for i, track in tracks {
-    if track.side == side {
-      found.push(Sourced { source: sources[i], reading: track.readings[step] })
-    }
-  }
-
-  found
 }
