@@ -12,6 +12,7 @@ import server/saved_state_disk
 import ./access
 import ./metrics
 import ./query
+import ./room
 import ./samples
 import ./series
 import ./state { database }
@@ -31,7 +32,7 @@ pub fn main() {
   host = settings.host("HOST") else "127.0.0.1"
   port = settings.port("PORT") else 8080
   admin = config.token_from_env("ADMIN_TOKEN", "admin")
-  quota = samples.Quota { max_series: settings.int("MAX_SERIES", 0) else 500_000 }
+  quota = room.Quota { max_series: settings.int("MAX_SERIES", 0) else 500_000 }
   http_config = http.Config { max_body: 65_536, staff_role: access.admin_role }
 
   // Check the settings first, since opening the data may upgrade it, and that can't be undone.

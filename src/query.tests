@@ -4,7 +4,8 @@ import ./aggregates { Aggregate }
 import ./batches { Sample }
 import ./labels { LabelValue, Name }
 import ./query_form { WithinStep }
-import ./samples { Quota }
+import ./room { Quota }
+import ./samples
 import ./state { Metric, StaleAfter, Value }
 
 // The two metrics go stale after different times, so that a ratio has to use each side's own.

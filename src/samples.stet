@@ -1,9 +1,7 @@
 // Recording the samples that agents post.
 import error
 import json { Json, RawJson }
-import runtime
 import semaphore
-import settings
 import tasks
 import server/http { Request, Response }
 import server/rules
@@ -11,32 +9,13 @@ import server/verbs { Verbs }
 import ./access { Writer }
 import ./batches { Batch, Entry, Sample }
 import ./labels { Labels }
+import ./room { Quota }
 import ./state { database, Metric, Series, SeriesId, SeriesKey, State }
 
 pub fn add_routes(edit router: http.Router<Text>) {
   router.with(http.Options { max_body: 4 << 20, cpu: 1s }, group => {
     group.write("POST /samples", post)
   })
-}
-
-// A cap doesn't stop an agent from inventing metrics. This does.
-pub data Quota { max_series: Int, max_memory: Int = Int.max_value() }
-
-// Series stay in memory for good, and get a fifth of it. The caches for their samples grow to about
-// half at times, and the runtime stops long queries once 70% is in use. What's in use now says
-// little about that, since the caches start out empty.
-//
-// A store that runs short of memory for any other reason refuses whole batches that add series. So
-// that existing series keep recording, there's no room for new ones once two thirds is in use.
-fn current_quota() -> Quota {
-  given = settings.Given<Quota>.get()
-  limit = runtime.read(:memory_limit) else return given
-  is_short = runtime.read(:memory_long_lived) is some(used) and used >= limit / 3 * 2
-  Quota { ..given, max_memory: if is_short { 0 } else { limit / 5 } }
-}
-
-fn has_room(state: State, quota: Quota) -> Bool {
-  state.series.size() < quota.max_series and state.series_memory() < quota.max_memory
 }
 
 // Batches that add series take turns, or many could be given the same room.
@@ -58,12 +37,12 @@ fn post(
   in_parts: http.Later<Batch<RawJson>>,
 ) -> Response {
   entries = batches.entries(whole, in_parts)
-  var quota = current_quota()
+  var quota = room.current_quota()
   if needs_turn(writer, entries, quota) {
     // The batches ahead may have taken the room. This one then gives up its turn before it's saved,
     // or those behind it would wait for a sync each, and could run out of time.
     saved: Response? = semaphore.with_permit(Growth, () => {
-      quota = current_quota()
+      quota = room.current_quota()
       if needs_turn(writer, entries, quota) {
         some(save(writer, request, entries, quota))
       } else {
@@ -172,7 +151,7 @@ pub fn record(edit state: State, sample: Sample, quota: Quota) -> Refusal? {
   key = (sample.metric, labels.key(sample.labels))
   if not state.series.has(key) {
     if is_at_cap(state, sample.metric) { return :cap_reached }
-    if not has_room(state, quota) { return :store_full }
+    if not quota.has_room(state) { return :store_full }
     add_series(edit state, key, sample.labels)
   }
 
@@ -186,7 +165,7 @@ pub fn record(edit state: State, sample: Sample, quota: Quota) -> Refusal? {
 }
 
 fn would_add_series(state: State, sample: Sample, quota: Quota) -> Bool {
-  has_room(state, quota)
+  quota.has_room(state)
     and not state.series.has((sample.metric, labels.key(sample.labels)))
     and not is_at_cap(state, sample.metric)
 }
@@ -223,7 +202,9 @@ spec fn due_refusal(state: State, sample: Sample, quota: Quota) -> Refusal? {
 }
 
 spec fn is_full(state: State, quota: Quota) -> Bool {
-  state.series.count_in(:all) >= quota.max_series or state.series_memory() >= quota.max_memory
+  quota.is_memory_short
+    or state.series.count_in(:all) >= quota.max_series
+    or state.series_memory() >= quota.max_memory
 }
 
 spec fn is_in_order(refused: [Refused]) -> Bool {

@@ -5,6 +5,7 @@ import server/saved_state { Tx }
 import server/store
 import ./access { admin_role }
 import ./labels { Labels, Name }
+import ./room
 
 pub type TokenName = Text where 1 <= it.size <= 100
 
@@ -53,16 +54,8 @@ pub data SeriesIndexes {
 SeriesIndexes is store.Indexes<SeriesKey, Series> {
   fn add_keys(edit self, key: SeriesKey, series: Series) {
     @id.add_unique(series.id)
-    @memory.add_amount(0, memory_of(key, series))
+    @memory.add_amount(0, room.memory_of(key, series))
   }
-}
-
-// About how many bytes a series takes, with its index entries. The numbers were measured, and
-// test/full_memory.py checks them.
-fn memory_of(key: SeriesKey, series: Series) -> Size {
-  var bytes = 250 + 3 * (key.0.size + key.1.size)
-  for name, value in series.labels { bytes += 100 + 3 * (name.size + value.size) }
-  bytes
 }
 
 pub type State {
