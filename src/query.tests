@@ -4,8 +4,8 @@ import ./aggregates { Aggregate }
 import ./batches { Sample }
 import ./labels { LabelValue, Name }
 import ./query_form { WithinStep }
+import ./recording
 import ./room { Quota }
-import ./samples
 import ./state { Metric, StaleAfter, Value }
 
 // The two metrics go stale after different times, so that a ratio has to use each side's own.
@@ -109,7 +109,7 @@ fn stored(posts: [Posted]) -> State {
   }
 
   for posted in posts {
-    _ = samples.record(edit state, posted.sample(), Quota { max_series: 100 })
+    _ = recording.record(edit state, posted.sample(), Quota { max_series: 100 })
   }
 
   state
@@ -211,7 +211,7 @@ fn store_distinct(
     }
 
     sample = Sample { metric: kind.name, time, value, labels: series.choices.labels(Label.all) }
-    _ = samples.record(edit state, sample, Quota { max_series: 100 })
+    _ = recording.record(edit state, sample, Quota { max_series: 100 })
   }
 
   distinct
@@ -348,7 +348,7 @@ fn state_after(history: [Dated], value_of: fn(u8) -> F64) -> State {
       labels: dated.choices.labels(Label.all),
     }
 
-    _ = samples.record(edit state, sample, Quota { max_series: 100 })
+    _ = recording.record(edit state, sample, Quota { max_series: 100 })
   }
 
   state
