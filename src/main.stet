@@ -17,6 +17,7 @@ import ./samples
 import ./series
 import ./state { database }
 import ./tokens
+import ./turns
 
 fn add_routes(edit router: http.Router<Text>) {
   tokens.add_routes(edit router)
@@ -39,7 +40,7 @@ pub fn main() {
   http_config.validate(host)
   with saved_state.Store = saved_state_disk.open(database),
       settings.Given = settings.give(quota),
-      samples.Growth = semaphore.Semaphore.new(1) {
+      turns.Growth = semaphore.Semaphore.new(1) {
     cores.each(config.core_count(port), _ => {
       http.serve(
         host,

@@ -1,8 +1,5 @@
 // The route that agents post samples to.
-import error
-import json { Json, RawJson }
-import semaphore
-import tasks
+import json { RawJson }
 import server/http { Request, Response }
 import server/rules
 import server/verbs { Verbs }
@@ -11,15 +8,13 @@ import ./batches { Batch, Entry, Sample }
 import ./recording { Receipt, record_batch }
 import ./room { Quota }
 import ./state { database }
+import ./turns
 
 pub fn add_routes(edit router: http.Router<Text>) {
   router.with(http.Options { max_body: 4 << 20, cpu: 1s }, group => {
     group.write("POST /samples", post)
   })
 }
-
-// Batches that add series take turns, or many could be given the same room.
-pub locked port Growth = semaphore.Semaphore
 
 fn post(
   writer: Writer,
@@ -28,29 +23,10 @@ fn post(
   in_parts: http.Later<Batch<RawJson>>,
 ) -> Response {
   entries = batches.entries(whole, in_parts)
-  var quota = room.current_quota()
-  if needs_turn(writer, entries, quota) {
-    // The batches ahead may have taken the room. This one then gives up its turn before it's saved,
-    // or those behind it would wait for a sync each, and could run out of time.
-    saved: Response? = semaphore.with_permit(Growth, () => {
-      quota = room.current_quota()
-      if needs_turn(writer, entries, quota) {
-        some(save(writer, request, entries, quota))
-      } else {
-        none
-      }
-    }) catch tasks.CancelReason(_) {
-      fail error.unavailable("a batch with new series didn't get its turn")
-    }
-
-    if saved is some(response) { return response }
-  }
-
-  save(writer, request, entries, quota)
-}
-
-fn needs_turn(writer: Writer, entries: [Entry], quota: Quota) -> Bool {
-  writer.finds(state => recording.adds_series(state, entries, quota))
+  turns.save_batch(
+    adds_series: quota => writer.finds(state => recording.adds_series(state, entries, quota)),
+    save: quota => save(writer, request, entries, quota),
+  )
 }
 
 fn save(writer: Writer, request: Request, entries: [Entry], quota: Quota) -> Response {
