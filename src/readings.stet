@@ -36,7 +36,8 @@ pub fn latest(state: State, id: SeriesId, at: Moment) -> Observation? {
   none
 }
 
-// Finding a sample on disk costs about as much as walking past this many.
+// A walk changes to searching once it has passed more than this many samples for each step. That's
+// on the early side, since a search on disk was measured to cost about as much as passing 130.
 const samples_per_seek = 32
 
 // Whether `at` is a step, and the series has a sample between the steps on either side of it.
