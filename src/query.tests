@@ -1,438 +1,17 @@
-// Compares queries with a plain model, which only has the list of what was posted.
+// Tries queries on drawn histories, against the model in query_model.tests and against each other.
 import error
 import ./aggregates { Aggregate }
-import ./batches { Sample }
-import ./labels { LabelValue, Name }
+import ./labels { Name }
 import ./query_form { WithinStep }
-import ./recording
-import ./room { Quota }
-import ./state { Metric, StaleAfter, Value }
-
-// The two metrics go stale after different times, so that a ratio has to use each side's own.
-table Kind | stale_after: StaleAfter {
-  used     | 4
-  total    | 6
+import ./query_model {
+  Choices, Kind, Label, Posted, Second, Showing, all_choices, combined_by_model, crowded,
+  divided_by_model, fraction, kept_by_model, last_second, no_data, ratio_by_model,
+  selected_by_model, shown_by_model, stored, whole_number,
 }
+import ./state { Value }
 
-// With few hosts and times, samples often collide, tie with a step, or are just about to be stale.
-type Host = Int where 0 <= it <= 3
-type Second = Int where 0 <= it <= 15
-data Posted { kind: Kind, host: Host, second: Second, value: u8, is_reordered: Bool }
-
-const cap = 3
-
-fn region_of(host: Int) -> Text {
-  if host == 0 { "us" } else { "eu" }
-}
-
-fn Posted.sample(self) -> Sample {
-  var pairs: List<(Name, LabelValue)> = [("host", "{@host}"), ("region", region_of(@host))]
-  if @is_reordered { pairs.reverse() }
-  Sample {
-    metric: @kind.name,
-    time: Moment.from_seconds(@second),
-    value: F64(@value),
-    labels: Map.of_pairs(pairs),
-  }
-}
-
-// The first hosts to report fill a metric's cap.
-fn kept_by_model(posts: [Posted]) -> List<Posted> {
-  var kept = List<Posted>()
-  for posted in posts {
-    earlier = kept.filter(it => it.kind == posted.kind)
-    hosts = Set.of(earlier.map(it => it.host))
-    is_repeat = earlier.any(it => it.host == posted.host and it.second == posted.second)
-    if not is_repeat and (hosts.has(posted.host) or hosts.size < cap) { kept.push(posted) }
-  }
-
-  kept
-}
-
-fn last_by_model(kept: [Posted], kind: Kind, host: Int, at: Int) -> Posted? {
-  kept.filter(it => it.kind == kind and it.host == host and it.second <= at).max_by(it => it.second)
-}
-
-fn combined_by_model(aggregate: Aggregate, values: [Int], stale: Int) -> Combined {
-  if values.is_empty() { return Combined { value: none, live: 0, stale } }
-  value = match aggregate {
-    :sum => F64(values.sum())
-    :average => F64(values.sum()) / F64(values.size)
-    :max => F64(values.sorted()[values.size - 1])
-    :min => F64(values.sorted()[0])
-  }
-
-  Combined { value, live: values.size, stale }
-}
-
-// A host that has reported is counted as stale if it's stale in any of the `needed` metrics.
-fn region_by_model(
-  kept: [Posted],
-  kind: Kind,
-  needed: [Kind],
-  by: Combiner,
-  region: Str,
-  at: Int,
-) -> Combined {
-  has_data = kept.any(it => it.kind == kind and region_of(it.host) == region and it.second <= at)
-  if not has_data { return no_data(by.if_no_data) }
-
-  var values = List<Int>(), stale = 0
-  for host in 0..4 {
-    if region_of(host) != region { continue }
-    shown = last_by_model(kept, kind, host, at) else continue
-    is_stale = needed.any(it => {
-      last_by_model(kept, it, host, at) is some(last) and at - last.second > it.stale_after
-    })
-
-    if is_stale { stale += 1 } else { values.push(shown.value) }
-  }
-
-  combined_by_model(by.aggregate, values, stale)
-}
-
-fn no_data(if_no_data: Value?) -> Combined { Combined { value: if_no_data, live: 0, stale: 0 } }
-
-fn ratio_by_model(time: Moment, numerator: Combined, denominator: Combined) -> RatioPoint {
-  value: F64? = match (numerator.value, denominator.value) {
-    (some(used), some(total)) if total != 0.0 and (used / total).is_finite() => used / total
-    else => none
-  }
-
-  RatioPoint { time, value, numerator, denominator }
-}
-
-fn stored(posts: [Posted]) -> State {
-  var state = State {}
-  for kind in Kind.all {
-    state.metrics.put(kind.name, Metric { max_series: cap, stale_after_seconds: kind.stale_after })
-  }
-
-  for posted in posts {
-    _ = recording.record(edit state, posted.sample(), Quota { max_series: 100 })
-  }
-
-  state
-}
-
-fn all_of(metric: Name, by: Combiner) -> Selection {
-  Selection { metric, aggregate: by.aggregate, if_no_data: by.if_no_data }
-}
-
-fn by_region(by: Combiner) -> Query {
-  Query {
-    select: all_of("used", by),
-    divide_by: none,
-    by: ["region"],
-    start: Moment.from_seconds(1),
-    end: Moment.from_seconds(22),
-    step_seconds: 2,
-  }
-}
-
-const steps: List<Int> = List.filled_by(11, i => 1 + 2 * i)
-
-fn regions(kept: [Posted]) -> List<Text> {
-  Set.of(kept.map(it => region_of(it.host))).keys().sorted()
-}
-
-fn Point.combined(self) -> Combined { Combined { value: @value, live: @live, stale: @stale } }
-
-test "every aggregate agrees with the model" (posts: List<Posted>, by: Combiner) {
-  kept = kept_by_model(posts).filter(it => it.kind is :used)
-  groups = totals(stored(posts), by_region(by)).groups
-  expect groups.map(group => group.labels["region"]) == regions(kept)
-  for i, region in regions(kept) {
-    expect groups[i].points.map(point => point.time.seconds()) == steps
-    expect groups[i].points.map(point => point.combined())
-      == steps.map(at => region_by_model(kept, :used, [:used], by, region, at))
-  }
-}
-
-test "ratios agree with the model" (posts: List<Posted>, top: Combiner, bottom: Combiner) {
-  kept = kept_by_model(posts)
-  groups = ratios(stored(posts), by_region(top), all_of("total", bottom)).groups
-  expect groups.map(group => group.labels["region"]) == regions(kept)
-  for i, region in regions(kept) {
-    expected = steps.map(at => {
-      numerator = region_by_model(kept, :used, Kind.all, top, region, at)
-      denominator = region_by_model(kept, :total, Kind.all, bottom, region, at)
-      ratio_by_model(Moment.from_seconds(at), numerator, denominator)
-    })
-
-    expect groups[i].points == expected
-  }
-}
-
-// The tests below draw series with any mix of three labels, and ask about one time. Each label is
-// missing or has one of two values, so series often agree on some labels and differ in others.
-type Label = agent | host | region
-type Choice = missing | a | b
-data Choices { agent: Choice, host: Choice, region: Choice }
-type Shows = live(u8) | stale | pending
-data Drawn { choices: Choices, shows: Shows }
-
-fn Choices.get(self, label: Label) -> Choice { [@agent, @host, @region][Int(label)] }
-
-fn Choices.labels(self, kept: [Label]) -> Labels {
-  var found = Map<Name, LabelValue>()
-  for label in kept {
-    if @get(label) is not :missing { found[label.name] = @get(label).name }
-  }
-
-  found
-}
-
-fn Drawn.is_in(self, selector: Labels) -> Bool { @choices.labels(names_in(selector)) == selector }
-
-fn names_in(selector: Labels) -> List<Label> { Label.all.filter(label => selector.has(label.name)) }
-
-const asked_at = Moment.from_seconds(3600)
-
-fn at_one_time(select: Selection, by: [Label]) -> Query {
-  names: List<Name> = by.map(label => label.name)
-  Query { select, divide_by: none, by: names, start: asked_at, end: asked_at, step_seconds: 1 }
-}
-
-// Stores and returns the first series that has each set of labels.
-fn store_distinct(
-  edit state: State,
-  kind: Kind,
-  drawn: [Drawn],
-  value_of: fn(u8) -> F64,
-) -> List<Drawn> {
-  state.metrics.put(kind.name, Metric {})
-  distinct = drawn.group_by(it => it.choices).values().map(alike => alike[0])
-  for series in distinct {
-    (time, value) = match series.shows {
-      :live(n) => (asked_at, value_of(n))
-      :stale => (asked_at - 10m, 7.0)
-      :pending => (asked_at + 10m, 7.0)
-    }
-
-    sample = Sample { metric: kind.name, time, value, labels: series.choices.labels(Label.all) }
-    _ = recording.record(edit state, sample, Quota { max_series: 100 })
-  }
-
-  distinct
-}
-
-// A group that the selection has no series in isn't in a plain query's answer.
-fn plain_answer(state: State, selection: Selection, by: [Label], group: Labels) -> Combined {
-  groups = totals(state, at_one_time(selection, by)).groups
-  match groups.first_where(it => it.labels == Frozen.of(group)).map(it => it.points[0]) {
-    some(point) => point.combined()
-    none => Combined { value: none, live: 0, stale: 0 }
-  }
-}
-
-const groupings: List<List<Label>> = [[], [:host], [:agent, :region]]
-
-const selectors: List<Labels> = Choice.all.flat_map(agent => Choice.all.flat_map(host => {
-  Choice.all.map(region => Choices { agent, host, region }.labels(Label.all))
-}))
-
-// Sums of these fractions round, so they depend on the order in which they're added.
-fn fraction(n: u8) -> F64 { 1.0 / (F64(n) + 9.0) }
-
-test "a part and a whole that contains it each show what a plain query does" (
-  drawn: List<Drawn>,
-  part_by: Aggregate,
-  whole_by: Aggregate,
-) {
-  var state = State {}
-  series = store_distinct(edit state, :used, drawn, fraction)
-  for narrow in selectors {
-    for wide in selectors {
-      if series.any(it => it.is_in(narrow) and not it.is_in(wide)) { continue }
-      part = Selection { metric: "used", labels: narrow, aggregate: part_by }
-      whole = Selection { metric: "used", labels: wide, aggregate: whole_by }
-      expect_plain_sides(state, part, whole)
-      expect_plain_sides(state, whole, part)
-    }
-  }
-}
-
-fn expect_plain_sides(state: State, top: Selection, bottom: Selection) {
-  for by in groupings {
-    for group in ratios(state, at_one_time(top, by), bottom).groups {
-      expect group.points[0].numerator == plain_answer(state, top, by, group.labels)
-      expect group.points[0].denominator == plain_answer(state, bottom, by, group.labels)
-    }
-  }
-}
-
-// One side of a ratio, as the model sees it.
-data DrawnSide { series: List<Drawn>, selected_on: List<Label>, aggregate: Aggregate }
-
-fn DrawnSide.uses(self, label: Label) -> Bool {
-  @series.any(it => it.choices.get(label) is not :missing and it.shows is not :pending)
-}
-
-// This follows README.md's rule for sources, one series at a time.
-fn side_by_model(side: DrawnSide, other: DrawnSide) -> Combined {
-  compared = Label.all.filter(label => {
-    is_left_out = side.selected_on.has(label) and other.selected_on.has(label)
-    side.uses(label) and other.uses(label) and not is_left_out
-  })
-
-  var values = List<Int>(), stale = 0
-  for series in side.series {
-    source = other.series.filter(
-      it => compared.all(label => it.choices.get(label) == series.choices.get(label))
-    )
-    is_dropped = source.any(it => it.shows is :stale) and not source.any(it => it.shows is :live(_))
-    match series.shows {
-      :live(n) if not is_dropped => values.push(n)
-      :live(_) | :stale => stale += 1
-      :pending => {}
-    }
-  }
-
-  combined_by_model(side.aggregate, values, stale)
-}
-
-fn selected_by_model(
-  series: [Drawn],
-  selection: Selection,
-  by: [Label],
-  group: Labels,
-) -> DrawnSide {
-  DrawnSide {
-    series: series.filter(it => it.is_in(selection.labels) and it.choices.labels(by) == group),
-    selected_on: names_in(selection.labels),
-    aggregate: selection.aggregate,
-  }
-}
-
-test "whatever each side selects on, a ratio drops just the sources that the model does" (
-  drawn_used: List<Drawn>,
-  drawn_total: List<Drawn>,
-  top_by: Aggregate,
-  bottom_by: Aggregate,
-) {
-  var state = State {}
-  used = store_distinct(edit state, :used, drawn_used, n => F64(n))
-  total = store_distinct(edit state, :total, drawn_total, n => F64(n))
-  for top_labels in selectors {
-    for bottom_labels in selectors {
-      top = Selection { metric: "used", labels: top_labels, aggregate: top_by }
-      bottom = Selection { metric: "total", labels: bottom_labels, aggregate: bottom_by }
-      for by in groupings {
-        for group in ratios(state, at_one_time(top, by), bottom).groups {
-          above = selected_by_model(used, top, by, group.labels)
-          below = selected_by_model(total, bottom, by, group.labels)
-          expect group.points[0].numerator == side_by_model(above, below)
-          expect group.points[0].denominator == side_by_model(below, above)
-        }
-      }
-    }
-  }
-}
-
-// The tests below give such series histories, so that their labels come into use at different
-// steps.
-data Dated { kind: Kind, choices: Choices, second: Second, value: u8 }
-
-fn state_after(history: [Dated], value_of: fn(u8) -> F64) -> State {
-  var state = State {}
-  for kind in Kind.all {
-    state.metrics.put(kind.name, Metric { stale_after_seconds: kind.stale_after })
-  }
-
-  for dated in history {
-    sample = Sample {
-      metric: dated.kind.name,
-      time: Moment.from_seconds(dated.second),
-      value: value_of(dated.value),
-      labels: dated.choices.labels(Label.all),
-    }
-
-    _ = recording.record(edit state, sample, Quota { max_series: 100 })
-  }
-
-  state
-}
-
-fn each_second(select: Selection, by: [Label], from: Int, to: Int) -> Query {
-  Query {
-    ..at_one_time(select, by),
-    start: Moment.from_seconds(from),
-    end: Moment.from_seconds(to),
-  }
-}
-
-// By this time, every series of a history is stale.
-const last_second = 22
-
-// Expects each of `alone`'s groups to have its point at this step of `range`, and others `empty`.
-fn expect_step<P: Equal + Copy>(range: Answer<P>, step: Int, alone: Answer<P>, empty: P) {
-  expect alone.groups.all(group => range.groups.any(it => it.labels == group.labels))
-  for group in range.groups {
-    expected = alone.groups.first_where(it => it.labels == group.labels).map(it => it.points[0])
-    expect group.points[step] == (expected else empty)
-  }
-}
-
-test "neither later samples nor a query's other steps change what a step shows" (
-  history: List<Dated>,
-  first: Second,
-  top_by: Aggregate,
-  bottom_by: Aggregate,
-) {
-  by = each(groupings)
-  used = Selection { metric: "used", aggregate: top_by }
-  total = Selection { metric: "total", aggregate: bottom_by }
-  state = state_after(history, fraction)
-  range = each_second(used, by, first, last_second)
-  (all_totals, all_ratios) = (totals(state, range), ratios(state, range, total))
-  for at in first..=last_second {
-    time = Moment.from_seconds(at)
-    nothing = Combined { value: none, live: 0, stale: 0 }
-    no_total = Point { time, value: none, live: 0, stale: 0 }
-    no_ratio = RatioPoint { time, value: none, numerator: nothing, denominator: nothing }
-    alone = each_second(used, by, at, at)
-    for known in [copy state, state_after(history.filter(it => it.second <= at), fraction)] {
-      expect_step(all_totals, at - first, totals(known, alone), no_total)
-      expect_step(all_ratios, at - first, ratios(known, alone, total), no_ratio)
-    }
-  }
-}
-
-// What each of a metric's series shows at one time. Of two samples for a time, the first is kept.
-fn shown_by_model(history: [Dated], kind: Kind, at: Int) -> List<Drawn> {
-  history.filter(it => it.kind == kind).group_by(it => it.choices).map((choices, own) => {
-    shows: Shows = match own.filter(it => it.second <= at).sorted_by(it => at - it.second).first() {
-      some(last) => if at - last.second > kind.stale_after { :stale } else { :live(last.value) }
-      none => :pending
-    }
-
-    Drawn { choices, shows }
-  })
-}
-
-test "at each step of a range, a ratio drops just the sources that the model does" (
-  history: List<Dated>,
-  top_choices: Choices,
-  bottom_choices: Choices,
-) {
-  by = each(groupings)
-  top = Selection { metric: "used", labels: top_choices.labels([:agent]), aggregate: :sum }
-  bottom = Selection { metric: "total", labels: bottom_choices.labels([:agent]), aggregate: :sum }
-  state = state_after(history, n => F64(n))
-  for group in ratios(state, each_second(top, by, 0, last_second), bottom).groups {
-    for at, point in group.points {
-      above = selected_by_model(shown_by_model(history, :used, at), top, by, group.labels)
-      below = selected_by_model(shown_by_model(history, :total, at), bottom, by, group.labels)
-      expect point.numerator == side_by_model(above, below)
-      expect point.denominator == side_by_model(below, above)
-    }
-  }
-}
-
-// The tests below ask about those histories with every `within_step`, and steps of several seconds.
-type ShortStep = Int where 1 <= it <= 7
-data Asked { aggregate: Aggregate, within_step: WithinStep, if_no_data: Value? = none }
+// How one side of a query works out its value.
+data Asked { aggregate: Aggregate, within_step: WithinStep = :latest, if_no_data: Value? = none }
 
 fn Asked.about(self, metric: Name, selector: Labels = Map()) -> Selection {
   Selection {
@@ -444,76 +23,255 @@ fn Asked.about(self, metric: Name, selector: Labels = Map()) -> Selection {
   }
 }
 
-test "neither later samples nor a query's other steps change what a span shows" (
-  history: List<Dated>,
-  first: Second,
-  step_seconds: ShortStep,
-  top: Asked,
-  bottom: Asked,
+fn Asked.within(self, within_step: WithinStep) -> Asked { Asked { ..self, within_step } }
+
+type ShortStep = Int where 1 <= it <= 7
+
+// The last step of a range that ends here is after `last_second`, with any ShortStep.
+const range_end = last_second + 7
+
+fn query_of(
+  select: Selection,
+  by: [Label],
+  from: Int,
+  to: Int,
+  step_seconds: ShortStep = 1,
+) -> Query {
+  names: List<Name> = by.map(label => label.name)
+  (start, end) = (Moment.from_seconds(from), Moment.from_seconds(to))
+  Query { select, divide_by: none, by: names, start, end, step_seconds }
+}
+
+const groupings: List<List<Label>> = [[], [:host], [:agent, :region]]
+const selectors: List<Labels> = all_choices.map(choices => choices.labels())
+
+fn Point.combined(self) -> Combined { Combined { value: @value, live: @live, stale: @stale } }
+
+fn Answer.group_with(self, group_labels: Frozen<Labels>) -> read Group<P>? {
+  @groups.first_where(it => it.labels == group_labels)
+}
+
+// These tests compare answers with the model's.
+
+// One fewer than the series of a crowded history.
+const cap = 3
+
+const odd_seconds: List<Int> = List.filled_by(11, i => 1 + 2 * i)
+
+fn by_region(select: Selection) -> Query { query_of(select, [:region], 1, last_second, 2) }
+
+fn regions(kept: [Posted]) -> List<Text> {
+  Set.of(kept.map(it => "{it.choices.region.name}")).keys().sorted()
+}
+
+test "every aggregate agrees with the model" (history: List<Posted>, asked: Asked) {
+  used = asked.within(:latest).about("used")
+  kept = kept_by_model(crowded(history), cap).filter(it => it.kind is :used)
+  groups = totals(stored(crowded(history), whole_number, cap), by_region(used)).groups
+  expect groups.map(group => group.labels["region"]) == regions(kept)
+  for group in groups {
+    expect group.points.map(point => point.time.seconds()) == odd_seconds
+    expect group.points.map(point => point.combined()) == odd_seconds.map(at => {
+      combined_by_model(
+        selected_by_model(shown_by_model(kept, :used, at), used, [:region], group.labels)
+      )
+    })
+  }
+}
+
+test "ratios agree with the model" (history: List<Posted>, top: Asked, bottom: Asked) {
+  (used, total) = (top.within(:latest).about("used"), bottom.within(:latest).about("total"))
+  kept = kept_by_model(crowded(history), cap)
+  groups = ratios(stored(crowded(history), whole_number, cap), by_region(used), total).groups
+  expect groups.map(group => group.labels["region"]) == regions(kept)
+  for group in groups {
+    expect group.points == odd_seconds.map(at => {
+      above = selected_by_model(shown_by_model(kept, :used, at), used, [:region], group.labels)
+      below = selected_by_model(shown_by_model(kept, :total, at), total, [:region], group.labels)
+      ratio_by_model(Moment.from_seconds(at), above, below)
+    })
+  }
+}
+
+test "at each step of a range, a ratio drops just the sources that the model does" (
+  history: List<Posted>,
+  top_choices: Choices,
+  bottom_choices: Choices,
 ) {
-  (used, total) = (top.about("used"), bottom.about("total"))
-  state = state_after(history, fraction)
-  range = Query { ..each_second(used, each(groupings), first, last_second + 7), step_seconds }
-  (all_totals, all_ratios) = (totals(state, range), ratios(state, range, total))
-  for step in 0..=(last_second + 7 - first) / step_seconds {
-    time = Moment.from_seconds(first + step * step_seconds)
-    no_total = Point { time, value: top.if_no_data, live: 0, stale: 0 }
-    no_ratio = ratio_by_model(time, no_data(top.if_no_data), no_data(bottom.if_no_data))
-    alone = Query { ..range, start: time, end: time }
-    for known in [
-      copy state,
-      state_after(history.filter(it => it.second <= time.seconds()), fraction),
-    ] {
-      expect_step(all_totals, step, totals(known, alone), no_total)
-      expect_step(all_ratios, step, ratios(known, alone, total), no_ratio)
+  by = each(groupings)
+  top = Asked { aggregate: :sum }.about("used", top_choices.labels([:agent]))
+  bottom = Asked { aggregate: :sum }.about("total", bottom_choices.labels([:agent]))
+  kept = kept_by_model(history)
+  for group in ratios(
+    stored(history, whole_number),
+    query_of(top, by, 0, last_second),
+    bottom,
+  ).groups {
+    for at, point in group.points {
+      above = selected_by_model(shown_by_model(kept, :used, at), top, by, group.labels)
+      below = selected_by_model(shown_by_model(kept, :total, at), bottom, by, group.labels)
+      expect point == ratio_by_model(Moment.from_seconds(at), above, below)
+    }
+  }
+}
+
+// A test that tries every pair of selectors asks about just this time, to be quick.
+const one_time = 10
+
+// Keeps the first series that has each set of labels.
+fn distinct(drawn: [Showing]) -> List<Showing> {
+  drawn.group_by(it => it.choices).values().map(alike => alike[0])
+}
+
+// Returns a history in which the series show what they say at `one_time`.
+fn history_of(kind: Kind, series: [Showing]) -> List<Posted> {
+  series.map(it => match it.shows {
+    :live(value) => Posted { kind, choices: it.choices, second: one_time, value }
+    :stale => Posted { kind, choices: it.choices, second: 0, value: 7 }
+    :pending => Posted { kind, choices: it.choices, second: one_time + 1, value: 7 }
+  })
+}
+
+test "whatever each side selects on, a ratio drops just the sources that the model does" (
+  drawn_used: List<Showing>,
+  drawn_total: List<Showing>,
+  top_by: Aggregate,
+  bottom_by: Aggregate,
+) {
+  (used, total) = (distinct(drawn_used), distinct(drawn_total))
+  state = stored(history_of(:used, used) + history_of(:total, total), whole_number)
+  for top_labels in selectors {
+    for bottom_labels in selectors {
+      top = Asked { aggregate: top_by }.about("used", top_labels)
+      bottom = Asked { aggregate: bottom_by }.about("total", bottom_labels)
+      for by in groupings {
+        for group in ratios(state, query_of(top, by, one_time, one_time), bottom).groups {
+          above = selected_by_model(used, top, by, group.labels)
+          below = selected_by_model(total, bottom, by, group.labels)
+          expect group.points == [ratio_by_model(Moment.from_seconds(one_time), above, below)]
+        }
+      }
+    }
+  }
+}
+
+// These tests compare one query's answer with another's.
+
+// Expects each side of the ratio to show what a plain query of it does.
+fn expect_plain_sides(state: State, query: Query, divisor: Selection) {
+  divided = ratios(state, query, divisor)
+  expect_plain_side(state, query, divided, point => point.numerator)
+  expect_plain_side(state, Query { ..query, select: divisor }, divided, point => point.denominator)
+}
+
+fn expect_plain_side(
+  state: State,
+  query: Query,
+  divided: Answer<RatioPoint>,
+  side_of: fn(RatioPoint) -> Combined,
+) {
+  plain = totals(state, query)
+  expect plain.groups.all(group => divided.group_with(group.labels) is not none)
+  for group in divided.groups {
+    // A group that the side has no series in isn't in a plain query's answer.
+    expected = match plain.group_with(group.labels) {
+      some(same) => same.points.map(point => point.combined())
+      none => List.filled(group.points.size, no_data(query.select.if_no_data))
+    }
+
+    expect group.points.map(side_of) == expected
+  }
+}
+
+test "a part and a whole that contains it each show what a plain query does" (
+  drawn: List<Showing>,
+  part_by: Aggregate,
+  whole_by: Aggregate,
+) {
+  series = distinct(drawn)
+  state = stored(history_of(:used, series), fraction)
+  for narrow in selectors {
+    for wide in selectors {
+      if series.any(it => it.choices.has_all(narrow) and not it.choices.has_all(wide)) { continue }
+      part = Asked { aggregate: part_by }.about("used", narrow)
+      whole = Asked { aggregate: whole_by }.about("used", wide)
+      for by in groupings {
+        expect_plain_sides(state, query_of(part, by, one_time, one_time), whole)
+        expect_plain_sides(state, query_of(whole, by, one_time, one_time), part)
+      }
     }
   }
 }
 
 test "a part and its whole show what plain queries do, unless just one is latest" (
-  history: List<Dated>,
+  history: List<Posted>,
   choices: Choices,
   step_seconds: ShortStep,
-  part_by: Combiner,
-  whole_by: Combiner,
+  part_by: Asked,
+  whole_by: Asked,
 ) {
-  state = state_after(history, fraction)
-  host = choices.labels([:host])
+  state = stored(history, fraction)
   for part_within in WithinStep.all {
     for whole_within in WithinStep.all {
       if (part_within is :latest) != (whole_within is :latest) { continue }
-      part = Selection { ..all_of("used", part_by), labels: host, within_step: part_within }
-      whole = Selection { ..all_of("used", whole_by), within_step: whole_within }
-      expect_plain_range(state, part, whole, step_seconds)
-      expect_plain_range(state, whole, part, step_seconds)
+      part = part_by.within(part_within).about("used", choices.labels([:host]))
+      whole = whole_by.within(whole_within).about("used")
+      expect_plain_sides(state, query_of(part, [], 0, range_end, step_seconds), whole)
+      expect_plain_sides(state, query_of(whole, [], 0, range_end, step_seconds), part)
     }
   }
 }
 
-fn expect_plain_range(state: State, top: Selection, bottom: Selection, step_seconds: ShortStep) {
-  range = Query { ..each_second(top, [], 0, last_second + 7), step_seconds }
-  divided = ratios(state, range, bottom).groups.flat_map(group => group.points)
-  for group in totals(state, range).groups {
-    expect divided.map(point => point.numerator) == group.points.map(point => point.combined())
-  }
-
-  for group in totals(state, Query { ..range, select: bottom }).groups {
-    expect divided.map(point => point.denominator) == group.points.map(point => point.combined())
+// Expects each of `alone`'s groups to have its point at this step of `range`, and others `empty`.
+fn expect_step<P: Equal + Copy>(range: Answer<P>, step: Int, alone: Answer<P>, empty: P) {
+  expect alone.groups.all(group => range.group_with(group.labels) is not none)
+  for group in range.groups {
+    expect group.points[step] == (alone.group_with(group.labels).map(it => it.points[0]) else empty)
   }
 }
 
-test "if_no_data changes nothing but the nulls of sides that have no live or stale series" (
-  history: List<Dated>,
+// Asks for each step of `range` alone, with and without the samples that are dated after it.
+fn expect_steps_to_stand_alone(history: [Posted], range: Query, divisor: Selection) {
+  state = stored(history, fraction)
+  (all_totals, all_ratios) = (totals(state, range), ratios(state, range, divisor))
+  (no_top, no_bottom) = (no_data(range.select.if_no_data), no_data(divisor.if_no_data))
+  for step in 0..=(range.end - range.start) / range.step_length() {
+    time = range.start + range.step_length() * step
+    no_total = Point { time, value: no_top.value, live: no_top.live, stale: no_top.stale }
+    no_ratio = divided_by_model(time, no_top, no_bottom)
+    alone = Query { ..range, start: time, end: time }
+    so_far = history.filter(it => it.second <= time.seconds())
+    for known in [copy state, stored(so_far, fraction)] {
+      expect_step(all_totals, step, totals(known, alone), no_total)
+      expect_step(all_ratios, step, ratios(known, alone, divisor), no_ratio)
+    }
+  }
+}
+
+test "neither later samples nor a query's other steps change what a step shows" (
+  history: List<Posted>,
+  first: Second,
   step_seconds: ShortStep,
   top: Asked,
   bottom: Asked,
 ) {
-  state = state_after(history, fraction)
-  query = Query {
-    ..each_second(top.about("used"), each(groupings), 0, last_second + 7),
-    step_seconds,
-  }
+  by = each(groupings)
+  range = query_of(top.about("used"), by, first, range_end, step_seconds)
+  expect_steps_to_stand_alone(history, range, bottom.about("total"))
 
+  // Few draws have `latest` on both sides and a step at every second, so that's always tried too.
+  each_second = query_of(top.within(:latest).about("used"), by, first, last_second)
+  expect_steps_to_stand_alone(history, each_second, bottom.within(:latest).about("total"))
+}
+
+test "if_no_data changes nothing but the nulls of sides that have no live or stale series" (
+  history: List<Posted>,
+  step_seconds: ShortStep,
+  top: Asked,
+  bottom: Asked,
+) {
+  state = stored(history, fraction)
+  query = query_of(top.about("used"), each(groupings), 0, range_end, step_seconds)
   divisor = bottom.about("total")
   bare_query = Query { ..query, select: Selection { ..query.select, if_no_data: none } }
   bare_divisor = Selection { ..divisor, if_no_data: none }
@@ -527,7 +285,7 @@ test "if_no_data changes nothing but the nulls of sides that have no live or sta
     == ratios(state, bare_query, bare_divisor).groups.map(group => Group {
       labels: group.labels,
       points: group.points.map(
-        it => ratio_by_model(it.time, top.fill(it.numerator), bottom.fill(it.denominator))
+        it => divided_by_model(it.time, top.fill(it.numerator), bottom.fill(it.denominator))
       ),
     })
 }
@@ -536,8 +294,10 @@ fn Asked.fill(self, bare: Combined) -> Combined {
   if bare == no_data(none) { no_data(@if_no_data) } else { bare }
 }
 
+// These tests are about the limit on samples.
+
 test "the limit counts the samples in the spans of each side that isn't latest" (
-  posts: List<Posted>,
+  history: List<Posted>,
   first: Second,
   length: Second,
   step_seconds: ShortStep,
@@ -545,14 +305,14 @@ test "the limit counts the samples in the spans of each side that isn't latest" 
   bottom: Asked,
 ) {
   last_step = first + length - length % step_seconds
-  in_spans = kept_by_model(posts)
+  in_spans = kept_by_model(crowded(history), cap)
     .filter(it => it.kind is :used and first - step_seconds < it.second <= last_step)
-  above = if top.within_step is :latest { 0 } else { in_spans.count(it => it.host == 0) }
+  above = if top.within_step is :latest { 0 } else { in_spans.count(it => it.choices.region is :a) }
   below = if bottom.within_step is :latest { 0 } else { in_spans.size }
 
-  state = stored(posts)
-  (part, whole) = (top.about("used", Map.of_pairs([("host", "0")])), bottom.about("used"))
-  query = Query { ..each_second(part, [], first, first + length), step_seconds }
+  state = stored(crowded(history), whole_number, cap)
+  (part, whole) = (top.about("used", Map.of_pairs([("region", "a")])), bottom.about("used"))
+  query = query_of(part, [], first, first + length, step_seconds)
   _ = totals(state, query, sample_limit: above)
   _ = ratios(state, query, whole, sample_limit: above + below)
   expect totals(state, query, sample_limit: above - 1) fails error.Error {
@@ -569,13 +329,8 @@ test "the limit counts the samples in the spans of each side that isn't latest" 
 }
 
 test "a divisor's other refusals come before the dividend's too many samples" {
-  state = state_after(
-    Choice.all.flat_map(agent => Choice.all.flat_map(host => Choice.all.map(region => {
-      Dated { kind: :used, choices: Choices { agent, host, region }, second: 1, value: 1 }
-    }))),
-    fraction,
-  )
-
+  history = all_choices.map(choices => Posted { kind: :used, choices, second: 1, value: 1 })
+  state = stored(history, fraction)
   peak = Asked { aggregate: :max, within_step: :max }
   (divisor, step_count, expected) = each(
     ("used", 9000, "too_many_samples"),
@@ -584,7 +339,7 @@ test "a divisor's other refusals come before the dividend's too many samples" {
     ("other", 9000, "unknown_metric"),
   )
 
-  query = each_second(peak.about("used"), [], 1, step_count)
+  query = query_of(peak.about("used"), [], 1, step_count)
   _ = ratios(state, query, peak.about(divisor), sample_limit: 1) catch refusal {
     expect refusal.code == expected
     return
