@@ -1,19 +1,13 @@
-#!/usr/bin/env python3
+#!/usr/bin/env -S python3 -B
 """One write token posts more batches, each with its own idempotency key, than the store keeps keys.
 
 Run it after `stet build`.
 """
 import concurrent.futures
 import json
-import os
-import pathlib
-import sys
-import tempfile
 
-PROJECT = pathlib.Path(__file__).resolve().parent.parent
-sys.dont_write_bytecode = True
-sys.path.insert(0, str(PROJECT / "test"))
-from largest import at, call, run
+import by_hand
+from harness import at, call, fresh_store, run
 
 BATCHES = 100_100
 
@@ -30,7 +24,5 @@ def post_with_keys():
         list(pool.map(post, range(BATCHES)))
 
 
-with tempfile.TemporaryDirectory() as data:
-    port = os.environ.setdefault("PORT", "8091")
-    os.environ.update(PROGRAM=str(PROJECT / "tmp/main"), URL=f"http://127.0.0.1:{port}", DATA=data)
+with fresh_store():
     run(post_with_keys)

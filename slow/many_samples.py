@@ -1,18 +1,13 @@
-#!/usr/bin/env python3
+#!/usr/bin/env -S python3 -B
 """Asks about the most samples that a query's spans may have, and then about one more.
 
 Run it after `stet build`. It needs 2 GB of disk.
 """
 import concurrent.futures
 import os
-import pathlib
-import sys
-import tempfile
 
-PROJECT = pathlib.Path(__file__).resolve().parent.parent
-sys.dont_write_bytecode = True
-sys.path.insert(0, str(PROJECT / "test"))
-from largest import Refused, ask, at, post, run
+import by_hand
+from harness import Refused, ask, at, fresh_store, post, run
 
 HOSTS, SAMPLES, PER_HOUR = 200, 50_000, 240
 
@@ -83,12 +78,9 @@ def ask_past_the_limit():
     assert hourly("latest") == [PEAKS[:-1] + [None]]
 
 
-if __name__ == "__main__":
-    with tempfile.TemporaryDirectory() as data:
-        port = os.environ.setdefault("PORT", "8091")
-        os.environ.update(PROGRAM=str(PROJECT / "tmp/main"), URL=f"http://127.0.0.1:{port}", DATA=data)
-        run(post_samples, ask_at_the_limit, ask_while_agents_post, ask_past_the_limit)
+with fresh_store():
+    run(post_samples, ask_at_the_limit, ask_while_agents_post, ask_past_the_limit)
 
-        # The week's times and values alone would take twice this much.
-        os.environ.update(STET_MEMORY="64M")
-        run(ask_for_a_week)
+    # The week's times and values alone would take twice this much.
+    os.environ.update(STET_MEMORY="64M")
+    run(ask_for_a_week)

@@ -1,4 +1,4 @@
-#!/usr/bin/env python3
+#!/usr/bin/env -S python3 -B
 """Runs README.md's own commands to start the server, take a backup and restore it."""
 import json
 import os

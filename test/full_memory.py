@@ -1,15 +1,13 @@
-#!/usr/bin/env python3
+#!/usr/bin/env -S python3 -B
 """Agents invent series until a small server is full. Existing series have to keep recording."""
 import concurrent.futures
 import json
 import os
 import pathlib
-import sys
 import tempfile
 import time
 
-sys.dont_write_bytecode = True
-from largest import Refused, ask, at, call, post, run, start_server
+from harness import Refused, ask, at, call, post, run, start_server
 
 HOSTS = 1000
 MEMORY_MIB = 256

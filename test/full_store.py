@@ -1,15 +1,13 @@
-#!/usr/bin/env python3
+#!/usr/bin/env -S python3 -B
 """A store that's full of series has to keep recording and answering as its samples pile up.
 
 slow/five_days.py does the same with more memory, and five days of samples.
 """
 import json
 import os
-import sys
 import tempfile
 
-sys.dont_write_bytecode = True
-from largest import at, call, post, run
+from harness import at, call, post, run
 
 HOSTS = 1000
 DAY = 24 * 3600

@@ -1,68 +1,11 @@
-#!/usr/bin/env python3
+#!/usr/bin/env -S python3 -B
 """Sends the largest batches and queries to the built server, which is killed in between."""
-import datetime
 import json
-import os
-import subprocess
-import time
-import urllib.error
-import urllib.request
 
-ADMIN_TOKEN = "the-administrators-token"
-START = datetime.datetime(2026, 1, 1, tzinfo=datetime.timezone.utc)
+from harness import LARGEST_CAP, ask, at, call, longest_labels, post, run
+
 HOSTS, MINUTES = 1000, 500
-LARGEST_CAP = 100_000
 OTHER_LABELS = {chr(97 + i): "v" for i in range(15)}
-opener = urllib.request.build_opener(urllib.request.ProxyHandler({}))
-
-
-class Refused(Exception):
-    def __init__(self, status, detail):
-        super().__init__(f"{status} for {detail}")
-        self.status = status
-
-
-def call(method, path, body=None, headers={}):
-    request = urllib.request.Request(
-        os.environ["URL"] + path,
-        method=method,
-        data=None if body is None else json.dumps(body).encode(),
-        headers={"authorization": f"Bearer {ADMIN_TOKEN}", "content-type": "application/json", **headers},
-    )
-    try:
-        with opener.open(request, timeout=60) as reply:
-            return reply.read()
-    except urllib.error.HTTPError as refusal:
-        raise Refused(refusal.code, f"{method} {path}: {refusal.read()}")
-
-
-def start_server():
-    server = subprocess.Popen([os.environ["PROGRAM"]], env={**os.environ, "ADMIN_TOKEN": ADMIN_TOKEN})
-    for _ in range(600):
-        try:
-            call("GET", "/healthz")
-            return server
-        except OSError:
-            time.sleep(0.1)
-    server.kill()
-    raise AssertionError("the server didn't start")
-
-
-def at(seconds):
-    return (START + datetime.timedelta(seconds=seconds)).isoformat()
-
-
-def post(samples):
-    receipt = json.loads(call("POST", "/samples", {"samples": samples}))
-    assert receipt == {"recorded": len(samples), "refused": []}, receipt
-
-
-def ask(steps, step_seconds=60, **fields):
-    began = time.monotonic()
-    times = {"start": at(60), "end": at(60 + (steps - 1) * step_seconds), "step_seconds": step_seconds}
-    reply = call("POST", "/query", {**times, **fields})
-    print(f"{time.monotonic() - began:.2f} s, {len(reply)} bytes: {steps} steps of {fields}")
-    return [[point["value"] for point in group["points"]] for group in json.loads(reply)["groups"]]
 
 
 def post_largest():
@@ -74,8 +17,7 @@ def post_largest():
             for minute in range(first, first + 5) for host in range(HOSTS)
         ])
 
-    # A quote takes two bytes in a series' key, so these labels make the longest one.
-    longest = {f"{chr(97 + i)}" * 64: '"' * 200 for i in range(16)}
+    longest = longest_labels(16)
     post([{"metric": "m" * 64, "time": at(i), "value": 1e100, "labels": longest} for i in range(500)])
 
     call("PATCH", "/metrics/wide", {"max_series": LARGEST_CAP})
@@ -157,17 +99,4 @@ def ask_largest_without_data():
     assert most_groups == [[number] * 5] * LARGEST_CAP
 
 
-def run(*phases):
-    for phase in phases:
-        server = start_server()
-        try:
-            began = time.monotonic()
-            phase()
-            print(f"{time.monotonic() - began:.2f} s: {phase.__name__}")
-        finally:
-            server.kill()
-            server.wait()
-
-
-if __name__ == "__main__":
-    run(post_largest, post_most_faults, ask_largest, ask_largest_spans, ask_largest_without_data)
+run(post_largest, post_most_faults, ask_largest, ask_largest_spans, ask_largest_without_data)

@@ -1,10 +1,6 @@
-#!/usr/bin/env python3
+#!/usr/bin/env -S python3 -B
 """A series that has gone silent costs a query little, however often it reported before."""
-import sys
-import time
-
-sys.dont_write_bytecode = True
-from largest import ask, at, post, run
+from harness import ask, at, best_times, post, run
 
 HOSTS, STEPS = 450, 1100
 
@@ -21,18 +17,14 @@ def post_bursts():
             ])
 
 
-def seconds_to_ask(metric):
-    began = time.monotonic()
+def ask_about(metric):
     answer = ask(STEPS, select={"metric": metric, "aggregate": "sum"})
     assert answer == [[None] + [HOSTS] * 5 + [None] * (STEPS - 6)]
-    return time.monotonic() - began
 
 
-def compare():
-    # Each is judged by its best run, since the machine may be busy.
-    runs = [(seconds_to_ask("calm"), seconds_to_ask("busy")) for _ in range(7)]
-    calm, busy = map(min, zip(*runs))
+def check_that_bursts_cost_little():
+    calm, busy = best_times(lambda: ask_about("calm"), lambda: ask_about("busy"))
     assert busy < 25 * calm, f"{busy:.3f} s after a burst, and {calm:.3f} s without"
 
 
-run(post_bursts, compare)
+run(post_bursts, check_that_bursts_cost_little)

@@ -1,16 +1,12 @@
-#!/usr/bin/env python3
+#!/usr/bin/env -S python3 -B
 """A largest ratio takes about as long whether its hosts first report at one step or at many."""
-import sys
-import time
-
-sys.dont_write_bytecode = True
-from largest import ask, at, call, post, run
+from harness import ask, at, best_times, call, longest_labels, post, run
 
 HOSTS = STEPS = 500
 
 # The seconds between one host's first sample and the next host's.
 GAPS = {"together": 0, "staggered": 60}
-PADDING = {chr(97 + i) * 64: '"' * 200 for i in range(14)}
+PADDING = longest_labels(14)
 
 
 def post_hosts():
@@ -24,18 +20,14 @@ def post_hosts():
         ])
 
 
-def seconds_to_ask(metric):
+def divide_by_itself(metric):
     total = {"metric": metric, "aggregate": "sum"}
-    began = time.monotonic()
     assert ask(STEPS, select=total, divide_by=total) == [[1] * STEPS]
-    return time.monotonic() - began
 
 
-def compare():
-    # Each is judged by its best run, since the machine may be busy.
-    runs = [(seconds_to_ask("together"), seconds_to_ask("staggered")) for _ in range(7)]
-    together, staggered = map(min, zip(*runs))
+def check_that_staggering_costs_little():
+    together, staggered = best_times(lambda: divide_by_itself("together"), lambda: divide_by_itself("staggered"))
     assert staggered < 10 * together, f"{staggered:.3f} s at many steps, and {together:.3f} s at one"
 
 
-run(post_hosts, compare)
+run(post_hosts, check_that_staggering_costs_little)
