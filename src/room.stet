@@ -29,7 +29,7 @@ pub fn current_quota() -> Quota {
 }
 
 // About how many bytes a series takes, with its index entries. The numbers were measured, and
-// test/full_memory.py checks them.
+// test/series_of_every_shape.py checks them.
 pub fn memory_of(key: SeriesKey, series: Series) -> Size {
   var bytes = 250 + 3 * (key.0.size + key.1.size)
   for name, value in series.labels { bytes += 100 + 3 * (name.size + value.size) }
