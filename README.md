@@ -1,42 +1,171 @@
 # Labeled Metrics Store
 
-An HTTP service that stores labeled measurements and answers grouped range queries. Agents post
-samples. Readers select series by label, and sum, average or divide them by group, with every series
-read at the same times. A step can also show a series' average, peak or increase since the step
-before. Silent series are marked stale, and each metric has a cap on its series.
+This is an HTTP service that gives a team one place to ask how busy its machines are. Agents post
+*samples*, each with a metric's name, a time, a value and labels such as host and region. The samples
+that have the same metric and labels make up a *series*.
+
+Readers select series by label, and sum, average or divide them by group. Series report at different
+times, so the service reads them all at the same *steps* before it combines them. One that has gone
+silent is *stale*: it drops out of the answer, and is never counted as zero. An administrator caps how
+many series each metric may have.
 
 ## Running it
 
-    stet build
-    export ADMIN_TOKEN=$(openssl rand -hex 16)
-    start() { tmp/main & SERVER=$!; curl -s --retry 60 --retry-delay 1 --retry-connrefused 127.0.0.1:8080/healthz; }
-    stop() { kill $SERVER && wait $SERVER || true; }
-    start
+The examples on this page run in order, in one bash shell, on a fresh store. These commands build the
+server and start it:
+
+```sh
+stet build
+export ADMIN_TOKEN=$(openssl rand -hex 16)
+start() { tmp/main & SERVER=$!; curl -s --retry 60 --retry-delay 1 --retry-connrefused 127.0.0.1:8080/healthz; }
+stop() { kill $SERVER && wait $SERVER || true; }
+start
+```
 
 `ADMIN_TOKEN` is required. The other settings are `HOST` (127.0.0.1), `PORT` (8080), `DATA` (the
 folder `data`), `MAX_SERIES` (500,000 series in the whole store) and `STET_MEMORY` (the machine's or
 the container's memory, see Memory).
 
-    api() { curl -s -H "authorization: Bearer $1" "127.0.0.1:8080$2" "${@:3}"; }
-    token() { api $ADMIN_TOKEN /tokens --json "$1" | sed 's/.*"token":"\([^"]*\)".*/\1/'; }
-    WRITE=$(token '{"name": "agents", "scope": "write"}')
-    READ=$(token '{"name": "dashboard", "scope": "read"}')
+The administrator issues a token for the agents and one for readers, and caps `cpu` at 50 series:
 
-    api $ADMIN_TOKEN /metrics/cpu -X PATCH --json '{"max_series": 50}'
+```sh
+api() { curl -s -w '\n' -H "authorization: Bearer $1" "127.0.0.1:8080$2" "${@:3}"; }
+token() { api $ADMIN_TOKEN /tokens --json "$1" | sed 's/.*"token":"\([^"]*\)".*/\1/'; }
+WRITE=$(token '{"name": "agents", "scope": "write"}')
+READ=$(token '{"name": "dashboard", "scope": "read"}')
 
-    api $WRITE /samples --json '{"samples": [
-      {"metric": "cpu", "time": "2027-01-05T09:00:10Z", "value": 20, "labels": {"host": "a", "region": "eu"}},
-      {"metric": "cpu", "time": "2027-01-05T09:03:40Z", "value": 60, "labels": {"region": "eu", "host": "b"}}]}'
+api $ADMIN_TOKEN /metrics/cpu -X PATCH --json '{"max_series": 50}'
+```
+```json
+{"name":"cpu","series":0,"max_series":50,"stale_after_seconds":300}
+```
 
-    api $READ /query --json '{"select": {"metric": "cpu", "aggregate": "average"}, "by": ["region"],
-      "start": "2027-01-05T09:04:00Z", "end": "2027-01-05T09:10:00Z", "step_seconds": 180}'
+## Posting and asking
 
-Host a goes stale and drops out, and then b does too:
+Two hosts report a few minutes apart:
 
-    {"groups":[{"labels":{"region":"eu"},"points":[
-      {"time":"2027-01-05T09:04:00.000Z","value":40,"live":2,"stale":0},
-      {"time":"2027-01-05T09:07:00.000Z","value":60,"live":1,"stale":1},
-      {"time":"2027-01-05T09:10:00.000Z","value":null,"live":0,"stale":2}]}]}
+```sh
+api $WRITE /samples --json '{"samples": [
+  {"metric": "cpu", "time": "2027-01-05T09:00:10Z", "value": 20, "labels": {"host": "a", "region": "eu"}},
+  {"metric": "cpu", "time": "2027-01-05T09:03:40Z", "value": 60, "labels": {"region": "eu", "host": "b"}}]}'
+```
+```json
+{"recorded":2,"refused":[]}
+```
+
+A reader asks for each region's average, every three minutes. After five minutes of silence, host a
+goes stale and drops out, and then b does too:
+
+```sh
+api $READ /query --json '{"select": {"metric": "cpu", "aggregate": "average"}, "by": ["region"],
+  "start": "2027-01-05T09:04:00Z", "end": "2027-01-05T09:10:00Z", "step_seconds": 180}'
+```
+```json
+{"groups":[{"labels":{"region":"eu"},"points":[
+  {"time":"2027-01-05T09:04:00.000Z","value":40,"live":2,"stale":0},
+  {"time":"2027-01-05T09:07:00.000Z","value":60,"live":1,"stale":1},
+  {"time":"2027-01-05T09:10:00.000Z","value":null,"live":0,"stale":2}]}]}
+```
+
+A query can divide one selection by another. This is host a's share of the total:
+
+```sh
+api $READ /query --json '{"select": {"metric": "cpu", "labels": {"host": "a"}, "aggregate": "sum"},
+  "divide_by": {"metric": "cpu", "aggregate": "sum"},
+  "start": "2027-01-05T09:04:00Z", "end": "2027-01-05T09:04:00Z", "step_seconds": 60}'
+```
+```json
+{"groups":[{"labels":{},"points":[{"time":"2027-01-05T09:04:00.000Z","value":0.25,
+  "numerator":{"value":20,"live":1,"stale":0},"denominator":{"value":80,"live":2,"stale":0}}]}]}
+```
+
+### Hourly charts
+
+A step can also show what happened since the step before. For that, the hosts report for two more
+hours. They post `cpu`, and two counters that start from 0. Host b never posts `errors`.
+
+```sh
+# Posts a metric for a host, with its values at 10:15, 10:45, 11:15 and 11:45.
+report() {
+  local metric=$1 host=$2; shift 2
+  for time in 10:15 10:45 11:15 11:45; do
+    api $WRITE /samples --json '{"samples": [{"metric": "'$metric'", "time": "2027-01-05T'$time':00Z",
+      "value": '$1', "labels": {"host": "'$host'", "region": "eu"}}]}'
+    shift
+  done
+}
+
+report cpu a 10 30 20 40
+report cpu b 50 70 95 45
+report requests a 0 1000 2000 3000
+report requests b 0 1000 1500 2000
+report errors a 0 10 40 100
+
+hourly='"start": "2027-01-05T11:00:00Z", "end": "2027-01-05T12:00:00Z", "step_seconds": 3600'
+```
+
+This is each host's average for the hour before each step:
+
+```sh
+api $READ /query --json '{"select": {"metric": "cpu", "within_step": "average", "aggregate": "average"},
+  "by": ["host"], '"$hourly}"
+```
+```json
+{"groups":[
+  {"labels":{"host":"a"},"points":[
+    {"time":"2027-01-05T11:00:00.000Z","value":20,"live":1,"stale":0},
+    {"time":"2027-01-05T12:00:00.000Z","value":30,"live":1,"stale":0}]},
+  {"labels":{"host":"b"},"points":[
+    {"time":"2027-01-05T11:00:00.000Z","value":60,"live":1,"stale":0},
+    {"time":"2027-01-05T12:00:00.000Z","value":70,"live":1,"stale":0}]}]}
+```
+
+This is the busiest host's peak in each hour:
+
+```sh
+api $READ /query --json '{"select": {"metric": "cpu", "within_step": "max", "aggregate": "max"}, '"$hourly}"
+```
+```json
+{"groups":[{"labels":{},"points":[
+  {"time":"2027-01-05T11:00:00.000Z","value":70,"live":2,"stale":0},
+  {"time":"2027-01-05T12:00:00.000Z","value":95,"live":2,"stale":0}]}]}
+```
+
+An error rate divides one counter's increase by the other's. Here it goes from 0.5% to 3%:
+
+```sh
+api $READ /query --json '{"select": {"metric": "errors", "within_step": "increase", "aggregate": "sum"},
+  "divide_by": {"metric": "requests", "within_step": "increase", "aggregate": "sum"}, '"$hourly}"
+```
+```json
+{"groups":[{"labels":{},"points":[
+  {"time":"2027-01-05T11:00:00.000Z","value":0.005,
+    "numerator":{"value":10,"live":1,"stale":0},"denominator":{"value":2000,"live":2,"stale":0}},
+  {"time":"2027-01-05T12:00:00.000Z","value":0.03,
+    "numerator":{"value":90,"live":1,"stale":0},"denominator":{"value":3000,"live":2,"stale":0}}]}]}
+```
+
+This is the same rate by host. With `if_no_data`, host b has a rate of 0 in place of null:
+
+```sh
+api $READ /query --json '{
+  "select": {"metric": "errors", "within_step": "increase", "aggregate": "sum", "if_no_data": 0},
+  "divide_by": {"metric": "requests", "within_step": "increase", "aggregate": "sum"},
+  "by": ["host"], '"$hourly}"
+```
+```json
+{"groups":[
+  {"labels":{"host":"a"},"points":[
+    {"time":"2027-01-05T11:00:00.000Z","value":0.01,
+      "numerator":{"value":10,"live":1,"stale":0},"denominator":{"value":1000,"live":1,"stale":0}},
+    {"time":"2027-01-05T12:00:00.000Z","value":0.045,
+      "numerator":{"value":90,"live":1,"stale":0},"denominator":{"value":2000,"live":1,"stale":0}}]},
+  {"labels":{"host":"b"},"points":[
+    {"time":"2027-01-05T11:00:00.000Z","value":0,
+      "numerator":{"value":0,"live":0,"stale":0},"denominator":{"value":1000,"live":1,"stale":0}},
+    {"time":"2027-01-05T12:00:00.000Z","value":0,
+      "numerator":{"value":0,"live":0,"stale":0},"denominator":{"value":1000,"live":1,"stale":0}}]}]}
+```
 
 ## Routes
 
@@ -46,18 +175,23 @@ Host a goes stale and drops out, and then b does too:
 | `POST /query` | read | Answers a range query |
 | `GET /metrics`, `GET /metrics/NAME` | read | Shows each metric's settings and number of series |
 | `GET /metrics/NAME/series?label=region:eu` | read | Lists series, with their `latest` sample and `status`: `live`, `stale`, or `pending` if all their samples are dated in the future |
-| `PATCH /metrics/NAME` | admin | Sets `max_series` (1,000 at first, up to 100,000) or `stale_after_seconds` (300 at first) |
+| `PATCH /metrics/NAME` | admin | Sets `max_series` (1,000 at first, up to 100,000) or `stale_after_seconds` (300 at first, from 1 second to 366 days) |
 | `POST /tokens` | admin | Issues a token, which is shown only this once |
 | `GET /tokens`, `DELETE /tokens/ID` | admin | Lists tokens, or revokes one |
 | `GET /healthz` | none | Says that the server is up |
 
-The administrator's token works on every route. A list takes `limit` and `cursor`, and replies with
-`items` and the `next` cursor. Any other parameter, apart from `label` on the list of series, gets a
-400 that names it. A bad cursor may give the first page. An error has an `error` code and a `message`.
+The administrator's token works on every route. A write token can't read, and a read token can't
+write. An error has an `error` code and a `message`.
 
-**Samples.** A batch has up to 5,000 samples and 4 MiB. A metric's or a label's name is a letter and
-then up to 63 letters, digits, `_`, `.` or `-`. A sample has up to 16 labels, whose values have 1 to
-200 bytes and no ASCII control characters. Its time is RFC 3339, and its value is within ±1e100.
+A list takes a `limit` (100 by default, from 1 to 1,000) and a `cursor`, and replies with `items` and
+the `next` cursor. Any other parameter, apart from `label` on the list of series, gets a 400 that
+names it. A bad cursor may give the first page.
+
+### Samples
+
+A batch has up to 5,000 samples and 4 MiB. A metric's or a label's name is a letter and then up to 63
+letters, digits, `_`, `.` or `-`. A sample has up to 16 labels, whose values have 1 to 200 bytes and no
+ASCII control characters. Its time is RFC 3339, and its value is within ±1e100.
 
 A batch gets 400 and saves nothing if it isn't JSON, repeats a field, is wrong outside its samples, or
 has over 5,000, counting invalid ones. One that gets a 5xx should be sent again. Any other gets 200,
@@ -65,23 +199,33 @@ so **check `refused`**, which has the `index` and `reason` of each sample that w
 
 - `invalid`: it breaks one of those rules for a sample, lacks a field or has an unknown one. Its
   `message` names the fields at fault, up to ten. It creates no metric or series.
-- `cap_reached`: its series would be one too many for its metric.
+- `cap_reached`: its series would be one too many for its metric. A batch's samples are taken in
+  order, so the earlier ones get the last places.
 - `store_full`: its series is new, and the store is at `MAX_SERIES` or has no memory for more series.
 - `conflict`: its series has another value at that time. The same value again is fine, so a batch
   can always be sent twice. It needs no `idempotency-key` header, and this route ignores one.
 
-**Queries.** The steps are `start` and every `step_seconds` after it, through `end`. By default, a
-series shows its latest sample at or before each step, and is stale if that's more than
-`stale_after_seconds` old. `select` has a `metric`, an `aggregate` (`sum`, `average`, `max` or `min`)
-of each group's live series, and any `labels` that the series must have. `by` names the labels to
-group by. A group with no live series has the value null, but see When there's no data. A query can
-have 11,000 steps, and 500,000 for its series times its steps.
+### Queries
 
-**Between the steps.** `select` may also have a `within_step`, whose default is `latest`. The other
-four look at the step's span, which is after its time minus `step_seconds`, up to and including its
-time. The first step has a whole span too. Under these, a series is live at a step if it's live at any
-instant of the span, even one between two microseconds. Each series is worked out first, and
-`aggregate` then combines what they show.
+A query's steps are `start` and every `step_seconds` after it, through `end`. By default, a series
+shows its latest sample at or before each step, and nothing is interpolated. The series is stale if
+that sample is more than `stale_after_seconds` old, and *live* if it isn't.
+
+`select` has a `metric`, any `labels` that the series must have, and an `aggregate` (`sum`, `average`,
+`max` or `min`) of each group's live series. `by` names up to 16 labels to group by. A group with no
+live series has the value null, but see When there's no data. Labels that match nothing give no
+groups, and a metric that has neither samples nor settings gets 404.
+
+A step can be from 1 second to 366 days. A query can have 11,000 steps, and 500,000 for its series
+times its steps.
+
+### Between the steps
+
+`select` may also have a `within_step`, whose default is `latest`. The other four look at the step's
+*span*, which is after its time minus `step_seconds`, up to and including its time. The first step has
+a whole span too. Under these, a series is live at a step if it's live at any instant of the span, even
+one between two microseconds. Each series is worked out first, and `aggregate` then combines what they
+show.
 
 | `within_step` | What a live series shows |
 |-|-|
@@ -93,37 +237,24 @@ A sample's rise is its value minus that of the sample before it, however old. If
 counter has restarted, and the rise is its own value, or 0 if that's negative. A series' first sample
 has no rise.
 
-These ask for each host's hourly average, the busiest host's peak in each hour, and, once agents have
-posted the two counters, an hourly error rate:
-
-    hourly='"start": "2027-01-05T10:00:00Z", "end": "2027-01-05T18:00:00Z", "step_seconds": 3600'
-
-    api $READ /query --json '{"select": {"metric": "cpu", "within_step": "average", "aggregate": "average"},
-      "by": ["host"], '"$hourly}"
-
-    api $READ /query --json '{"select": {"metric": "cpu", "within_step": "max", "aggregate": "max"}, '"$hourly}"
-
-    api $READ /query --json '{"select": {"metric": "errors", "within_step": "increase", "aggregate": "sum"},
-      "divide_by": {"metric": "requests", "within_step": "increase", "aggregate": "sum"}, '"$hourly}"
-
 A query that's within the other limits gets 400 `too_many_samples` if its series have over 10,000,000
 samples dated in its spans, adding up each side that isn't `latest`. A week of 200 hosts that report
 every 15 seconds has about 8,000,000.
 
-**Dividing.** Add `divide_by`, which has the same form as `select`. This is host a's share:
+### Dividing
 
-    api $READ /query --json '{"select": {"metric": "cpu", "labels": {"host": "a"}, "aggregate": "sum"},
-      "divide_by": {"metric": "cpu", "aggregate": "sum"},
-      "start": "2027-01-05T09:04:00Z", "end": "2027-01-05T09:04:00Z", "step_seconds": 60}'
+`divide_by` has the same form as `select`, and the two are the ratio's *sides*. Each point then has a
+`value`, a `numerator` and a `denominator`. The value is null if either side has none, or the
+denominator is zero.
 
-Each point then has a `value` (0.25 here), a `numerator` and a `denominator`. The value is null if
-either side has none, or the denominator is zero.
+A *source*, such as a host, that's stale on one side drops out of both. It's stale on a side if it has
+a stale series there and no live one. Its live series on the other side are then counted as `stale`.
 
-A source, such as a host, that's stale on one side drops out of both. A group's series have the same
-source if they agree on the labels that both sides use, leaving out only those that **both** sides
-select on. A label that just one side selects on still tells sources apart. So when a part of a
-metric is divided by a whole that contains it, or the reverse, each side has the value and the
-counts that a plain query of it gives, unless just one side is `latest`. The rule has two limits:
+A group's series have the same source if they agree on the labels that both sides use, leaving out only
+those that **both** sides select on. A label that just one side selects on still tells sources apart.
+So when a part of a metric is divided by a whole that contains it, or the reverse, each side has the
+value and the counts that a plain query of it gives, unless just one side is `latest`. The rule has two
+limits:
 
 - Dividing region eu by region us pairs hosts of the same name, so if eu's web1 is stale, us's web1
   drops out too.
@@ -134,20 +265,15 @@ At each step, a side uses a label if one of its series in the group has that lab
 at or before the step, even a stale one. So the labels that tell sources apart may differ between the
 steps of a query, and a new series doesn't change a ratio from before its first sample.
 
-**When there's no data.** `select` and `divide_by` may each have an `if_no_data`, a number within
-±1e100. Anything else, including null, gets 400. At a step where a group has no data on that side, the
-side's value is that number in place of null, with any `aggregate` and `within_step`.
+### When there's no data
+
+`select` and `divide_by` may each have an `if_no_data`, a number within ±1e100. Anything else,
+including null, gets 400. At a step where a group has no data on that side, the side's value is that
+number in place of null, with any `aggregate` and `within_step`.
 
 A side has no data if it has no series in the group, or they've all yet to report, so that it shows 0
 `live` and 0 `stale`. **A side that has gone stale stays null,** so a silent host never passes for a
 healthy one.
-
-This is the hourly error rate by host, in which a host that has never posted `errors` has a rate of 0:
-
-    api $READ /query --json '{
-      "select": {"metric": "errors", "within_step": "increase", "aggregate": "sum", "if_no_data": 0},
-      "divide_by": {"metric": "requests", "within_step": "increase", "aggregate": "sum"},
-      "by": ["host"], '"$hourly}"
 
 The number stands for its own side's whole value. It isn't added or averaged in with series, isn't
 counted in `live` or `stale`, and has no part in pairing. A ratio shows it as that side's value and
@@ -184,31 +310,35 @@ These steps use `start` and `stop` from "Running it". If a service manager runs 
 **To take a backup,** stop the server, since a copy of a running one's folder may not be whole. Agents
 have to send again what they couldn't post meanwhile.
 
-    BACKUP=backup-$(date -u +%Y%m%dT%H%M%SZ).tar.gz
-    stop
-    (umask 077 && tar -czhf "$BACKUP" -C "${DATA:-data}" .)
-    start
+```sh
+BACKUP=backup-$(date -u +%Y%m%dT%H%M%SZ).tar.gz
+stop
+(umask 077 && tar -czhf "$BACKUP" -C "${DATA:-data}" .)
+start
+```
 
 **To restore one,** set `BACKUP` to its file. This unpacks it first, and moves any old folder aside:
 
-    FOLDER=$(realpath -m "${DATA:-data}")
-    stop
-    UNPACKED=$(mktemp -d "$FOLDER.new.XXXX") &&
-      tar -xzf "$BACKUP" -C "$UNPACKED" &&
-      if [ -e "$FOLDER" ]; then mv "$FOLDER" "$FOLDER.old.$(date +%s)"; fi &&
-      mv "$UNPACKED" "$FOLDER" &&
-      start
+```sh
+FOLDER=$(realpath -m "${DATA:-data}")
+stop
+UNPACKED=$(mktemp -d "$FOLDER.new.XXXX") &&
+  tar -xzf "$BACKUP" -C "$UNPACKED" &&
+  if [ -e "$FOLDER" ]; then mv "$FOLDER" "$FOLDER.old.$(date +%s)"; fi &&
+  mv "$UNPACKED" "$FOLDER" &&
+  start
+```
 
 The samples, settings and tokens are then as they were at the backup. So **revoke again any token that
 was revoked since.** `ADMIN_TOKEN` isn't in a backup.
 
 ## Limits
 
-- A write token isn't limited to its own metrics or labels, and refusals give their reasons. So it can
-  check a guess at a value, and can use up the room for series.
-- A source with both stale and live series on one side of a ratio stays in. If one of a host's two
-  disks goes stale in `used`, its whole `total` still counts. That side's `stale` count shows that
-  something is missing.
+- A write token isn't limited to its own metrics or labels, since the agents are all one team's, and
+  refusals give their reasons. So it can check a guess at a value, and can use up the room for series.
+- A source with both stale and live series on one side of a ratio stays in, since samples can't tell a
+  retired disk from a broken one. If one of a host's two disks goes stale in `used`, its whole `total`
+  still counts. That side's `stale` count shows that something is missing.
 - Sums are in plain floating point, so a small value can be lost beside a far larger one.
 - A sum of peaks or averages adds series that may not have been live or busy together.
 - A rise across a silence all falls in the step where the series returns.

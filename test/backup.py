@@ -1,29 +1,22 @@
 #!/usr/bin/env -S python3 -B
 """Runs README.md's own commands to start the server, take a backup and restore it."""
 import json
-import os
-import pathlib
-import subprocess
-import tempfile
 
-README = (pathlib.Path(__file__).resolve().parent.parent / "README.md").read_text()
-
-
-def commands_after(words):
-    """Returns the first block of code that follows these words."""
-    paragraphs = README[README.index(words):].split("\n\n")
-    block = next(it for it in paragraphs if it.startswith("    "))
-    return block.replace("stet build", "").replace("8080", os.environ["PORT"])
+from readme import commands_after, run_in_shell
 
 
 def post(value, time):
     samples = [{"metric": "cpu", "time": time, "value": value, "labels": {"host": "a"}}]
-    return f"api $WRITE /samples --json '{json.dumps({'samples': samples})}' >> replies; echo >> replies"
+    return f"api $WRITE /samples --json '{json.dumps({'samples': samples})}'"
+
+
+def points(answer):
+    return [(point["value"], point["live"]) for point in json.loads(answer)["groups"][0]["points"]]
 
 
 FIRST, LATER = "2027-01-01T00:00:00Z", "2027-01-01T00:01:00Z"
 QUERY = {"select": {"metric": "cpu", "aggregate": "sum"}, "start": FIRST, "end": LATER, "step_seconds": 60}
-ASK = f"api $READ /query --json '{json.dumps(QUERY)}' >> replies; echo >> replies"
+ASK = f"api $READ /query --json '{json.dumps(QUERY)}'"
 
 HARMS = [
     "rm -r data",
@@ -32,10 +25,9 @@ HARMS = [
 ]
 
 for harm in HARMS:
-    script = [
-        "trap 'kill -9 $SERVER; wait' EXIT",
+    _, _, first, _, later, _, _, restored, again, at_end = run_in_shell([
         commands_after("## Running it"),
-        commands_after("`ADMIN_TOKEN` is required"),
+        commands_after("The administrator issues a token"),
         post(20, FIRST),
         commands_after("**To take a backup,**"),
         post(30, LATER),
@@ -44,16 +36,9 @@ for harm in HARMS:
         ASK,
         post(40, LATER),
         ASK,
-    ]
-    with tempfile.TemporaryDirectory() as folder:
-        home = pathlib.Path(folder)
-        (home / "tmp").mkdir()
-        (home / "tmp/main").symlink_to(os.path.abspath(os.environ["PROGRAM"]))
-        environment = {"PATH": os.environ["PATH"], "PORT": os.environ["PORT"]}
-        subprocess.run(["bash", "-ec", "\n".join(script)], cwd=home, env=environment, check=True)
-        replies = [json.loads(line) for line in (home / "replies").read_text().splitlines()]
+    ])
 
-    first, later, restored, again, at_end = replies
-    assert first == later == again == {"recorded": 1, "refused": []}, replies
-    assert [(it["value"], it["live"]) for it in restored["groups"][0]["points"]] == [(20, 1), (20, 1)]
-    assert [(it["value"], it["live"]) for it in at_end["groups"][0]["points"]] == [(20, 1), (40, 1)]
+    for receipt in [first, later, again]:
+        assert json.loads(receipt) == {"recorded": 1, "refused": []}, receipt
+    assert points(restored) == [(20, 1), (20, 1)]
+    assert points(at_end) == [(20, 1), (40, 1)]
