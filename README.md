@@ -9,6 +9,8 @@ times, so the service reads them all at the same *steps* before it combines them
 silent is *stale*: it drops out of the answer, and is never counted as zero. An administrator caps how
 many series each metric may have.
 
+The main rules are proved, and the last section of this page says which.
+
 ## Running it
 
 The examples on this page run in order, in one bash shell, on a fresh store. These commands build the
@@ -351,87 +353,102 @@ was revoked since.** `ADMIN_TOKEN` isn't in a backup.
 - A leap second is taken as the second after it, so samples at the two can conflict.
 - A query that gets 503 or 504 from a busy server should be sent again.
 
-## What's proved, and what isn't
+## What's proved, and what's only tested
 
-The proofs cover the code that records a batch or works out an answer. Reading a request, handing it
-to that code and writing the reply are only tested. The proofs trust the store library, and say nothing
-of a request that panics, runs out of memory or time, or is turned away by a busy server.
+The compiler proves these guarantees for every input:
 
-**Proved about recording**
+- **The same labels in any order name the same series,** and different labels never do.
+- **No route creates a series beyond its metric's cap,** or changes or removes a series or a sample.
+- **A series that exists keeps recording.** A valid sample for it is refused only if the series has
+  another value at that time.
+- **A receipt is true.** Its `refused` lists just those of the batch's samples that aren't in the store
+  afterward, and `recorded` counts the others.
+- **A stale series is never counted as zero.** A point's sum, average, `max` or `min` uses its live
+  series alone, and a point whose series are all stale is null, even with `if_no_data`.
+- **Series are lined up.** At each step, each one shows what "Queries" and "Between the steps" say, and
+  uses no sample from after the step.
 
-- The same labels in any order name the same series, and different labels never do.
-- No route creates a series beyond its metric's cap, or changes or removes a series or a sample.
-- In a store that starts empty, no two series share their samples, and a new series begins with none.
-  The proofs below rest on that. It isn't checked again for data that an earlier version saved.
-- A valid sample is refused exactly when its series has another value at that time, or is new and there's no
-  room for it under its metric's cap or in the store. How much room the store has is only tested.
-- A refused sample changes nothing. One that's already stored is accepted, and changes nothing.
-- A batch's `refused` lists just those of its samples that aren't in the store afterward, once each,
-  in order and with the true reason, and `recorded` counts the others. No other sample or series is
-  stored, no metric's settings change, and the batch doesn't take the store past its limit on the
-  number of series.
-- An entry that was read as invalid is always listed, adds no series or sample, and is never the reason
-  that another is refused. Which entries are invalid, and what their messages say, is only tested.
+The proofs cover the code that records a batch or works out an answer. Reading a request, handing it to
+that code and writing the reply are only tested. The proofs trust the store library, and say nothing of
+a request that panics, runs out of memory or time, or is turned away by a busy server.
 
-**Proved about queries** (src/query_spec.stet and src/spans_spec.stet have the full statement)
+They also rest on no two series sharing their samples, and on a new series beginning with none. That's
+proved for a store that starts empty, and isn't checked again for data that an earlier version saved.
 
-- A well-formed query is refused exactly when a metric is unknown, `end` is before `start`, or it's over
-  a limit: 11,000 steps, 500,000 for its series times its steps, or the limit on samples in its spans.
-  Both sides of a ratio count toward the last two.
-- Every group has a point at `start` and at each step after it, through `end`.
-- Each series that a selection matches is counted once for it, in the group that its labels name. No
-  other series is counted, and no group is empty or repeated.
-- Under `latest`, a series shows its latest sample at or before each step, and is stale exactly when
-  that's older than its own metric allows. The disk isn't searched for it at each step of a silence.
-- Under any other `within_step`, a series' value, and whether it's live, follow "Between the steps"
-  above, and use no sample from after the step. Time in which it isn't live has no weight in its
-  `average`, which is never outside its `min` and `max`.
-- A series' `max` or `min` for a span is the largest or smallest of those for shorter spans that fill it.
-- A point's sum, average, `max` or `min` uses its live series alone, and its `live` and `stale` counts
-  are right. The proof leaves open the order in which series are added, which can affect rounding.
-- A point with no live series is null if even one series is stale. If none is, it shows its own side's
-  `if_no_data`, or null without one. `if_no_data` changes no count, and no value that isn't null, in a
-  plain point or a ratio.
-- Each side of a ratio is worked out in the same way, except that a live series counts as stale if its
-  source is stale on the other side. If each source's series are stale on both sides or on neither,
-  none is dropped.
-- A ratio's value is its numerator divided by its denominator. It's null exactly when a side is null
-  or the result isn't a finite number.
-- At each step, sources are paired as "Dividing" says, going by the series that have reported by then.
+### Also proved
 
-**Proved about access**
+The files in src/ whose names end in `_spec.stet` have the full statements about recording and queries.
 
-- Looking up an issued token by its hash finds it exactly when it's stored. It then gets its own scope,
-  and never the administrator's rights.
-- A route that's marked for readers admits just read tokens and the administrator. One that's marked
-  for writers admits just write tokens and the administrator.
-- Every route for tokens is marked for the administrator. That this mark keeps others out is only tested.
+**Recording.** A valid sample is refused exactly when it conflicts, or its series is new and has no
+room under its metric's cap or in the store. A refused sample changes nothing. One that's already
+stored is accepted, and changes nothing either. An entry that was read as invalid is always listed,
+adds nothing, and is never the reason that another is refused. Each refusal is listed once, in order
+and with its true reason. A batch stores no other sample or series, changes no metric's settings, and
+doesn't take the store past its limit on the number of series.
 
-**Checked on every write,** and not proved: only the administrator changes tokens or settings, only a
-write token or the administrator adds a series or a sample, and the token hasn't been revoked. Every
-read of metrics checks that last one too.
+**Queries.** A well-formed query is refused exactly when a metric is unknown, `end` is before `start`,
+or it's over the limit on steps, on series times steps or on samples in its spans. Both sides of a
+ratio count toward the last two. Each series that a selection matches is counted once for it, in the
+group that its labels name, and no other is. No group is empty or repeated, and each has a point at
+every step, with the right `live` and `stale` counts. The proof leaves open the order in which series
+are added, which can affect rounding. Under `latest`, the disk isn't searched at each step of a series'
+silence.
 
-**Only tested**
+**Spans.** Time in which a series isn't live has no weight in its `average`, which is never outside its
+`min` and `max`. Its `max` or `min` for a span is the largest or smallest of those for shorter spans
+that fill it.
 
-- That the other routes are marked for the right callers, and the rest of signing in. Every route is
-  tried with every kind of token, including revoked ones, before and after a crash or a power loss.
-- That no token's secret reaches the disk or the log, and that a caller learns nothing of samples or
-  tokens that it may not see. The refusals of `POST /samples` are left out of that (see Limits).
-- That a part and its whole show what plain queries do, down to their rounding.
-- That a step shows the same alone as in a range, and with or without the samples dated after it,
-  down to its rounding. That a ratio isn't much slower if its hosts first report at many steps.
-- That a whole answer is the same with or without `if_no_data`, apart from the nulls that it fills,
-  down to its rounding and the order of its groups.
-- That a series' `increase` for a span is the sum of those for shorter spans that fill it.
-- That `too_many_samples` comes after a query's other 400s and its 404. slow/many_samples.py, which is run by
-  hand, tests that its limit is 10,000,000, and that a week of 200 hosts is answered in 64 MB.
-- That a batch's earlier samples get the last places under a cap, the default settings, and that
-  `MAX_SERIES` is the limit that's applied to the store.
-- That series take about the memory that they're counted as, and are refused in time. That existing
-  ones then keep recording and can be queried, also when many agents add series at once.
-  slow/five_days.py tests that through 28,800,000 samples in 256M.
-- That the steps under Backups run as shown, and bring back the samples and the tokens.
-- That a batch is recorded whatever its `idempotency-key`. slow/many_keys.py sends 100,100 of them.
-- Error codes, the order of groups, changing settings, and the lists of metrics, series and tokens.
-- That acknowledged samples and revocations outlast crashes, power losses and disk faults, and that
-  of several agents who race for a place or a time, just one gets it.
+**Ratios.** At each step, sources are paired as "Dividing" says, going by the series that have reported
+by then. Each side is worked out as a plain query is, except that a live series counts as stale if its
+source is stale on the other side. So if each source's series are stale on both sides or on neither,
+none is dropped. The value is the numerator divided by the denominator, and is null exactly when a side
+is null or the result isn't a finite number.
+
+**No data.** A side with no live or stale series shows its own `if_no_data`, or null without one. That
+number changes no count, and no value that isn't null, in a plain point or a ratio.
+
+**Access.** Looking up an issued token by its hash finds it exactly when it's stored. It then gets its
+own scope, and never the administrator's rights. A route that's marked for readers admits just read
+tokens and the administrator, and one that's marked for writers admits just write tokens and the
+administrator. Every route for tokens is marked for the administrator.
+
+### Checked on every write
+
+These rules aren't proved, but a write that breaks one is refused. Only the administrator changes tokens
+or settings, only a write token or the administrator adds a series or a sample, and the token can't have
+been revoked. Every read of metrics checks that last rule too.
+
+### Only tested
+
+- **Keeping data.** Tests show that acknowledged samples and revocations outlast crashes, power losses
+  and disk faults, and that the steps under Backups bring back the samples and the tokens.
+- **Who may call what.** That the other routes are marked for the right callers is only tested, as are
+  the administrator's mark and the rest of signing in. Every route is tried with every kind of token,
+  including revoked ones, before and after a crash or a power loss. Tests also look for a token's secret
+  on the disk and in the log, and check that a caller learns nothing of samples or tokens that it may
+  not see. They leave out the refusals of `POST /samples` (see Limits).
+- **Room for series.** How much room the store has is only tested, including that `MAX_SERIES` is the
+  limit that's applied, and that series take about the memory that they're counted as. Tests show that
+  new series are refused in time, and that existing ones then keep recording and can be queried, also
+  when many agents add series at once.
+- **Batches.** Which entries are invalid, and what their messages say, is only tested. Tests also show
+  that a batch's earlier samples get the last places under a cap, that just one of several racing agents
+  gets a place or a time, and that a batch is recorded whatever its `idempotency-key`.
+- **How answers compare.** Down to their rounding, tests show that a part and its whole match plain
+  queries, that a step is the same alone as in a range and with or without later samples, and that
+  `if_no_data` leaves an answer and the order of its groups alone, apart from the nulls that it fills.
+  They also show that a series' `increase` for a span is the sum of those for shorter spans that fill it.
+- **The rest of the API.** Tests cover the examples on this page, the default settings and changes to
+  them, the lists, the order of groups and the error codes, including that `too_many_samples` comes
+  after a query's other 400s and its 404. One checks that a ratio isn't much slower if its hosts first
+  report at many steps.
+
+`stet prove --thorough` checks the proofs, and `stet test --thorough --scripts` runs the tests. The
+scripts in slow/ are run by hand, after `stet build`:
+
+| Script | What it tests |
+|-|-|
+| slow/five_days.py | A full 256M store keeps recording and answering through 28,800,000 samples |
+| slow/many_samples.py | A query's spans can have 10,000,000 samples and no more, and a week of 200 hosts is answered in 64 MB |
+| slow/many_keys.py | One token can post 100,100 batches, each with its own `idempotency-key` |
+| slow/long_labels.py | A ratio is answered for a metric that has 100,000 series with the longest labels |
