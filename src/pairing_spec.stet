@@ -172,7 +172,7 @@ pub proof fn sides_that_agree_are_left_alone(
 
   // Neither side has a reading dropped.
   prove identical(counted(top, bottom), top.map(it => it.reading))
-  prove identical(counted(bottom, top), bottom.map(it => it.reading))
+    and identical(counted(bottom, top), bottom.map(it => it.reading))
 }
 
 // `if_no_data` changes no count in a ratio, and no side or quotient that there would be without it.

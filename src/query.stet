@@ -45,6 +45,7 @@ fn totals(state: State, query: Query, sample_limit: Int = max_samples) -> Answer
     }),
   }
 
+  // These are the steps, tracks and groups that `is_right_total` says exist.
   prove is_total_of(answer, state, query, times, top, groups)
   answer
 }
@@ -77,6 +78,7 @@ fn ratios(
     }),
   }
 
+  // These are the steps, tracks and groups that `is_right_ratio` says exist.
   prove is_ratio_of(answer, state, query, divisor, times, sides.0, sides.1, groups)
   answer
 }
