@@ -364,7 +364,7 @@ The compiler proves these guarantees for every input:
 - **A receipt is true.** Its `refused` lists just those of the batch's samples that aren't in the store
   afterward, and `recorded` counts the others.
 - **A stale series is never counted as zero.** A point's sum, average, `max` or `min` uses its live
-  series alone, and a point whose series are all stale is null, even with `if_no_data`.
+  series alone. A point with a stale series and no live one is null, even with `if_no_data`.
 - **Series are lined up.** At each step, each one shows what "Queries" and "Between the steps" say, and
   uses no sample from after the step.
 
